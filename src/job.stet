@@ -1,0 +1,100 @@
+// A translation job: its terms, its sentences, and what each of them pays.
+import csv
+import json { Json }
+import time
+
+// What a word pays.
+type RateUnit = Decimal(4)
+pub type Rate = RateUnit where 0 <= it <= 1_000_000
+
+// Six places hold any whole percentage of a Rate, so no fee is ever rounded.
+pub type Money = Decimal(6)
+
+pub type Percent = Int where 0 <= it <= 100
+pub type Words = Int where 0 <= it <= 1_000_000
+
+// The kinds of work, each of which has its own speed.
+pub table Kind | title: Str {
+  fresh        | "Fresh text"
+  near         | "Near matches"
+  revision     | "Revision"
+}
+
+table kind_of(similarity: Percent) -> Kind {
+  100     => :revision
+  75..=99 => :near
+  else    => :fresh
+}
+
+// A sentence that's at least `from` percent like earlier work pays `off` percent less.
+pub data Discount is Json { from: Percent, off: Percent }
+
+pub data Terms is Json {
+  rate: Rate,
+  currency: Text = "",
+  due: time.Date? = none,
+  discounts: List<Discount> = [],
+}
+
+pub data Sentence { kind: Kind, words: Words, fee: Money }
+
+// `sentences` are keyed by the ids that the log uses, and `fee` is what they pay together.
+pub type Job {
+  pub readonly name: Text,
+  pub readonly terms: Terms,
+  pub readonly sentences: Map<Text, Sentence>,
+  pub readonly fee: Money,
+}
+  claim @fee == @sentences.values().sum(sentence => sentence.fee)
+  claim every _, sentence in @sentences { sentence.fee >= 0 }
+
+// Why a job's files can't be used.
+pub data Invalid { message: Text }
+
+data Row { sentence: Text, words: Words, similarity: Percent }
+Row is csv.Csv { similarity as "match" }
+
+// Takes the contents of NAME.json and NAME.csv.
+pub fn Job.parse(name: Str, terms_file: [u8], sentences_file: Str) -> Job {
+  terms = json.decode_strict<Terms>(terms_file) catch e {
+    fail Invalid { message: "{name}.json: {e}" }
+  }
+
+  if Set.of(terms.discounts.map(discount => discount.from)).size < terms.discounts.size {
+    fail Invalid { message: "{name}.json: two discounts begin at the same match" }
+  }
+
+  options = csv.RecordOptions { trim_cells: true }
+  rows = csv.decode<Row>(sentences_file, csv.guess_separator(sentences_file), options) catch e {
+    fail Invalid { message: "{name}.csv: {e}" }
+  }
+
+  var job = Job { name, terms, sentences: Map(), fee: 0 }
+  for row in rows { job.add(row) }
+  job
+}
+
+fn Job.add(edit self, row: Row) {
+  id = row.sentence
+  if id.words().count() != 1 {
+    fail Invalid { message: "{@name}.csv: a sentence's id has to be one word, not \"{id}\"" }
+  }
+
+  if @sentences.has(id) {
+    fail Invalid { message: "{@name}.csv: sentence {id} is listed twice" }
+  }
+
+  fee = @terms.fee_for(row.words, row.similarity)
+  @fee = @fee.checked_add(fee) else fail Invalid { message: "{@name}.csv: the fee is too large" }
+  @sentences[id] = Sentence { kind: kind_of(row.similarity), words: row.words, fee }
+}
+
+// The discount that counts is the highest band that the sentence reaches.
+fn Terms.fee_for(self, words: Words, similarity: Percent) -> Money {
+  // A discount never makes a sentence cost the translator money, or pay more than the full rate.
+  claim 0 <= result.units <= @rate.units * words * 100
+
+  reached = @discounts.filter(discount => discount.from <= similarity)
+  off = reached.max_by(discount => discount.from)?.off else 0
+  Money.units(@rate.units * words * (100 - off))
+}

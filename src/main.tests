@@ -1,0 +1,66 @@
+// These tests run the real main on a simulated machine, where waiting takes no time.
+import extra/tui
+import server/scenarios {
+  HostProcess, becomes_true, remove_file, run_command, start_command, write_file,
+}
+
+const sentences = "sentence,words,match\n1,10,0\n2,10,0\n3,10,80\n4,20,0\n"
+
+fn at_desk(scene: fn()) {
+  scenarios.run(main, autostart: false, () => {
+    write_file("desk/jobs/lease.json", `{"rate": 0.1, "currency": "EUR"}`)
+    write_file("desk/jobs/lease.csv", sentences)
+    scene()
+  })
+}
+
+fn start_meter() -> HostProcess { start_command("desk", has_terminal: true) }
+
+// Returns what the terminal shows, with each run of spaces as one.
+fn screen(meter: HostProcess) -> Text {
+  var pane = tui.Pane.new(80, 24, 0)
+  _ = pane.push(meter.terminal_output().bytes)
+  pane.frame(0).text().lines().map(line => line.words().list().join(" ")).join("\n")
+}
+
+fn expect_shown(meter: HostProcess, text: Str) {
+  _ = becomes_true(3s, () => screen(meter).contains(text))
+  expect screen(meter).contains(text)
+}
+
+test "q quits, and Ctrl-C isn't a success" with scenarios {
+  at_desk(
+    () => for (key, exit_code) in [("q", 0), ("\x03", 130)] {
+      meter = start_meter()
+      expect_shown(meter, "lease")
+      meter.type_text(key)
+      expect meter.wait_for_exit(1s) == exit_code
+    }
+  )
+}
+
+test "it says why it can't start" with scenarios {
+  at_desk(() => {
+    missing = run_command("elsewhere")
+    expect missing.exit_code == 2 and missing.stderr.contains("no such file or folder")
+    piped = run_command("desk")
+    expect piped.exit_code == 1 and piped.stderr.contains("can't use the terminal")
+  })
+}
+
+test "jobs come and go while it runs, and a broken one doesn't hide the others" with scenarios {
+  at_desk(() => {
+    meter = start_meter()
+    expect_shown(meter, "5.00 EUR")
+
+    write_file("desk/jobs/menu.json", `{"rate": 0.2, "currency": "GBP"}`)
+    expect_shown(meter, "menu.csv: no such file")
+    expect_shown(meter, "5.00 EUR")
+    write_file("desk/jobs/menu.csv", sentences)
+    expect_shown(meter, "10.00 GBP")
+    expect not screen(meter).contains("no such file")
+
+    for name in ["lease", "menu"] { remove_file("desk/jobs/{name}.json") }
+    expect_shown(meter, "No jobs yet")
+  })
+}
