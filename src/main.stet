@@ -36,7 +36,7 @@ fn main() -> u8 {
   folder = options.folder.path()
   _ = io.list_names(folder) catch e { return io.report(2, "meter: {e}") }
 
-  var app = App {}
+  var app = App { now: Clock.now() }
   app.refresh(folder)
   ending = run_on_screen(edit app, folder) catch e {
     return io.report(1, "meter: can't use the terminal: {e}")

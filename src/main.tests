@@ -1,7 +1,9 @@
 // These tests run the real main on a simulated machine, where waiting takes no time.
+import time
 import extra/tui
 import server/scenarios {
-  HostProcess, becomes_true, remove_file, run_command, start_command, write_file,
+  HostProcess, becomes_true, checkpoint, read_file, remove_file, run_command, start_command, wait,
+  write_file,
 }
 
 const sentences = "sentence,words,match\n1,10,0\n2,10,0\n3,10,80\n4,20,0\n"
@@ -15,6 +17,15 @@ fn at_desk(scene: fn()) {
 }
 
 fn start_meter() -> HostProcess { start_command("desk", has_terminal: true) }
+
+fn clock() -> Moment { Moment.from_ms(checkpoint().at) }
+
+fn add_to_log(text: Str) {
+  write_file("desk/confirmed.log", ((read_file("desk/confirmed.log") else "").bytes) + text)
+}
+
+// `what` is a job and a sentence.
+fn confirm(what: Str, ago: Duration = 0s) { add_to_log("{time.format(clock() - ago)} {what}\n") }
 
 // Returns what the terminal shows, with each run of spaces as one.
 fn screen(meter: HostProcess) -> Text {
@@ -51,16 +62,44 @@ test "it says why it can't start" with scenarios {
 test "jobs come and go while it runs, and a broken one doesn't hide the others" with scenarios {
   at_desk(() => {
     meter = start_meter()
-    expect_shown(meter, "5.00 EUR")
+    expect_shown(meter, "0.00 EUR")
 
     write_file("desk/jobs/menu.json", `{"rate": 0.2, "currency": "GBP"}`)
     expect_shown(meter, "menu.csv: no such file")
-    expect_shown(meter, "5.00 EUR")
+    expect_shown(meter, "0.00 EUR")
     write_file("desk/jobs/menu.csv", sentences)
-    expect_shown(meter, "10.00 GBP")
+    expect_shown(meter, "0.00 GBP")
     expect not screen(meter).contains("no such file")
 
     for name in ["lease", "menu"] { remove_file("desk/jobs/{name}.json") }
     expect_shown(meter, "No jobs yet")
+  })
+}
+
+test "it follows the log as that grows, is cut short or goes" with scenarios {
+  at_desk(() => {
+    meter = start_meter()
+    confirm("lease 1")
+    expect_shown(meter, "1.00 EUR")
+
+    add_to_log("{time.format(clock())} lease 4")
+    expect_shown(meter, "line 2 of the log will count once")
+    add_to_log("\n")
+    expect_shown(meter, "3.00 EUR")
+
+    write_file("desk/confirmed.log", "{time.format(clock())} lease 4\n")
+    expect_shown(meter, "2.00 EUR")
+    remove_file("desk/confirmed.log")
+    expect_shown(meter, "0.00 EUR")
+  })
+}
+
+test "a line from a clock that's fast counts when its time comes" with scenarios {
+  at_desk(() => {
+    confirm("lease 1", ago: -20s)
+    meter = start_meter()
+    expect_shown(meter, "ahead of the clock")
+    wait(20s)
+    expect_shown(meter, "1.00 EUR")
   })
 }

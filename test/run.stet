@@ -31,7 +31,9 @@ fn main() {
   :started(child) = exec.start("{program} desk", options) else panic("it didn't start")
   terminal = Exec.stream(child, :input) else panic("it has no terminal")
   var screen = tui.Pane.new(80, 24, 0)
-  wait_for(terminal, edit screen, "3.00 EUR")
+  wait_for(terminal, edit screen, "0/2")
+  io.append_lines("desk/confirmed.log", "{Clock.now()} lease 2\n")
+  wait_for(terminal, edit screen, "2.00 EUR")
   terminal.add("q".bytes)
 
   // Read to the end, since it can't end while the terminal's buffer is full.

@@ -1,0 +1,24 @@
+// Jobs and logs that several modules' tests share.
+import ./job { Job }
+import ./work_log { Confirmation }
+
+// Monday, 4 January 2027, at 09:00 UTC.
+pub const monday = Moment.from_seconds(1_799_053_200)
+
+// Pays 0.10 a word, and half of that for a near match. Every sentence has 10 words. Their ids are
+// f1 to f30 for fresh text, n1 to n30 for near matches and r1 to r30 for revision.
+pub fn sample_job(name: Str, due: Str? = none) -> Job {
+  var rows = "sentence,words,match\n"
+  for number in 1..=30 {
+    rows.add("f{number},10,0\nn{number},10,80\nr{number},10,100\n")
+  }
+
+  due_field = if due is some(date) { ", \"due\": \"{date}\"" } else { "" }
+  discounts = `[{"from": 75, "off": 50}, {"from": 100, "off": 80}]`
+  Job.parse(name, "\{\"rate\": 0.1, \"discounts\": {discounts}{due_field}}", rows)
+}
+
+// Each line is the time since `monday`, a job and a sentence.
+pub fn log_of(lines: [(Duration, Str, Str)]) -> List<Confirmation> {
+  lines.map(((after, job, sentence)) => Confirmation { at: monday + after, job, sentence })
+}

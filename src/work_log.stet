@@ -1,0 +1,48 @@
+// The log that the translation tool writes, with a line for each sentence that's confirmed:
+//
+//     2027-01-07T09:14:03Z lease 17
+//
+// The job's name is whatever lies between the time and the sentence's id, so it may have spaces.
+import time
+
+pub data Confirmation { at: Moment, job: Text, sentence: Text }
+
+// `confirmations` are in order of time, and `problems` describe the lines that were left out.
+pub data WorkLog { confirmations: List<Confirmation> = [], problems: List<Text> = [] }
+
+const blank = ascii_set(" \t")
+
+pub fn WorkLog.parse(contents: [u8]) -> WorkLog {
+  var log = WorkLog {}, rest = contents.strip_prefix("\u{feff}") else contents, number = 0
+  while not rest.is_empty() {
+    number += 1
+    (line, after) = rest.cut('\n')
+
+    // The tool may be partway through this line, and "lease 1" could be the start of "lease 17".
+    rest = after else {
+      log.problems.push("line {number} of the log will count once it ends in a line break")
+      break
+    }
+
+    if line.trim().is_empty() { continue }
+    if parse_line(line) is some(confirmation) {
+      log.confirmations.push(confirmation)
+    } else {
+      log.problems.push("line {number} of the log isn't like 2027-01-07T09:14:03Z JOB SENTENCE")
+    }
+  }
+
+  // Lines can arrive late, as when they're copied from another computer.
+  log.confirmations.sort_by(confirmation => confirmation.at)
+  log
+}
+
+fn parse_line(line: [u8]) -> Confirmation? {
+  text = (try line.utf8()).trim()
+  time_end = try text.find_in(blank)
+  job_end = try text.bytes.find_last_where(byte => blank.has(byte))
+  job = text[time_end..job_end].trim()
+  if job.is_empty() { return none }
+
+  Confirmation { at: try time.parse(text[..time_end]), job, sentence: text[job_end + 1..] }
+}
