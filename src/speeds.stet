@@ -1,0 +1,58 @@
+// Learns how long a word takes, for each kind of work by itself.
+import ./job { Kind, Words }
+
+// A speed follows this many of the latest sentences, and is trusted once it has `enough`.
+const remembered = 200
+const enough = 10
+
+type Timing { words: Words, took: Duration } where words > 0 and took >= 1s
+
+// `timings` has a queue for each Kind.
+pub type Speeds { timings: [Deque<Timing>; 3] = [Deque(), Deque(), Deque()] }
+
+pub fn Speeds.new() -> Speeds { Speeds {} }
+
+pub fn Speeds.learn(edit self, kind: Kind, words: Words, took: Duration) {
+  // One kind of work never changes the speed of another.
+  claim every other: Kind {
+    other == kind or identical(@timings[Int(other)], (old @timings)[Int(other)])
+  }
+
+  // Nobody reads a sentence in under a second, so the tool must have confirmed a batch.
+  if words == 0 or took < 1s { return }
+
+  edit timings = @timings[Int(kind)]
+  timings.push_back(Timing { words, took })
+  if timings.size > remembered { _ = timings.pop_front() }
+}
+
+fn Speeds.per_word(self, kind: Kind) -> Duration? {
+  timings = @timings[Int(kind)]
+  if timings.size < enough { return none }
+
+  var words = 0, took = 0s
+  for timing in timings { (words, took) = (words + timing.words, took + timing.took) }
+  took / words
+}
+
+// Where a pace comes from.
+pub type Source = this_job | all_jobs | guess
+
+pub data Pace { per_word: Duration, source: Source }
+
+table guessed_words_per_hour(kind: Kind) -> Int {
+  :fresh    => 300
+  :near     => 600
+  :revision => 1200
+}
+
+// A contract is slower than a menu, so a job's own speed comes first.
+pub fn pace(kind: Kind, this_job: Speeds, all_jobs: Speeds) -> Pace {
+  if this_job.per_word(kind) is some(per_word) { return Pace { per_word, source: :this_job } }
+  if all_jobs.per_word(kind) is some(per_word) { return Pace { per_word, source: :all_jobs } }
+  Pace { per_word: 1h / guessed_words_per_hour(kind), source: :guess }
+}
+
+pub fn Pace.time_for(self, words: Int) -> Duration { @per_word * words }
+
+pub fn Pace.words_per_hour(self) -> Int { (1h + @per_word / 2) / @per_word }

@@ -1,0 +1,84 @@
+// What each stretch of time went to. Every hour on the screen is counted from one Timeline, which
+// is why none can be charged twice.
+
+pub type Activity =
+  | translating(job: Text)  // towards a sentence's first confirmation
+  | reworking(job: Text)    // towards a later one
+  | gap
+
+pub fn Activity.job(self) -> Str? {
+  match self {
+    :translating(job) | :reworking(job) => job
+    :gap => none
+  }
+}
+
+// A span has no length if it ends in a sentence that was confirmed along with the one before.
+pub data Span { from: Moment, until: Moment, activity: Activity }
+
+pub fn Span.length(self) -> Duration { @until - @from }
+
+pub type Timeline { pub readonly spans: List<Span> = [] }
+  claim every span in @spans { span.from <= span.until }
+  // No two spans overlap.
+  claim every i in 0..@spans.size {
+    every j in i + 1..@spans.size { @spans[i].until <= @spans[j].from }
+  }
+  // Together they come to exactly the time that has passed.
+  claim @spans.sum(span => span.length().micros()) == elapsed(@spans)
+
+// The microseconds from the start of the first span to the end of the last.
+spec fn elapsed(spans: [Span]) -> Int {
+  if spans.size == 0 {
+    0
+  } else {
+    spans[spans.size - 1].until.micros() - spans[0].from.micros()
+  }
+}
+
+// The microseconds that these spans charge to a job.
+spec fn charged(spans: [Span], job: Str) -> Int {
+  spans.sum(span => if span.activity.job() == job { span.length().micros() } else { 0 })
+}
+
+pub fn Timeline.new() -> Timeline { Timeline {} }
+
+pub fn Timeline.end(self) -> Moment? { @spans.last()?.until }
+
+// Adds whatever part of this span comes after the end. If it begins later, a gap fills the hole.
+pub fn Timeline.record(edit self, from: Moment, until: Moment, take activity: Activity) {
+  require from <= until and (@end() else until) <= until
+
+  end = @end() else from
+  if end < from { @extend(Span { from: end, until: from, activity: :gap }) }
+  @extend(Span { from: max(from, end), until, activity })
+}
+
+// A run of sentences shares one span, which keeps years of work quick to go through.
+fn Timeline.extend(edit self, take span: Span) {
+  proved require span.from <= span.until and (@end() else span.from) == span.from
+
+  if @spans.last() is some(last) and last.activity == span.activity and span.activity is not :gap {
+    @spans[@spans.size - 1].until = span.until
+  } else {
+    @spans.push(span)
+  }
+}
+
+pub fn Timeline.time_by_job(self) -> Map<Text, Duration> {
+  claim every job: Text { (result.get(job) else 0s).micros() == charged(@spans, job) }
+
+  // The jobs' hours never add up to more than the time that has passed.
+  claim result.values().sum(time => time.micros()) <= elapsed(@spans)
+
+  var totals = Map<Text, Duration>()
+  for at, span in @spans {
+    invariant every job: Text { (totals.get(job) else 0s).micros() == charged(@spans[..at], job) }
+    invariant every _, time in totals { 0 <= time.micros() <= elapsed(@spans[..at]) }
+    invariant totals.values().sum(time => time.micros()) <= elapsed(@spans[..at])
+
+    if span.activity.job() is some(job) { totals.get_or_insert(job, 0s) += span.length() }
+  }
+
+  totals
+}
