@@ -1,8 +1,9 @@
 // What the screen works from, and what the keys do to it.
-import ./books { Books }
+import ./books { Books, MaxPause }
 import ./desk { Desk }
 
 pub data App {
+  max_pause: MaxPause,
   // The time of the last refresh.
   now: Moment,
   desk: Desk = Desk.new(),
@@ -19,7 +20,7 @@ pub fn App.refresh(edit self, folder: Path) {
   has_expired = now < @now or (@books.expires is some(expiry) and now >= expiry)
   @now = now
   if has_changed or has_expired {
-    @books = Frozen.of(Books.of(@desk.shelf.jobs, @desk.log.confirmations, now))
+    @books = Frozen.of(Books.of(@desk.shelf.jobs, @desk.log.confirmations, @max_pause, now))
   }
 }
 

@@ -1,8 +1,13 @@
 // Replays the log against the jobs. Everything on the screen is worked out afresh from the files,
 // so a corrected rate or a late line gives the same figures as if it had always been there.
-import ./job { Job, Money, Terms }
+import ./job { Job, Kind, Money, Terms }
 import ./progress { Progress }
+import ./speeds { Pace, Speeds }
+import ./timeline { Timeline }
 import ./work_log { Confirmation }
+
+// The longest wait for a sentence that still counts as work. Anything longer is a gap.
+pub type MaxPause = Duration where it >= 1s, "has to be at least 1s"
 
 // Where one job stands.
 pub data Account {
@@ -10,24 +15,44 @@ pub data Account {
   terms: Terms,
   fee: Money,
   earned: Money,
+  worked: Duration,
   sentences: Int,
   sentences_left: Int,
+  paces: List<Pace>,  // for each Kind
+}
+
+pub fn Account.per_hour(self) -> Money? { per_hour(@earned, @worked) }
+
+// Under a minute is too little to go on.
+fn per_hour(amount: Money, time: Duration) -> Money? {
+  if time < 1m { none } else { amount.mul_div(1h.micros(), time.micros(), :down) }
 }
 
 pub data Books {
   accounts: List<Account> = [],
+  timeline: Timeline = Timeline.new(),
   problems: List<Text> = [],
   // When the first entry that's dated in the future comes due, and these books go out of date.
   expires: Moment? = none,
 }
 
 // `confirmations` have to be in order of time.
-pub fn Books.of(jobs: [Job], confirmations: [Confirmation], now: Moment) -> Books {
+pub fn Books.of(
+  jobs: [Job],
+  confirmations: [Confirmation],
+  max_pause: MaxPause,
+  now: Moment,
+) -> Books {
   past = confirmations.partition_point(confirmation => confirmation.at <= now)
-  var replay = Replay.new(jobs)
+  var replay = Replay.new(jobs, max_pause)
   for confirmation in confirmations[..past] { replay.confirm(confirmation) }
 
-  var books = Books { accounts: replay.accounts(), problems: replay.problems() }
+  var books = Books {
+    accounts: replay.accounts(),
+    problems: replay.problems(),
+    timeline: replay.timeline,
+  }
+
   if confirmations.get(past) is some(early) {
     books.expires = early.at
     books.problems.push(
@@ -38,40 +63,78 @@ pub fn Books.of(jobs: [Job], confirmations: [Confirmation], now: Moment) -> Book
   books
 }
 
-type Tally { job: read Job, progress: Progress }
+// Returns when work began on a sentence that was confirmed `at`. After a long silence nobody can
+// know, so it's taken to have needed its `usual` time.
+fn work_began(previous: Moment?, at: Moment, usual: Duration, max_pause: MaxPause) -> Moment {
+  require usual >= 0s and (previous else at) <= at
+
+  // A pause is work, and however long a silence is, it never charges a job more than a pause would.
+  claim if previous is some(end) and at - end <= max_pause { result == end }
+  claim 0s <= at - result <= max_pause
+
+  if previous is some(end) and at - end <= max_pause { end } else { at - min(usual, max_pause) }
+}
+
+type Tally { job: read Job, progress: Progress, speeds: Speeds = Speeds.new() }
 
 type Replay {
+  max_pause: MaxPause,
   tallies: Map<Text, Tally>,
+  timeline: Timeline = Timeline.new(),
+  speeds: Speeds = Speeds.new(),
+  last_confirmed: Moment? = none,
   // For each job, the first sentence that the log names and the job's files don't.
   unknown: Map<Text, Text> = Map(),
 }
 
-fn Replay.new(jobs: [Job]) -> Replay {
+fn Replay.new(jobs: [Job], max_pause: MaxPause) -> Replay {
   var tallies = Map<Text, Tally>()
   for job in jobs {
     tallies[job.name] = Tally { job, progress: Progress.new(job) }
   }
 
-  Replay { tallies }
+  Replay { max_pause, tallies }
 }
 
 fn Replay.confirm(edit self, confirmation: Confirmation) {
-  if edit @tallies.get(confirmation.job) is some(tally)
-      and tally.job.sentences.has(confirmation.sentence) {
-    _ = tally.progress.confirm(confirmation.sentence)
-  } else {
-    _ = @unknown.get_or_insert(confirmation.job, confirmation.sentence)
+  Confirmation { at, job: name, sentence: id } = confirmation
+  edit tally = @tallies.get(name) else return @confirm_unknown(confirmation)
+  sentence = tally.job.sentences.get(id) else return @confirm_unknown(confirmation)
+
+  is_first = tally.progress.confirm(id)
+  kind = if is_first { sentence.kind } else { :revision }
+  usual = speeds.pace(kind, tally.speeds, @speeds).time_for(sentence.words)
+  began = work_began(@timeline.end(), at, usual, @max_pause)
+  @timeline.record(began, at, if is_first { :translating(name) } else { :reworking(name) })
+
+  // Only a time that was measured between two confirmations teaches a speed.
+  if @last_confirmed == began {
+    tally.speeds.learn(kind, sentence.words, at - began)
+    @speeds.learn(kind, sentence.words, at - began)
   }
+
+  @last_confirmed = at
+}
+
+// The time still went to the job that's named, so it mustn't fall to the next one in the log.
+fn Replay.confirm_unknown(edit self, confirmation: Confirmation) {
+  Confirmation { at, job: name, sentence: id } = confirmation
+  _ = @unknown.get_or_insert(name, id)
+  @timeline.record(work_began(@timeline.end(), at, 0s, @max_pause), at, :translating(name))
+  @last_confirmed = at
 }
 
 fn Replay.accounts(self) -> List<Account> {
+  time_by_job = @timeline.time_by_job()
   @tallies.map((name, tally) => Account {
     name,
     terms: tally.job.terms,
     fee: tally.progress.fee,
     earned: tally.progress.earned,
+    worked: time_by_job.get(name) else 0s,
     sentences: tally.job.sentences.size,
     sentences_left: tally.progress.left.size,
+    paces: Kind.all.map(kind => speeds.pace(kind, tally.speeds, @speeds)),
   })
 }
 

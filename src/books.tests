@@ -1,7 +1,7 @@
 import ./samples { log_of, monday, sample_job }
 
 fn books_of(lines: [(Duration, Str, Str)]) -> Books {
-  Books.of([sample_job("a"), sample_job("b")], log_of(lines), monday + 100h)
+  Books.of([sample_job("a"), sample_job("b")], log_of(lines), 15m, monday + 100h)
 }
 
 fn Books.account(self, name: Str) -> Account {
@@ -27,4 +27,46 @@ test "a line from the future waits for its time" {
   books = books_of([(100h, "a", "f1"), (101h, "a", "f2")])
   expect books.account("a").earned == 1 and books.expires == monday + 101h
   expect books.problems[0].contains("ahead of the clock")
+}
+
+// Until speeds are learned, a sample job's fresh sentence is taken to need 2 minutes, a near match
+// 1 minute, and a revision 30 seconds.
+test "the time between two sentences goes to the job of the second" {
+  books = books_of([(0m, "a", "f1"), (3m, "a", "f2"), (8m, "b", "f1"), (9m, "a", "f3")])
+  expect books.account("a").worked == 2m + 3m + 1m and books.account("a").per_hour() == 30
+  expect books.account("b").worked == 5m and books.account("b").per_hour() == 12
+}
+
+test "confirming again adds time and no fee, so the pay per hour falls" {
+  expect books_of([(0m, "a", "f1")]).account("a").per_hour() == 30
+  expect books_of([(0m, "a", "f1"), (2m, "a", "f1")]).account("a").per_hour() == 15
+}
+
+test "a pause of exactly the limit is work, and after a longer one a sentence gets its usual time" {
+  expect books_of([(0m, "a", "f1"), (15m, "b", "n1")]).account("b").worked == 15m
+  expect books_of([(0m, "a", "f1"), (15m + 1s, "b", "n1")]).account("b").worked == 1m
+  expect books_of([(0m, "a", "f1"), (20h, "a", "f1")]).account("a").worked == 2m + 30s
+}
+
+test "time on a job that isn't known doesn't fall to another" {
+  books = books_of([(0m, "a", "f1"), (10m, "c", "f1"), (11m, "a", "f2")])
+  expect books.account("a").worked == 3m
+}
+
+test "sentences that are confirmed together all earn, and take no more time" {
+  account = books_of([(0m, "a", "n1"), (0m, "a", "n2"), (0m, "a", "n3")]).account("a")
+  expect account.earned == 1.5 and account.worked == 1m
+  expect books_of([(0m, "a", "r1")]).account("a").per_hour() is none
+}
+
+test "a second confirmation teaches the speed of revision, and a session's first teaches nothing" {
+  var log = List<Confirmation>()
+  for number in 1..=11 {
+    log.append(log_of([(2m * number, "a", "f{number}"), (2m * number + 20s, "a", "f{number}")]))
+  }
+
+  books = Books.of([sample_job("a"), sample_job("b")], log, 15m, monday + 1h)
+  expect books.account("a").paces.map(pace => pace.per_word) == [10s, 6s, 2s]
+  expect books.account("a").paces.map(pace => pace.source) == [:this_job, :guess, :this_job]
+  expect books.account("b").paces.map(pace => pace.source) == [:all_jobs, :guess, :all_jobs]
 }

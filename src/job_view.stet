@@ -7,7 +7,9 @@ import ./wording
 table Column | title: Str | width: ui.Length | align: ui.Align {
   job        | "Job"      | :fill            | :left
   done       | "Done"     | :fit             | :right
+  worked     | "Worked"   | :fit             | :right
   earned     | "Earned"   | :fit             | :right
+  per_hour   | "Per hour" | :fit             | :right
 }
 
 pub fn show(edit app: App) {
@@ -36,6 +38,8 @@ fn cell_text(account: Account, column: Column) -> Text {
   match column {
     :job => account.name
     :done => "{account.sentences - account.sentences_left}/{account.sentences}"
+    :worked => wording.length(account.worked)
+    :per_hour => wording.hourly(account.per_hour(), account.terms.currency)
     :earned => wording.money(account.earned, account.terms.currency)
   }
 }

@@ -7,14 +7,16 @@ import screen_io { ScreenIo }
 import terminal
 import extra/term_ui as ui
 import ./app { App }
+import ./books { MaxPause }
 import ./view
 
 // Shows what each translation job is paying per hour, and when it's likely to be finished.
 data Options {
-  folder: cli.File,  // holds jobs/ and confirmed.log
+  folder: cli.File,       // holds jobs/ and confirmed.log
+  pause: MaxPause = 15m,  // the longest wait for a sentence that counts as work
 }
 
-Options is cli.Cli { folder as "FOLDER" }
+Options is cli.Cli { folder as "FOLDER", pause as "--pause TIME" }
 
 // How long the program has to finish after a signal such as SIGTERM.
 const time_to_stop = 5s
@@ -36,7 +38,7 @@ fn main() -> u8 {
   folder = options.folder.path()
   _ = io.list_names(folder) catch e { return io.report(2, "meter: {e}") }
 
-  var app = App { now: Clock.now() }
+  var app = App { max_pause: options.pause, now: Clock.now() }
   app.refresh(folder)
   ending = run_on_screen(edit app, folder) catch e {
     return io.report(1, "meter: can't use the terminal: {e}")

@@ -103,3 +103,13 @@ test "a line from a clock that's fast counts when its time comes" with scenarios
     expect_shown(meter, "1.00 EUR")
   })
 }
+
+test "--pause says how long a wait still counts as work" with scenarios {
+  at_desk(() => {
+    confirm("lease 1", ago: 20m)
+    confirm("lease 2", ago: 2m)
+    expect_shown(start_meter(), "4m 2.00 EUR 30.00 EUR")
+    expect_shown(start_command("desk --pause 20m", has_terminal: true), "20m 2.00 EUR 6.00 EUR")
+    expect run_command("desk --pause 0s").stderr.contains("at least 1s")
+  })
+}

@@ -49,6 +49,13 @@ pub fn Timeline.end(self) -> Moment? { @spans.last()?.until }
 pub fn Timeline.record(edit self, from: Moment, until: Moment, take activity: Activity) {
   require from <= until and (@end() else until) <= until
 
+  // The new time goes to this activity's job, and no other job's time changes.
+  spec added = until - max(from, (old @end()) else from)
+  claim every job: Text {
+    charged(@spans, job)
+      == charged(old @spans, job) + if activity.job() == job { added.micros() } else { 0 }
+  }
+
   end = @end() else from
   if end < from { @extend(Span { from: end, until: from, activity: :gap }) }
   @extend(Span { from: max(from, end), until, activity })
@@ -73,7 +80,10 @@ pub fn Timeline.time_by_job(self) -> Map<Text, Duration> {
 
   var totals = Map<Text, Duration>()
   for at, span in @spans {
-    invariant every job: Text { (totals.get(job) else 0s).micros() == charged(@spans[..at], job) }
+    invariant every job: Text {
+      (totals.get(job) else 0s).micros() == charged(@spans[..at], job)
+    }
+
     invariant every _, time in totals { 0 <= time.micros() <= elapsed(@spans[..at]) }
     invariant totals.values().sum(time => time.micros()) <= elapsed(@spans[..at])
 
