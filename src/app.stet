@@ -1,14 +1,23 @@
 // What the screen works from, and what the keys do to it.
+import zone { Zone }
 import ./books { Books, MaxPause }
 import ./desk { Desk }
+import ./diary { Entry, Gap }
+
+pub type Page = jobs | sessions | problems
 
 pub data App {
   max_pause: MaxPause,
+  zone: Frozen<Zone>,
   // The time of the last refresh.
   now: Moment,
   desk: Desk = Desk.new(),
   books: Frozen<Books> = Frozen.of(Books {}),
+  page: Page = :jobs,
   selected_job: Size = 0,
+  // The highlighted session or gap. It's counted from the oldest, so that it stays put as rows are
+  // added above it. Until the user moves, it's the newest.
+  selected_entry: Size? = none,
 }
 
 // Catches up with the files and the clock.
@@ -25,3 +34,22 @@ pub fn App.refresh(edit self, folder: Path) {
 }
 
 pub fn App.problems(self) -> List<Text> { @desk.problems() + @books.problems }
+
+pub fn App.open_gap(self) -> Gap? { diary.open_gap(@books.diary, @max_pause, @now) }
+
+// The rows of sessions and gaps run from the newest to the oldest, and include an open gap.
+pub fn App.entry_count(self) -> Size {
+  @books.diary.size + if @open_gap() is none { 0 } else { 1 }
+}
+
+pub fn App.entry(self, row: Size) -> Entry {
+  if row == 0 and @open_gap() is some(gap) { return :gap(gap) }
+  @books.diary[@entry_count() - 1 - row]
+}
+
+pub fn App.entry_row(self) -> Size {
+  selected = @selected_entry else return 0
+  max(@entry_count() - 1 - selected, 0)  // The log may have been cut short since.
+}
+
+pub fn App.select_entry(edit self, row: Size) { @selected_entry = @entry_count() - 1 - row }

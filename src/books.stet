@@ -1,5 +1,6 @@
 // Replays the log against the jobs. Everything on the screen is worked out afresh from the files,
 // so a corrected rate or a late line gives the same figures as if it had always been there.
+import ./diary { Entry }
 import ./job { Job, Kind, Money, Terms }
 import ./progress { Progress }
 import ./speeds { Pace, Speeds }
@@ -31,6 +32,8 @@ fn per_hour(amount: Money, time: Duration) -> Money? {
 pub data Books {
   accounts: List<Account> = [],
   timeline: Timeline = Timeline.new(),
+  diary: List<Entry> = [],
+  last_job: Text? = none,
   problems: List<Text> = [],
   // When the first entry that's dated in the future comes due, and these books go out of date.
   expires: Moment? = none,
@@ -50,6 +53,8 @@ pub fn Books.of(
   var books = Books {
     accounts: replay.accounts(),
     problems: replay.problems(),
+    diary: diary.entries(replay.timeline.spans),
+    last_job: confirmations[..past].last().map(last => Text(last.job)),
     timeline: replay.timeline,
   }
 

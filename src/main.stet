@@ -4,7 +4,9 @@
 import cli
 import io
 import screen_io { ScreenIo }
+import system
 import terminal
+import zone
 import extra/term_ui as ui
 import ./app { App }
 import ./books { MaxPause }
@@ -38,7 +40,8 @@ fn main() -> u8 {
   folder = options.folder.path()
   _ = io.list_names(folder) catch e { return io.report(2, "meter: {e}") }
 
-  var app = App { max_pause: options.pause, now: Clock.now() }
+  local = zone.local(system.time_zone()) catch e { return io.report(2, "meter: {e}") }
+  var app = App { max_pause: options.pause, zone: Frozen.of(local), now: Clock.now() }
   app.refresh(folder)
   ending = run_on_screen(edit app, folder) catch e {
     return io.report(1, "meter: can't use the terminal: {e}")

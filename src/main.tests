@@ -113,3 +113,32 @@ test "--pause says how long a wait still counts as work" with scenarios {
     expect run_command("desk --pause 0s").stderr.contains("at least 1s")
   })
 }
+
+test "the clock starts and stops by itself, and s lists the sessions" with scenarios {
+  at_desk(() => {
+    meter = start_meter()
+    expect_shown(meter, "Waiting for a confirmed sentence")
+    confirm("lease 1")
+    wait(3m)
+    confirm("lease 2")
+    expect_shown(meter, "● 0:05:0")
+    expect_shown(meter, "in this session, on lease")
+
+    wait(20m)
+    expect_shown(meter, "Silent for 20m")
+    meter.type_text("s")
+    expect_shown(meter, "5m lease 5m")
+    expect_shown(meter, "20m gap")
+  })
+}
+
+test "p lists every problem" with scenarios {
+  at_desk(() => {
+    add_to_log("oops\n")
+    confirm("menu 1")
+    meter = start_meter()
+    expect_shown(meter, "(1 of 2) line 1 of the log isn't like")
+    meter.type_text("p")
+    expect_shown(meter, "the log names menu")
+  })
+}

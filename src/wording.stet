@@ -1,4 +1,5 @@
 // How amounts and times are written on the screen.
+import zone { Zone }
 import ./job { Money }
 
 type Cents = Decimal(2)
@@ -23,3 +24,23 @@ pub fn length(time: Duration) -> Text {
 }
 
 expect [0s, 59s, 89s, 59m + 30s, 125m].map(length) == ["0m", "59s", "1m", "1h 00m", "2h 05m"]
+
+pub fn stopwatch(time: Duration) -> Text {
+  seconds = time.seconds()
+  "{seconds / 3600}:{(seconds / 60 % 60).zero_pad(2)}:{(seconds % 60).zero_pad(2)}"
+}
+
+expect stopwatch(1h + 2m + 3900ms) == "1:02:03"
+
+pub fn period(local: Zone, from: Moment, until: Moment) -> Text {
+  with_day = "%a %-d %b %H:%M"
+  is_one_day = local.to_local(from).date == local.to_local(until).date
+  "{local.format(with_day, from)} - {local.format(if is_one_day { "%H:%M" } else { with_day }, until)}"
+}
+
+test "a period names its second day only if that's another one where the user is" {
+  tokyo = zone.parse_posix("JST-9") else panic("that's a zone")
+  from = Moment.epoch()
+  expect period(tokyo, from, from + 14h) == "Thu 1 Jan 09:00 - 23:00"
+  expect period(tokyo, from, from + 15h) == "Thu 1 Jan 09:00 - Fri 2 Jan 00:00"
+}

@@ -1,0 +1,24 @@
+import ./books { Books }
+import ./samples { log_of, monday, sample_job }
+
+fn diary_of(lines: [(Duration, Str, Str)]) -> List<Entry> {
+  Books.of([sample_job("a"), sample_job("b")], log_of(lines), 15m, monday + 100h).diary
+}
+
+fn minutes(entry: Entry) -> (Int, Int) {
+  ((entry.from() - monday) / 1m, (entry.until() - monday) / 1m)
+}
+
+test "a session runs across jobs, and ends at a long silence" {
+  diary = diary_of([(2m, "a", "f1"), (5m, "b", "f1"), (9m, "a", "f1"), (60m, "b", "f2")])
+  expect diary.map(minutes) == [(0, 9), (9, 58), (58, 60)]
+  expect diary[0] is :session(first) and first.jobs == Map.of_pairs([("a", 6m), ("b", 3m)])
+  expect diary[1] is :gap(_) and diary[2] is :session(_)
+}
+
+test "a silence becomes a gap while it's still going on" {
+  diary = diary_of([(0m, "a", "f1")])
+  expect open_gap(diary, 15m, monday + 15m) is none
+  expect open_gap(diary, 15m, monday + 16m) is some(gap) and minutes(:gap(gap)) == (0, 16)
+  expect open_gap([], 15m, monday) is none
+}
