@@ -29,7 +29,7 @@ pub fn App.refresh(edit self, folder: Path) {
   has_expired = now < @now or (@books.expires is some(expiry) and now >= expiry)
   @now = now
   if has_changed or has_expired {
-    @books = Frozen.of(Books.of(@desk.shelf.jobs, @desk.log.confirmations, @max_pause, now))
+    @books = Frozen.of(Books.of(@desk.shelf.jobs, @desk.log.confirmations, [], @max_pause, now))
   }
 }
 

@@ -1,10 +1,11 @@
 // Replays the log against the jobs. Everything on the screen is worked out afresh from the files,
 // so a corrected rate or a late line gives the same figures as if it had always been there.
+import ./answers { Assignment }
 import ./diary { Entry }
 import ./job { Job, Kind, Money, Terms }
 import ./progress { Progress }
 import ./speeds { Pace, Speeds }
-import ./timeline { Timeline }
+import ./timeline { Activity, Timeline }
 import ./work_log { Confirmation }
 
 // The longest wait for a sentence that still counts as work. Anything longer is a gap.
@@ -43,12 +44,20 @@ pub data Books {
 pub fn Books.of(
   jobs: [Job],
   confirmations: [Confirmation],
+  assignments: [Assignment],
   max_pause: MaxPause,
   now: Moment,
 ) -> Books {
   past = confirmations.partition_point(confirmation => confirmation.at <= now)
-  var replay = Replay.new(jobs, max_pause)
-  for confirmation in confirmations[..past] { replay.confirm(confirmation) }
+  answered = assignments.filter(each => each.until <= now).sorted_by(each => each.until)
+  var replay = Replay.new(jobs, answered, max_pause)
+  for confirmation in confirmations[..past] {
+    replay.apply_answers(confirmation.at)
+    replay.confirm(confirmation)
+  }
+
+  replay.apply_answers(now)
+  early_times = assignments.map(each => each.until).filter(until => until > now)
 
   var books = Books {
     accounts: replay.accounts(),
@@ -56,10 +65,11 @@ pub fn Books.of(
     diary: diary.entries(replay.timeline.spans),
     last_job: confirmations[..past].last().map(last => Text(last.job)),
     timeline: replay.timeline,
+    expires: early_times.min(),
   }
 
   if confirmations.get(past) is some(early) {
-    books.expires = early.at
+    books.expires = min(early.at, books.expires else early.at)
     books.problems.push(
       "the log runs ahead of the clock, so lines from {early.at} on don't count yet"
     )
@@ -85,6 +95,8 @@ type Tally { job: read Job, progress: Progress, speeds: Speeds = Speeds.new() }
 type Replay {
   max_pause: MaxPause,
   tallies: Map<Text, Tally>,
+  // The answers that haven't been reached yet, in the order that they end.
+  pending: [Assignment],
   timeline: Timeline = Timeline.new(),
   speeds: Speeds = Speeds.new(),
   last_confirmed: Moment? = none,
@@ -92,13 +104,35 @@ type Replay {
   unknown: Map<Text, Text> = Map(),
 }
 
-fn Replay.new(jobs: [Job], max_pause: MaxPause) -> Replay {
+fn Replay.new(jobs: [Job], pending: [Assignment], max_pause: MaxPause) -> Replay {
   var tallies = Map<Text, Tally>()
   for job in jobs {
     tallies[job.name] = Tally { job, progress: Progress.new(job) }
   }
 
-  Replay { max_pause, tallies }
+  Replay { max_pause, tallies, pending }
+}
+
+// Records the answered gaps that are over by this time.
+fn Replay.apply_answers(edit self, time: Moment) {
+  while @pending.first() is some(next) and next.until <= time {
+    @record_gap(next, next.until)
+    @pending = @pending[1..]
+  }
+}
+
+// Records what's left of an answered gap before `until`, if anything is.
+fn Replay.record_gap(edit self, assignment: Assignment, until: Moment) {
+  if max(assignment.from, @timeline.end() else assignment.from) < until {
+    @timeline.record(assignment.from, until, :gap(assignment.answer))
+  }
+}
+
+fn Replay.record_work(edit self, began: Moment, at: Moment, take activity: Activity) {
+  // A line that arrived late can fall inside an answered gap, which keeps the time before it.
+  if @pending.first() is some(next) { @record_gap(next, began) }
+  @timeline.record(began, at, activity)
+  @last_confirmed = at
 }
 
 fn Replay.confirm(edit self, confirmation: Confirmation) {
@@ -110,7 +144,6 @@ fn Replay.confirm(edit self, confirmation: Confirmation) {
   kind = if is_first { sentence.kind } else { :revision }
   usual = speeds.pace(kind, tally.speeds, @speeds).time_for(sentence.words)
   began = work_began(@timeline.end(), at, usual, @max_pause)
-  @timeline.record(began, at, if is_first { :translating(name) } else { :reworking(name) })
 
   // Only a time that was measured between two confirmations teaches a speed.
   if @last_confirmed == began {
@@ -118,15 +151,14 @@ fn Replay.confirm(edit self, confirmation: Confirmation) {
     @speeds.learn(kind, sentence.words, at - began)
   }
 
-  @last_confirmed = at
+  @record_work(began, at, if is_first { :translating(name) } else { :reworking(name) })
 }
 
 // The time still went to the job that's named, so it mustn't fall to the next one in the log.
 fn Replay.confirm_unknown(edit self, confirmation: Confirmation) {
   Confirmation { at, job: name, sentence: id } = confirmation
   _ = @unknown.get_or_insert(name, id)
-  @timeline.record(work_began(@timeline.end(), at, 0s, @max_pause), at, :translating(name))
-  @last_confirmed = at
+  @record_work(work_began(@timeline.end(), at, 0s, @max_pause), at, :translating(name))
 }
 
 fn Replay.accounts(self) -> List<Account> {

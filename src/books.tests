@@ -1,7 +1,14 @@
+import ./answers { Answer }
 import ./samples { log_of, monday, sample_job }
 
-fn books_of(lines: [(Duration, Str, Str)]) -> Books {
-  Books.of([sample_job("a"), sample_job("b")], log_of(lines), 15m, monday + 100h)
+fn books_of(lines: [(Duration, Str, Str)], said: [(Duration, Duration, Answer)] = []) -> Books {
+  gaps = said.map(((from, until, answer)) => Assignment {
+    from: monday + from,
+    until: monday + until,
+    answer,
+  })
+
+  Books.of([sample_job("a"), sample_job("b")], log_of(lines), gaps, 15m, monday + 100h)
 }
 
 fn Books.account(self, name: Str) -> Account {
@@ -65,8 +72,33 @@ test "a second confirmation teaches the speed of revision, and a session's first
     log.append(log_of([(2m * number, "a", "f{number}"), (2m * number + 20s, "a", "f{number}")]))
   }
 
-  books = Books.of([sample_job("a"), sample_job("b")], log, 15m, monday + 1h)
+  books = Books.of([sample_job("a"), sample_job("b")], log, [], 15m, monday + 1h)
   expect books.account("a").paces.map(pace => pace.per_word) == [10s, 6s, 2s]
   expect books.account("a").paces.map(pace => pace.source) == [:this_job, :guess, :this_job]
   expect books.account("b").paces.map(pace => pace.source) == [:all_jobs, :guess, :all_jobs]
+}
+
+test "only research charges a gap to a job" {
+  lines = [(0m, "a", "f1"), (62m, "b", "f1")]
+  researched = books_of(lines, [(0m, 60m, :research("b"))])
+  expect researched.accounts.map(account => account.worked) == [2m, 62m]
+  away = books_of(lines, [(0m, 60m, each(:rest, :other_client))])
+  expect away.accounts.map(account => account.worked) == [2m, 2m]
+}
+
+test "an answer that's given during a silence covers it only up to then" {
+  said = [(0m, 30m, Answer.research("a"))]
+  expect books_of([(0m, "a", "f1")], said).account("a").worked == 32m
+  expect books_of([(0m, "a", "f1"), (35m, "b", "f1")], said).account("b").worked == 5m
+  expect books_of([(0m, "a", "f1"), (20h, "a", "f2")], said).account("a").worked == 34m
+}
+
+test "a line that arrives late takes its time out of an answered gap, and the rest stands" {
+  books = books_of([(0m, "a", "f1"), (30m, "b", "f1")], [(0m, 60m, :research("a"))])
+  expect books.accounts.map(account => account.worked) == [2m + 58m, 2m]
+}
+
+test "an answer from the future waits for its time" {
+  books = books_of([(0m, "a", "f1")], [(0m, 101h, :research("a"))])
+  expect books.account("a").worked == 2m and books.expires == monday + 101h
 }

@@ -1,10 +1,11 @@
 // The timeline as a person would tell it: working sessions, and the gaps between them.
+import ./answers { Answer }
 import ./timeline { Span }
 
 // `jobs` has the time for each job, in the order that they were begun.
 pub data Session { from: Moment, until: Moment, jobs: Map<Text, Duration> }
 
-pub data Gap { from: Moment, until: Moment }
+pub data Gap { from: Moment, until: Moment, answer: Answer? = none }
 
 pub type Entry = session(Session) | gap(Gap)
 
@@ -28,7 +29,7 @@ pub fn entries(spans: [Span]) -> List<Entry> {
   for span in spans {
     match span.activity {
       :translating(job) | :reworking(job) => add_work(edit diary, span, job)
-      :gap => diary.push(:gap(Gap { from: span.from, until: span.until }))
+      :gap(answer) => diary.push(:gap(Gap { from: span.from, until: span.until, answer }))
     }
   }
 

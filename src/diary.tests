@@ -2,7 +2,7 @@ import ./books { Books }
 import ./samples { log_of, monday, sample_job }
 
 fn diary_of(lines: [(Duration, Str, Str)]) -> List<Entry> {
-  Books.of([sample_job("a"), sample_job("b")], log_of(lines), 15m, monday + 100h).diary
+  Books.of([sample_job("a"), sample_job("b")], log_of(lines), [], 15m, monday + 100h).diary
 }
 
 fn minutes(entry: Entry) -> (Int, Int) {

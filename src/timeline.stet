@@ -1,15 +1,16 @@
 // What each stretch of time went to. Every hour on the screen is counted from one Timeline, which
 // is why none can be charged twice.
+import ./answers { Answer }
 
 pub type Activity =
   | translating(job: Text)  // towards a sentence's first confirmation
   | reworking(job: Text)    // towards a later one
-  | gap
+  | gap(Answer?)
 
 pub fn Activity.job(self) -> Str? {
   match self {
-    :translating(job) | :reworking(job) => job
-    :gap => none
+    :translating(job) | :reworking(job) | :gap(some(:research(job))) => job
+    :gap(none | some(:other_client | :rest)) => none
   }
 }
 
@@ -45,7 +46,8 @@ pub fn Timeline.new() -> Timeline { Timeline {} }
 
 pub fn Timeline.end(self) -> Moment? { @spans.last()?.until }
 
-// Adds whatever part of this span comes after the end. If it begins later, a gap fills the hole.
+// Adds whatever part of this span comes after the end. If it begins later, the hole is left
+// as a gap that has no answer.
 pub fn Timeline.record(edit self, from: Moment, until: Moment, take activity: Activity) {
   require from <= until and (@end() else until) <= until
 
@@ -57,7 +59,10 @@ pub fn Timeline.record(edit self, from: Moment, until: Moment, take activity: Ac
   }
 
   end = @end() else from
-  if end < from { @extend(Span { from: end, until: from, activity: :gap }) }
+  if end < from {
+    @extend(Span { from: end, until: from, activity: :gap(none) })
+  }
+
   @extend(Span { from: max(from, end), until, activity })
 }
 
@@ -65,7 +70,9 @@ pub fn Timeline.record(edit self, from: Moment, until: Moment, take activity: Ac
 fn Timeline.extend(edit self, take span: Span) {
   proved require span.from <= span.until and (@end() else span.from) == span.from
 
-  if @spans.last() is some(last) and last.activity == span.activity and span.activity is not :gap {
+  if @spans.last() is some(last)
+      and last.activity == span.activity
+      and span.activity is not :gap(_) {
     @spans[@spans.size - 1].until = span.until
   } else {
     @spans.push(span)

@@ -23,7 +23,7 @@ test "a hole becomes a gap, and a run of like work becomes one span" {
   ])
   expect timeline.spans == [
     span_of(0m, 2m, :translating("a")),
-    span_of(2m, 30m, :gap),
+    span_of(2m, 30m, :gap(none)),
     span_of(30m, 31m, :translating("a")),
   ]
 }

@@ -1,0 +1,38 @@
+// What the user has said about gaps. An answer is tied to a stretch of time and not to lines of the
+// log, so it stands however the log changes.
+import json { Json }
+
+pub type Answer = research(job: Text) | other_client | rest
+pub Answer is Json { rest as "break" }
+
+pub data Assignment is Json { from: Moment, until: Moment, answer: Answer } where from < until
+
+pub type Answers { pub readonly gaps: List<Assignment> = [] }
+pub Answers is Json { is_saved = true }
+
+pub fn Answers.new() -> Answers { Answers {} }
+
+spec fn says(gaps: [Assignment], at: Moment, answer: Answer) -> Bool {
+  any gap in gaps { gap.from <= at < gap.until and gap.answer == answer }
+}
+
+// Replaces whatever was said about this time. With none, it's left unanswered.
+pub fn Answers.set(edit self, from: Moment, until: Moment, answer: Answer?) {
+  require from < until
+
+  // This time has just the new answer, and every other moment keeps the one that it had.
+  claim every at: Moment, said: Answer {
+    says(@gaps, at, said)
+      == if from <= at < until { answer == said } else { says(old @gaps, at, said) }
+  }
+
+  earlier = @gaps
+    .filter(gap => gap.from < from)
+    .map(gap => Assignment { ..gap, until: min(gap.until, from) })
+  later = @gaps
+    .filter(gap => gap.until > until)
+    .map(gap => Assignment { ..gap, from: max(gap.from, until) })
+  @gaps = earlier
+  if answer is some(given) { @gaps.push(Assignment { from, until, answer: given }) }
+  @gaps.append(later)
+}

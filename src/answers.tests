@@ -1,0 +1,27 @@
+import ./samples { monday }
+
+fn Answers.in_minutes(self) -> List<(Int, Int, Answer)> {
+  @gaps.map(gap => ((gap.from - monday) / 1m, (gap.until - monday) / 1m, gap.answer))
+}
+
+test "a new answer replaces just the time that it covers" {
+  var answers = Answers.new()
+  answers.set(monday, monday + 60m, :rest)
+  answers.set(monday + 20m, monday + 30m, :research("a"))
+  expect answers.in_minutes() == [(0, 20, :rest), (20, 30, :research("a")), (30, 60, :rest)]
+  answers.set(monday, monday + 30m, none)
+  expect answers.in_minutes() == [(30, 60, :rest)]
+}
+
+test "answers read back to the microsecond" {
+  var answers = Answers.new()
+  answers.set(monday + 1us, monday + 1h, each(:rest, :other_client, :research("café \"menu\"")))
+  expect json.decode_saved<Answers>(json.encode(answers)) == answers
+}
+
+test "a gap that ends before it begins is refused" {
+  saved =
+    `{"gaps":[{"from":"2027-01-04T10:00:00Z","until":"2027-01-04T11:00:00Z","answer":"break"}]}`
+  expect json.decode_saved<Answers>(saved).in_minutes() == [(60, 120, :rest)]
+  expect json.try_decode<Answers>(saved.replace("T11", "T09")) is none
+}
