@@ -1,8 +1,10 @@
 // What the screen works from, and what the keys do to it.
 import zone { Zone }
+import ./answers { Answer }
 import ./books { Books, MaxPause }
 import ./desk { Desk }
 import ./diary { Entry, Gap }
+import ./wording
 
 pub type Page = jobs | sessions | problems
 
@@ -18,6 +20,9 @@ pub data App {
   // The highlighted session or gap. It's counted from the oldest, so that it stays put as rows are
   // added above it. Until the user moves, it's the newest.
   selected_entry: Size? = none,
+  // Each gap that has been answered in this run, as it was before.
+  undo_history: List<Gap> = [],
+  notice: Text = "",
 }
 
 // Catches up with the files and the clock.
@@ -29,7 +34,9 @@ pub fn App.refresh(edit self, folder: Path) {
   has_expired = now < @now or (@books.expires is some(expiry) and now >= expiry)
   @now = now
   if has_changed or has_expired {
-    @books = Frozen.of(Books.of(@desk.shelf.jobs, @desk.log.confirmations, [], @max_pause, now))
+    @books = Frozen.of(
+      Books.of(@desk.shelf.jobs, @desk.log.confirmations, @desk.answers.gaps, @max_pause, now)
+    )
   }
 }
 
@@ -53,3 +60,39 @@ pub fn App.entry_row(self) -> Size {
 }
 
 pub fn App.select_entry(edit self, row: Size) { @selected_entry = @entry_count() - 1 - row }
+
+// The newest is first.
+pub fn App.gaps_to_ask(self) -> List<Gap> {
+  var gaps = diary.unanswered(@books.diary, @now)
+  if @open_gap() is some(gap) { gaps.insert(0, gap) }
+  gaps
+}
+
+// The gap that a key would answer. Any gap can be picked from the list, even to change its answer.
+pub fn App.gap_in_question(self) -> Gap? {
+  if @page is not :sessions { return @gaps_to_ask().first() }
+  if @entry_count() > 0 and @entry(@entry_row()) is :gap(gap) { gap } else { none }
+}
+
+pub fn App.answer(edit self, folder: Path, gap: Gap, answer: Answer) {
+  if @save(folder, gap, answer) { @undo_history.push(gap) }
+}
+
+pub fn App.can_undo(self) -> Bool { not @undo_history.is_empty() }
+
+pub fn App.undo(edit self, folder: Path) {
+  gap = @undo_history.last() else return
+  if @save(folder, gap, gap.answer) { _ = @undo_history.pop() }
+}
+
+// Tells the user how it went, and returns whether the answer is on the disk.
+fn App.save(edit self, folder: Path, gap: Gap, answer: Answer?) -> Bool {
+  @desk.save_answer(folder, gap.from, gap.until, answer) catch e {
+    @notice = "Not saved: {e.message}"
+    return false
+  }
+
+  @refresh(folder)
+  @notice = "Saved: {wording.period(@zone, gap.from, gap.until)}, {wording.answer(answer)}"
+  true
+}

@@ -34,7 +34,6 @@ pub data Books {
   accounts: List<Account> = [],
   timeline: Timeline = Timeline.new(),
   diary: List<Entry> = [],
-  last_job: Text? = none,
   problems: List<Text> = [],
   // When the first entry that's dated in the future comes due, and these books go out of date.
   expires: Moment? = none,
@@ -63,7 +62,6 @@ pub fn Books.of(
     accounts: replay.accounts(),
     problems: replay.problems(),
     diary: diary.entries(replay.timeline.spans),
-    last_job: confirmations[..past].last().map(last => Text(last.job)),
     timeline: replay.timeline,
     expires: early_times.min(),
   }

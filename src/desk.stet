@@ -1,6 +1,8 @@
 // The translator's folder, and what was last read from it.
 import io
+import json
 import system { Stat }
+import ./answers { Answer, Answers }
 import ./job { Invalid, Job }
 import ./work_log { WorkLog }
 
@@ -11,9 +13,11 @@ pub data Shelf { jobs: List<Job> = [], problems: List<Text> = [] }
 pub type Desk {
   pub readonly shelf: Frozen<Shelf> = Frozen.of(Shelf {}),
   pub readonly log: Frozen<WorkLog> = Frozen.of(WorkLog {}),
+  pub readonly answers: Frozen<Answers> = Frozen.of(Answers.new()),
   // How the files looked just before they were read, or none if they have to be read again.
   jobs_seen: List<io.Entry>? = none,
   log_seen: Stat? = none,
+  answers_seen: Stat? = none,
   // What the last refresh couldn't read. The earlier contents stay in use meanwhile.
   failures: List<Text> = [],
 }
@@ -23,16 +27,23 @@ pub fn Desk.new() -> Desk { Desk {} }
 // Reads whatever has changed, and returns whether anything had.
 pub fn Desk.refresh(edit self, folder: Path) -> Bool {
   @failures.clear()
-  has_new_jobs = @refresh_jobs("{folder}/jobs") catch e { @note_failure(e) }
-  has_new_log = @refresh_log("{folder}/confirmed.log") catch e { @note_failure(e) }
-  has_new_jobs or has_new_log
+  has_new_jobs = @refresh_jobs("{folder}/jobs") catch e { @note_failure("{e.unquoted()}") }
+  has_new_log = @refresh_log("{folder}/confirmed.log") catch e { @note_failure("{e.unquoted()}") }
+  has_new_answers = @refresh_answers("{folder}/gaps.json") catch e {
+    match e {
+      io.Error(error) => @note_failure("{error.unquoted()}")
+      Unusable(unusable) => @note_failure(unusable.message)
+    }
+  }
+
+  has_new_jobs or has_new_log or has_new_answers
 }
 
 pub fn Desk.problems(self) -> List<Text> { @failures + @shelf.problems + @log.problems }
 
 // Returns false, since nothing new was read.
-fn Desk.note_failure(edit self, failure: io.Error) -> Bool {
-  @failures.push("{failure.unquoted()}")
+fn Desk.note_failure(edit self, take message: Text) -> Bool {
+  @failures.push(message)
   false
 }
 
@@ -77,4 +88,35 @@ fn Desk.refresh_log(edit self, path: Path) -> Bool {
   @log = Frozen.of(if stat is none { WorkLog {} } else { WorkLog.parse(io.read(path)) })
   @log_seen = stat
   true
+}
+
+// Why gaps.json can't be read or saved.
+pub data Unusable { message: Text }
+
+fn parse_answers(saved: [u8]) -> Answers {
+  json.decode_saved<Answers>(saved) catch e { fail Unusable { message: "gaps.json: {e}" } }
+}
+
+fn Desk.refresh_answers(edit self, path: Path) -> Bool {
+  stat = io.stat(path)
+  if stat == @answers_seen { return false }
+
+  @answers = Frozen.of(if stat is none { Answers.new() } else { parse_answers(io.read(path)) })
+  @answers_seen = stat
+  true
+}
+
+// Changes what the file holds now, since another meter may be using it too. A file that can't be
+// read is left as it is. The next refresh picks up the change.
+pub fn Desk.save_answer(edit self, folder: Path, from: Moment, until: Moment, answer: Answer?) {
+  io.update("{folder}/gaps.json", wait: 2s, saved => {
+    var answers = if saved is some(contents) { parse_answers(contents) } else { Answers.new() }
+    answers.set(from, until, answer)
+    json.encode(answers).into_bytes()
+  }) catch io.Error(error) {
+    fail Unusable { message: "{error.unquoted()}" }
+  }
+
+  // Two quick saves can leave files with the same size, time and inode.
+  @answers_seen = none
 }

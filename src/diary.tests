@@ -22,3 +22,10 @@ test "a silence becomes a gap while it's still going on" {
   expect open_gap(diary, 15m, monday + 16m) is some(gap) and minutes(:gap(gap)) == (0, 16)
   expect open_gap([], 15m, monday) is none
 }
+
+test "gaps are asked about for a week, newest first, and know the jobs on each side" {
+  diary = diary_of([(0m, "a", "f1"), (62m, "a", "f2"), (63m, "b", "f1"), (122m, "a", "f3")])
+  expect unanswered(diary, monday + 169h).map(gap => (gap.job_before, gap.job_after))
+    == [("b", "a"), ("a", "a")]
+  expect unanswered(diary, monday + 169h + 1s).map(gap => minutes(:gap(gap))) == [(63, 120)]
+}

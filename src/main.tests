@@ -2,8 +2,8 @@
 import time
 import extra/tui
 import server/scenarios {
-  HostProcess, becomes_true, checkpoint, read_file, remove_file, run_command, start_command, wait,
-  write_file,
+  HostProcess, becomes_true, checkpoint, power_loss, read_file, remove_file, run_command,
+  set_disk_fault, start_command, wait, write_file,
 }
 
 const sentences = "sentence,words,match\n1,10,0\n2,10,0\n3,10,80\n4,20,0\n"
@@ -128,7 +128,7 @@ test "the clock starts and stops by itself, and s lists the sessions" with scena
     expect_shown(meter, "Silent for 20m")
     meter.type_text("s")
     expect_shown(meter, "5m lease 5m")
-    expect_shown(meter, "20m gap")
+    expect_shown(meter, "20m unassigned")
   })
 }
 
@@ -140,5 +140,96 @@ test "p lists every problem" with scenarios {
     expect_shown(meter, "(1 of 2) line 1 of the log isn't like")
     meter.type_text("p")
     expect_shown(meter, "the log names menu")
+  })
+}
+
+// The lease has had 4 minutes of work, with a gap of 56 minutes in the middle.
+fn with_a_gap(scene: fn()) {
+  at_desk(() => {
+    confirm("lease 1", ago: 58m)
+    confirm("lease 2")
+    scene()
+  })
+}
+
+fn press(meter: HostProcess, keys: Str, expected: Str) {
+  meter.type_text(keys)
+  expect_shown(meter, expected)
+}
+
+test "a key assigns a gap, u takes that back, and an answer survives a power cut" with scenarios {
+  with_a_gap(() => {
+    meter = start_meter()
+    expect_shown(meter, "(56m)?")
+    press(meter, "r", "1h 00m 2.00 EUR 2.00 EUR")
+    expect not screen(meter).contains("What was")
+    press(meter, "u", "4m 2.00 EUR 30.00 EUR")
+    press(meter, "c", ", another client")
+    expect_shown(meter, "4m 2.00 EUR 30.00 EUR")
+
+    power_loss()
+    press(start_meter(), "s", "56m another client")
+  })
+}
+
+test "a gap between two jobs can be research for either" with scenarios {
+  at_desk(() => {
+    confirm("lease 1", ago: 1h)
+    confirm("menu 1")
+    meter = start_meter()
+    expect_shown(meter, "r research for menu R research for lease c another client b break")
+    press(meter, "R", "1h 02m 1.00 EUR")
+  })
+}
+
+test "a silence can be answered in parts as it goes on, and changed from the list" with scenarios {
+  at_desk(() => {
+    confirm("lease 1", ago: 30m)
+    meter = start_meter()
+    press(meter, "r", "32m 1.00 EUR")
+    wait(20m)
+    press(meter, "b", ", break")
+    press(meter, "s\x1b[Bc", "30m another client")
+    expect_shown(meter, "20m break")
+    press(meter, "u", "30m research for lease")
+  })
+}
+
+test "an answer that can't be saved is asked for again" with scenarios {
+  with_a_gap(() => {
+    meter = start_meter()
+    set_disk_fault(:full)
+    press(meter, "r", "Not saved")
+    expect_shown(meter, "4m 2.00 EUR 30.00 EUR")
+    set_disk_fault(:ok)
+    press(meter, "r", "1h 00m 2.00 EUR")
+  })
+}
+
+test "a damaged gaps.json is reported and left alone" with scenarios {
+  with_a_gap(() => {
+    write_file("desk/gaps.json", `{"gaps": [`)
+    meter = start_meter()
+    expect_shown(meter, "! gaps.json")
+    press(meter, "b", "Not saved")
+    expect read_file("desk/gaps.json") == `{"gaps": [`
+  })
+}
+
+test "two meters that answer at the same time keep both answers" with scenarios {
+  with_a_gap(() => {
+    confirm("lease 3", ago: 100m)
+    (first, second) = (start_meter(), start_meter())
+    expect_shown(first, "(56m)?")
+    press(second, "s\x1b[B\x1b[B\x1b[B", "(40m)?")
+
+    set_disk_fault(:slow(100ms))
+    first.type_text("b")
+    second.type_text("c")
+    first.type_text("s")
+    for meter in [first, second] {
+      expect_shown(meter, "56m break")
+      expect_shown(meter, "40m another client")
+    }
   })
 }

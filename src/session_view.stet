@@ -37,12 +37,17 @@ fn cell(app: App, entry: Entry, column: Size) {
     else => went_to(entry)
   }
 
-  ui.label(text, style: Style { dim: entry is :gap(_) }, align: columns[column].align)
+  style = match entry {
+    :session(_) => Style {}
+    :gap(gap) => if gap.answer is none { Style { color: :yellow } } else { Style { dim: true } }
+  }
+
+  ui.label(text, style: style, align: columns[column].align)
 }
 
 fn went_to(entry: Entry) -> Text {
   match entry {
     :session(session) => session.jobs.map((job, time) => "{job} {wording.length(time)}").join(", ")
-    :gap(_) => "gap"
+    :gap(gap) => wording.answer(gap.answer)
   }
 }

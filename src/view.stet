@@ -2,6 +2,7 @@
 import extra/term_ui as ui
 import extra/tui { Style }
 import ./app { App, Page }
+import ./gap_view
 import ./job_view
 import ./session_view
 import ./wording
@@ -22,6 +23,7 @@ pub fn show(edit app: App, folder: Path) {
     :problems => problem_page(problems)
   }
 
+  gap_view.show(edit app, folder)
   if app.page is not :problems and problems.first() is some(first) {
     count = if problems.size > 1 { "(1 of {problems.size}) " } else { "" }
     ui.label("! {count}{first}", style: Style { color: :red })
@@ -42,10 +44,10 @@ fn status(app: App) {
   if app.open_gap() is some(gap) {
     silence = wording.length(gap.until - gap.from)
     ui.label("○ Silent for {silence}", style: Style { color: :yellow, bold: true }, width: :fill)
-  } else if app.books.diary.last() is some(:session(session)) and app.books.last_job is some(job) {
+  } else if app.books.diary.last() is some(:session(session)) {
     running = wording.stopwatch(app.now - session.from)
     ui.label(
-      "● {running} in this session, on {job}",
+      "● {running} in this session, on {session.last_job}",
       style: Style { color: :green, bold: true },
       width: :fill,
     )

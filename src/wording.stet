@@ -1,5 +1,6 @@
 // How amounts and times are written on the screen.
 import zone { Zone }
+import ./answers { Answer }
 import ./job { Money }
 
 type Cents = Decimal(2)
@@ -43,4 +44,13 @@ test "a period names its second day only if that's another one where the user is
   from = Moment.epoch()
   expect period(tokyo, from, from + 14h) == "Thu 1 Jan 09:00 - 23:00"
   expect period(tokyo, from, from + 15h) == "Thu 1 Jan 09:00 - Fri 2 Jan 00:00"
+}
+
+pub fn answer(said: Answer?) -> Text {
+  match said {
+    some(:research(job)) => "research for {job}"
+    some(:other_client) => "another client"
+    some(:rest) => "break"
+    none => "unassigned"
+  }
 }

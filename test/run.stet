@@ -32,8 +32,10 @@ fn main() {
   terminal = Exec.stream(child, :input) else panic("it has no terminal")
   var screen = tui.Pane.new(80, 24, 0)
   wait_for(terminal, edit screen, "0/2")
-  io.append_lines("desk/confirmed.log", "{Clock.now()} lease 2\n")
-  wait_for(terminal, edit screen, "2.00 EUR")
+  io.append_lines("desk/confirmed.log", "{Clock.now() - 56m} lease 2\n")
+  wait_for(terminal, edit screen, "30.00 EUR")
+  terminal.add("r".bytes)
+  wait_for(terminal, edit screen, "1h 00m")
   terminal.add("q".bytes)
 
   // Read to the end, since it can't end while the terminal's buffer is full.
