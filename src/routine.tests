@@ -1,0 +1,80 @@
+import ./samples { monday }
+
+const monday_to_friday = [true, true, true, true, true, false, false]
+
+// Each day is its number of days after `monday`, and how long it was worked from 09:00.
+fn spans_of(days: [(Int, Duration)]) -> List<Span> {
+  days.map(((day, worked)) => {
+    from = monday + 24h * day
+    Span { from, until: from + worked, activity: :translating("a") }
+  })
+}
+
+fn learned(days: [(Int, Duration)], now: Moment) -> Routine {
+  Routine.learn(spans_of(days), Zone.new_utc(), now)
+}
+
+test "with too little to go on, it's five hours from Monday to Friday" {
+  routine = learned([(0, 1h), (1, 1h), (2, 14m), (3, 1h)], monday + 24h * 3 + 1h)
+  expect routine.is_guess and routine.weekdays == monday_to_friday and routine.left_today == 4h
+}
+
+test "the usual day is the middle one of the last twenty" {
+  expect learned([(0, 9h), (1, 20m), (2, 3h)], monday + 24h * 3).day == 3h
+  days = List.filled_by(60, day => (day, 1h + 1m * day))
+  expect learned(days, monday + 24h * 200).day == 1h + 50m
+}
+
+test "the working week is learned, and one odd day doesn't change it" {
+  sunday_to_tuesday = [-1, 0, 1, 6, 7, 8, 11, 13, 14, 15].map(day => (day, 2h))
+  expect learned(sunday_to_tuesday, monday + 24h * 16).weekdays
+    == [true, true, false, false, false, false, true]
+}
+
+test "today has what's left of a usual day, until midnight, and none on a day off" {
+  expect learned([(0, 6h)], monday + 6h).left_today == 0s
+  expect learned([], monday + 14h).left_today == 1h
+  expect learned([], monday + 24h * 5).left_today == 0s
+  expect learned([(5, 1h)], monday + 24h * 5 + 1h).left_today == 4h
+}
+
+test "work across midnight is shared between the user's own days" {
+  auckland = zone.parse_posix("NZDT-13") else panic("that's a zone")
+  routine = Routine.learn(spans_of([(0, 3h)]), auckland, monday + 3h)
+  expect "{routine.today}" == "2027-01-05" and routine.left_today == 4h
+}
+
+test "research and reworking don't count as getting on" {
+  span = Span {
+    from: monday,
+    until: monday + 1h,
+    activity: each(:reworking("a"), :gap(:research("a"))),
+  }
+
+  expect Routine.learn([span], Zone.new_utc(), monday + 1h).left_today == 5h
+}
+
+test "a weekend is skipped, and endless work has no day" {
+  friday = learned([], monday + 24h * 4)
+  expect [5h, 5h + 1s, 10h, 31h].map(work => friday.finishing_day(work)?.day) == [8, 11, 11, 18]
+  expect friday.finishing_day(24h * 3_000_000) is none
+}
+
+test "the finishing day is the one that's reached by going a day at a time" (
+  pattern: [Bool; 7],
+  start: u8,
+  hours: u8,
+) {
+  var weekdays = pattern
+  if not weekdays.has(true) { weekdays[6] = true }
+  today = time.date(monday + 24h * Int(start))
+
+  var date = today, left = Int(hours) - 1
+  while left > 0 {
+    date = date.plus_days(1) else panic("it's within a few years")
+    if weekdays[date.weekday() - 1] { left -= 3 }
+  }
+
+  routine = Routine { day: 3h, is_guess: false, weekdays, today, left_today: 1h }
+  expect routine.finishing_day(1h * Int(hours)) == date
+}
