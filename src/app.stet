@@ -1,9 +1,11 @@
 // What the screen works from, and what the keys do to it.
+import time { Date }
 import zone { Zone }
 import ./answers { Answer }
 import ./books { Books, MaxPause }
 import ./desk { Desk }
 import ./diary { Entry, Gap }
+import ./routine { Routine }
 import ./wording
 
 pub type Page = jobs | sessions | problems
@@ -15,14 +17,21 @@ pub data App {
   now: Moment,
   desk: Desk = Desk.new(),
   books: Frozen<Books> = Frozen.of(Books {}),
+  routine: Routine,
+  finishing_days: List<Date?> = [],  // for each of the books' accounts
   page: Page = :jobs,
-  selected_job: Size = 0,
+  // Until the user moves, the job that was last worked on is highlighted.
+  selected_job: Text? = none,
   // The highlighted session or gap. It's counted from the oldest, so that it stays put as rows are
   // added above it. Until the user moves, it's the newest.
   selected_entry: Size? = none,
   // Each gap that has been answered in this run, as it was before.
   undo_history: List<Gap> = [],
   notice: Text = "",
+}
+
+pub fn App.new(max_pause: MaxPause, take local: Zone, now: Moment) -> App {
+  App { max_pause, routine: Routine.learn([], local, now), zone: Frozen.of(local), now }
 }
 
 // Catches up with the files and the clock.
@@ -38,7 +47,17 @@ pub fn App.refresh(edit self, folder: Path) {
       Books.of(@desk.shelf.jobs, @desk.log.confirmations, @desk.answers.gaps, @max_pause, now)
     )
   }
+
+  @routine = Routine.learn(@books.timeline.spans, @zone, now)
+  @finishing_days = @routine.finishing_days(@books.accounts.map(account => account.time_left))
 }
+
+pub fn App.job_row(self) -> Size {
+  name = @selected_job else @books.diary.last()?.latest_job()
+  @books.accounts.find_where(account => account.name == name) else 0
+}
+
+pub fn App.select_job(edit self, row: Size) { @selected_job = @books.accounts[row].name }
 
 pub fn App.problems(self) -> List<Text> { @desk.problems() + @books.problems }
 

@@ -1,5 +1,6 @@
 // Replays the log against the jobs. Everything on the screen is worked out afresh from the files,
 // so a corrected rate or a late line gives the same figures as if it had always been there.
+import arrays
 import ./answers { Assignment }
 import ./diary { Entry }
 import ./job { Job, Kind, Money, Terms }
@@ -9,7 +10,7 @@ import ./timeline { Activity, Timeline }
 import ./work_log { Confirmation }
 
 // The longest wait for a sentence that still counts as work. Anything longer is a gap.
-pub type MaxPause = Duration where it >= 1s, "has to be at least 1s"
+pub type MaxPause = Duration where 1s <= it <= 12h, "has to be from 1s to 12h"
 
 // Where one job stands.
 pub data Account {
@@ -18,9 +19,36 @@ pub data Account {
   fee: Money,
   earned: Money,
   worked: Duration,
-  sentences: Int,
+  last_confirmed: Moment?,
+  words: Int,
   sentences_left: Int,
-  paces: List<Pace>,  // for each Kind
+  time_left: Duration,
+  // These have an item for each Kind.
+  words_left: [Int; 3],
+  paces: [Pace; 3],
+}
+
+pub fn Account.is_finished(self) -> Bool { @sentences_left == 0 }
+
+// This goes by words, and says 100 only when every sentence is done.
+pub fn Account.percent_done(self) -> Int {
+  if @is_finished() { return 100 }
+  if @words == 0 { 0 } else { min((@words - @words_left.sum()) * 100 / @words, 99) }
+}
+
+// What the job will have paid per hour, if the rest goes as expected.
+pub fn Account.final_per_hour(self) -> Money? { per_hour(@fee, @worked + @time_left) }
+
+// The order in which the jobs are taken to be done: the one that's due first, and among equals the
+// one that was touched last. Finished jobs come after the rest.
+fn Account.place_in_queue(self) -> (Bool, Int, Duration) {
+  due = if @terms.due is some(date) and not @is_finished() {
+    date.day_number()
+  } else {
+    Int.max_value()
+  }
+
+  (@is_finished(), due, Moment.epoch() - (@last_confirmed else Moment.epoch()))
 }
 
 pub fn Account.per_hour(self) -> Money? { per_hour(@earned, @worked) }
@@ -31,7 +59,7 @@ fn per_hour(amount: Money, time: Duration) -> Money? {
 }
 
 pub data Books {
-  accounts: List<Account> = [],
+  accounts: List<Account> = [],  // in the order that they'll be done
   timeline: Timeline = Timeline.new(),
   diary: List<Entry> = [],
   problems: List<Text> = [],
@@ -59,7 +87,7 @@ pub fn Books.of(
   early_times = assignments.map(each => each.until).filter(until => until > now)
 
   var books = Books {
-    accounts: replay.accounts(),
+    accounts: replay.accounts().sorted_by(account => account.place_in_queue()),
     problems: replay.problems(),
     diary: diary.entries(replay.timeline.spans),
     timeline: replay.timeline,
@@ -88,7 +116,12 @@ fn work_began(previous: Moment?, at: Moment, usual: Duration, max_pause: MaxPaus
   if previous is some(end) and at - end <= max_pause { end } else { at - min(usual, max_pause) }
 }
 
-type Tally { job: read Job, progress: Progress, speeds: Speeds = Speeds.new() }
+type Tally {
+  job: read Job,
+  progress: Progress,
+  speeds: Speeds = Speeds.new(),
+  last_confirmed: Moment? = none,
+}
 
 type Replay {
   max_pause: MaxPause,
@@ -138,6 +171,7 @@ fn Replay.confirm(edit self, confirmation: Confirmation) {
   edit tally = @tallies.get(name) else return @confirm_unknown(confirmation)
   sentence = tally.job.sentences.get(id) else return @confirm_unknown(confirmation)
 
+  tally.last_confirmed = at
   is_first = tally.progress.confirm(id)
   kind = if is_first { sentence.kind } else { :revision }
   usual = speeds.pace(kind, tally.speeds, @speeds).time_for(sentence.words)
@@ -161,15 +195,21 @@ fn Replay.confirm_unknown(edit self, confirmation: Confirmation) {
 
 fn Replay.accounts(self) -> List<Account> {
   time_by_job = @timeline.time_by_job()
-  @tallies.map((name, tally) => Account {
-    name,
-    terms: tally.job.terms,
-    fee: tally.progress.fee,
-    earned: tally.progress.earned,
-    worked: time_by_job.get(name) else 0s,
-    sentences: tally.job.sentences.size,
-    sentences_left: tally.progress.left.size,
-    paces: Kind.all.map(kind => speeds.pace(kind, tally.speeds, @speeds)),
+  @tallies.map((name, tally) => {
+    paces = arrays.map(Kind.all, kind => speeds.pace(kind, tally.speeds, @speeds))
+    Account {
+      name,
+      terms: tally.job.terms,
+      fee: tally.progress.fee,
+      earned: tally.progress.earned,
+      worked: time_by_job.get(name) else 0s,
+      last_confirmed: tally.last_confirmed,
+      words: tally.job.words,
+      sentences_left: tally.progress.left.size,
+      time_left: tally.progress.time_left(paces),
+      words_left: arrays.map(Kind.all, kind => tally.progress.words_left(kind)),
+      paces,
+    }
   })
 }
 

@@ -11,6 +11,10 @@ fn books_of(lines: [(Duration, Str, Str)], said: [(Duration, Duration, Answer)] 
   Books.of([sample_job("a"), sample_job("b")], log_of(lines), gaps, 15m, monday + 100h)
 }
 
+fn Books.time_on_a_and_b(self) -> (Duration, Duration) {
+  (@account("a").worked, @account("b").worked)
+}
+
 fn Books.account(self, name: Str) -> Account {
   @accounts.first_where(account => account.name == name) else panic("there's no such job")
 }
@@ -81,9 +85,9 @@ test "a second confirmation teaches the speed of revision, and a session's first
 test "only research charges a gap to a job" {
   lines = [(0m, "a", "f1"), (62m, "b", "f1")]
   researched = books_of(lines, [(0m, 60m, :research("b"))])
-  expect researched.accounts.map(account => account.worked) == [2m, 62m]
+  expect researched.time_on_a_and_b() == (2m, 62m)
   away = books_of(lines, [(0m, 60m, each(:rest, :other_client))])
-  expect away.accounts.map(account => account.worked) == [2m, 2m]
+  expect away.time_on_a_and_b() == (2m, 2m)
 }
 
 test "an answer that's given during a silence covers it only up to then" {
@@ -95,10 +99,28 @@ test "an answer that's given during a silence covers it only up to then" {
 
 test "a line that arrives late takes its time out of an answered gap, and the rest stands" {
   books = books_of([(0m, "a", "f1"), (30m, "b", "f1")], [(0m, 60m, :research("a"))])
-  expect books.accounts.map(account => account.worked) == [2m + 58m, 2m]
+  expect books.time_on_a_and_b() == (2m + 58m, 2m)
 }
 
 test "an answer from the future waits for its time" {
   books = books_of([(0m, "a", "f1")], [(0m, 101h, :research("a"))])
   expect books.account("a").worked == 2m and books.expires == monday + 101h
+}
+
+test "what's left is estimated by kind, and confirming again doesn't shrink it" {
+  account = books_of([(0m, "a", "f1"), (1m, "a", "f1"), (2m, "a", "r1")]).account("a")
+  expect account.words_left == [290, 300, 290] and account.percent_done() == 2
+  expect account.time_left == 29 * 2m + 30 * 1m + 29 * 30s
+}
+
+test "jobs queue by their deadlines, then by which was touched last, and finished ones go last" {
+  jobs = [
+    Job.parse("empty", `{"rate": 1, "due": "2026-01-01"}`, "sentence,words,match\n"),
+    sample_job("idle"),
+    sample_job("later", "2027-02-01"),
+    sample_job("sooner", "2027-01-20"),
+    sample_job("touched"),
+  ]
+  books = Books.of(jobs, log_of([(0m, "touched", "f1")]), [], 15m, monday)
+  expect books.accounts.map(each => each.name) == ["sooner", "later", "touched", "idle", "empty"]
 }

@@ -30,7 +30,7 @@ pub fn Entry.until(self) -> Moment {
   }
 }
 
-fn Entry.latest_job(self) -> Text? {
+pub fn Entry.latest_job(self) -> Text? {
   match self {
     :session(session) => session.last_job
     :gap(gap) => gap.job_before

@@ -44,6 +44,7 @@ pub type Job {
   pub readonly terms: Terms,
   pub readonly sentences: Map<Text, Sentence>,
   pub readonly fee: Money,
+  pub readonly words: Int = 0,
 }
   claim @fee == @sentences.values().sum(sentence => sentence.fee)
   claim every _, sentence in @sentences { sentence.fee >= 0 }
@@ -86,6 +87,7 @@ fn Job.add(edit self, row: Row) {
 
   fee = @terms.fee_for(row.words, row.similarity)
   @fee = @fee.checked_add(fee) else fail Invalid { message: "{@name}.csv: the fee is too large" }
+  @words += row.words
   @sentences[id] = Sentence { kind: kind_of(row.similarity), words: row.words, fee }
 }
 

@@ -41,7 +41,7 @@ fn main() -> u8 {
   _ = io.list_names(folder) catch e { return io.report(2, "meter: {e}") }
 
   local = zone.local(system.time_zone()) catch e { return io.report(2, "meter: {e}") }
-  var app = App { max_pause: options.pause, zone: Frozen.of(local), now: Clock.now() }
+  var app = App.new(options.pause, local, Clock.now())
   app.refresh(folder)
   ending = run_on_screen(edit app, folder) catch e {
     return io.report(1, "meter: can't use the terminal: {e}")

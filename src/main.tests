@@ -110,7 +110,7 @@ test "--pause says how long a wait still counts as work" with scenarios {
     confirm("lease 2", ago: 2m)
     expect_shown(start_meter(), "4m 2.00 EUR 30.00 EUR")
     expect_shown(start_command("desk --pause 20m", has_terminal: true), "20m 2.00 EUR 6.00 EUR")
-    expect run_command("desk --pause 0s").stderr.contains("at least 1s")
+    expect run_command("desk --pause 0s").stderr.contains("from 1s to 12h")
   })
 }
 
@@ -231,5 +231,24 @@ test "two meters that answer at the same time keep both answers" with scenarios 
       expect_shown(meter, "56m break")
       expect_shown(meter, "40m another client")
     }
+  })
+}
+
+test "a job shows what's left of each kind, and whether it will be late" with scenarios {
+  at_desk(() => {
+    write_file("desk/jobs/menu.json", `{"rate": 0.2, "due": "1999-12-31"}`)
+    write_file("desk/jobs/menu.csv", "sentence,words,match\n1,600,100\n")
+    confirm("lease 1")
+    meter = start_meter()
+    expect_shown(meter, "Fresh text 30 6m 300 a guess")
+    expect_shown(meter, "Near matches 10 1m 600 a guess")
+    expect_shown(meter, "pays 5.00 EUR, which should come to 33.33 EUR an hour")
+    expect screen(meter).count(", late") == 1
+
+    press(meter, "\x1b[A", "menu, due 31 Dec 1999")
+    expect_shown(meter, "Revision 600 30m 1,200 a guess")
+    confirm("menu 1")
+    expect_shown(meter, "menu 100%")
+    expect not screen(meter).contains(", late")
   })
 }

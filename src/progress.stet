@@ -1,5 +1,6 @@
 // How much of a job is done, and what that has earned.
-import ./job { Job, Money, Sentence }
+import ./job { Job, Kind, Money, Sentence }
+import ./speeds { Pace }
 
 // `left` has the sentences that have never been confirmed, and `fee` is what the whole job pays.
 pub type Progress {
@@ -29,6 +30,21 @@ pub fn Progress.confirm(edit self, id: Str) -> Bool {
   sentence = @left.swap_remove(id) else return false
   @earned += sentence.fee
   true
+}
+
+pub fn Progress.words_left(self, kind: Kind) -> Int {
+  @left.values().sum(sentence => if sentence.kind == kind { sentence.words } else { 0 })
+}
+
+// `paces` has one for each Kind.
+pub fn Progress.time_left(self, paces: [Pace; 3]) -> Duration {
+  // Each sentence that's left counts at the speed of its own kind. A Duration ends at 36,000 years.
+  spec exact = @left.values().sum(each => paces[Int(each.kind)].per_word.micros() * each.words)
+  claim result.micros() == min(exact, 1 << 60)
+
+  var total = 0s
+  for sentence in @left.values() { total += paces[Int(sentence.kind)].time_for(sentence.words) }
+  total
 }
 
 test "only a sentence's first confirmation earns its fee" {

@@ -93,3 +93,15 @@ pub fn Routine.finishing_day(self, work: Duration) -> Date? {
 
   date
 }
+
+// Returns a day for each piece of work, when they're done one after another. No hour is promised to
+// two of them.
+pub fn Routine.finishing_days(self, queue: [Duration]) -> List<Date?> {
+  var days = List<Date?>(), total = 0s
+  for work in queue {
+    total += work
+    days.push(@finishing_day(total))
+  }
+
+  days
+}

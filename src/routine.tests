@@ -78,3 +78,7 @@ test "the finishing day is the one that's reached by going a day at a time" (
   routine = Routine { day: 3h, is_guess: false, weekdays, today, left_today: 1h }
   expect routine.finishing_day(1h * Int(hours)) == date
 }
+
+test "each job waits for those before it" {
+  expect learned([], monday).finishing_days([4h, 4h, 4h]).map(date => date?.day) == [4, 5, 6]
+}

@@ -38,7 +38,7 @@ fn Speeds.per_word(self, kind: Kind) -> Duration? {
 // Where a pace comes from.
 pub type Source = this_job | all_jobs | guess
 
-pub data Pace { per_word: Duration, source: Source }
+pub data Pace { per_word: Duration, source: Source } where per_word > 0s
 
 table guessed_words_per_hour(kind: Kind) -> Int {
   :fresh    => 300

@@ -1,4 +1,5 @@
 // How amounts and times are written on the screen.
+import time { Date }
 import zone { Zone }
 import ./answers { Answer }
 import ./job { Money }
@@ -53,4 +54,18 @@ pub fn answer(said: Answer?) -> Text {
     some(:rest) => "break"
     none => "unassigned"
   }
+}
+
+pub fn day(date: Date, today: Date) -> Text {
+  match time.days_between(today, date) {
+    0 => "today"
+    1 => "tomorrow"
+    -180..=180 => zone.format("%a %-d %b", date.start_of_day())
+    else => zone.format("%-d %b %Y", date.start_of_day())
+  }
+}
+
+test "a day that's far off has its year" {
+  days = [0, 1, 2, 400].map(count => time.date(Moment.epoch() + 24h * count))
+  expect days.map(date => day(date, days[0])) == ["today", "tomorrow", "Sat 3 Jan", "5 Feb 1971"]
 }

@@ -44,5 +44,9 @@ fn parse_line(line: [u8]) -> Confirmation? {
   job = text[time_end..job_end].trim()
   if job.is_empty() { return none }
 
-  Confirmation { at: try time.parse(text[..time_end]), job, sentence: text[job_end + 1..] }
+  // An earlier time can only be a tool's placeholder for a missing one.
+  at = try time.parse(text[..time_end])
+  if at < Moment.epoch() { return none }
+
+  Confirmation { at, job, sentence: text[job_end + 1..] }
 }

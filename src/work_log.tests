@@ -19,7 +19,13 @@ test "a line that's still being written doesn't count yet" {
 }
 
 test "a bad line is reported, and the rest still count" {
-  bad = each("lease 1", "1970-01-01T00:00:05Z  1", "1970-01-01T00:00:05 lease 1", "?")
+  bad = each(
+    "lease 1",
+    "1970-01-01T00:00:05Z  1",
+    "1970-01-01T00:00:05 lease 1",
+    "0000-01-01T00:00:00Z lease 1",
+    "?",
+  )
   log = WorkLog.parse("\n{bad}\n1970-01-01T00:00:05Z lease 1\n")
   expect log.confirmations.size == 1 and log.problems.size == 1
   expect log.problems[0].starts_with("line 2 ")

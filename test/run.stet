@@ -31,7 +31,7 @@ fn main() {
   :started(child) = exec.start("{program} desk", options) else panic("it didn't start")
   terminal = Exec.stream(child, :input) else panic("it has no terminal")
   var screen = tui.Pane.new(80, 24, 0)
-  wait_for(terminal, edit screen, "0/2")
+  wait_for(terminal, edit screen, "0%")
   io.append_lines("desk/confirmed.log", "{Clock.now() - 56m} lease 2\n")
   wait_for(terminal, edit screen, "30.00 EUR")
   terminal.add("r".bytes)
