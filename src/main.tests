@@ -252,3 +252,13 @@ test "a job shows what's left of each kind, and whether it will be late" with sc
     expect not screen(meter).contains(", late")
   })
 }
+
+test "a strip shows where today went, and leaves out the night" with scenarios {
+  with_a_gap(() => {
+    confirm("lease 3", ago: 20h)
+    meter = start_meter()
+    expect_shown(meter, "█ work 4m ? unassigned 56m\n")
+    expect_shown(meter, "08:00 ██{"?".repeat(66)}██ now")
+    press(meter, "r", "█ work 4m ▓ research 56m\n")
+  })
+}

@@ -5,6 +5,7 @@ import ./app { App, Page }
 import ./gap_view
 import ./job_view
 import ./session_view
+import ./today_view
 import ./wording
 
 // This runs again after every key or timer, so it changes the state only inside a handler.
@@ -15,6 +16,8 @@ pub fn show(edit app: App, folder: Path) {
     status(app)
     ui.label(app.zone.format("%a %-d %b %H:%M", app.now))
   })
+
+  today_view.show(app)
 
   problems = app.problems()
   match app.page {
