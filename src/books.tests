@@ -1,4 +1,4 @@
-import ./answers { Answer }
+import ./answers { Answer, Answers }
 import ./samples { log_of, monday, sample_job }
 
 fn books_of(lines: [(Duration, Str, Str)], said: [(Duration, Duration, Answer)] = []) -> Books {
@@ -123,4 +123,64 @@ test "jobs queue by their deadlines, then by which was touched last, and finishe
   ]
   books = Books.of(jobs, log_of([(0m, "touched", "f1")]), [], 15m, monday)
   expect books.accounts.map(each => each.name) == ["sooner", "later", "touched", "idle", "empty"]
+}
+
+// A slow model, which goes through the time in ticks of 30 seconds and asks whose each one is. It
+// knows only the guessed speeds, so it takes too few lines for any to be learned.
+type Tick = Int where 0 <= it < 200
+type Client = a | b
+type Id = f1 | f2 | n1 | r1
+type Line { at: Tick, job: Client, id: Id }
+type Said { from: Tick, until: Tick, research_for: Client? }
+type FewLines = List<Line> where it.size < 10
+
+table modeled_sentence(id: Id) -> (Int, Money) {
+  :f1 or :f2 => (4, 1)
+  :n1        => (2, 0.5)
+  :r1        => (1, 0.2)
+}
+
+// `lines` are in order of time.
+fn modeled_owner(tick: Int, lines: [Line], said: [Said]) -> Client? {
+  if lines.find_where(line => line.at > tick) is some(index) {
+    next = lines[index]
+    signs_of_life = lines[..index].map(line => Int(line.at)) + said.map(each => Int(each.until))
+    is_again = lines[..index].any(line => line.job == next.job and line.id == next.id)
+    var began = next.at - if is_again { 1 } else { modeled_sentence(next.id).0 }
+    if signs_of_life.filter(at => at <= next.at).max() is some(last) and next.at - last <= 30 {
+      began = last
+    }
+
+    if tick >= began { return next.job }
+  }
+
+  (try said.first_where(each => each.from <= tick < each.until)).research_for
+}
+
+test "the books agree with a model" (unsorted: FewLines, attempts: List<Said>) {
+  var said = List<Said>(), saved = Answers.new()
+  for each in attempts {
+    overlaps = said.any(other => other.from < each.until and each.from < other.until)
+    if each.from >= each.until or overlaps { continue }
+    said.push(each)
+    answer: Answer = if each.research_for is some(job) { :research(job.name) } else { :rest }
+    saved.set(monday + 30s * each.from, monday + 30s * each.until, answer)
+  }
+
+  lines = unsorted.sorted_by(line => line.at)
+  log = log_of(lines.map(line => (30s * line.at, line.job.name, line.id.name)))
+  books = Books.of([sample_job("a"), sample_job("b")], log, saved.gaps, 15m, monday + 100h)
+  for job in Client.all {
+    var worked = 0s
+    for tick in -4..200 {
+      if modeled_owner(tick, lines, said) == job { worked += 30s }
+    }
+
+    done = Id.all.filter(id => lines.any(line => line.job == job and line.id == id))
+
+    account = books.account(job.name)
+    expect account.worked == worked
+    expect account.earned == done.sum(id => modeled_sentence(id).1)
+    expect account.time_left == 30s * (30 * (4 + 2 + 1) - done.sum(id => modeled_sentence(id).0))
+  }
 }

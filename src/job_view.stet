@@ -4,6 +4,7 @@ import extra/tui { Style }
 import ./app { App }
 import ./books { Account }
 import ./job { Kind }
+import ./routine { Routine }
 import ./speeds { Source }
 import ./wording
 
@@ -16,6 +17,9 @@ table Column | title: Str | width: ui.Length | align: ui.Align {
   finish     | "Finish"   | :fit             | :left
 }
 
+// With fewer, the details would leave no room for the table.
+const rows_for_details = 13
+
 pub fn show(edit app: App) {
   if app.books.accounts.is_empty() {
     return ui.panel("Jobs", height: :fill, () => {
@@ -23,8 +27,10 @@ pub fn show(edit app: App) {
     })
   }
 
-  ui.panel("Jobs", height: :fill, padding: (1, 0), () => job_table(edit app))
-  details(app, app.books.accounts[app.job_row()])
+  ui.with_size((_, rows) => {
+    ui.panel("Jobs", height: :fill, padding: (1, 0), () => job_table(edit app))
+    if rows >= rows_for_details { details(app, app.books.accounts[app.job_row()]) }
+  })
 }
 
 fn job_table(edit app: App) {
@@ -92,13 +98,7 @@ fn details(app: App, account: Account) {
     }
 
     ui.label(outlook(account))
-    if not account.is_finished() {
-      guess = if app.routine.is_guess { " (a guess)" } else { "" }
-      usual = wording.length(app.routine.day)
-      ui.label(
-        "{wording.length(account.time_left)} to go, at {usual} a day{guess}, with the jobs above done first."
-      )
-    }
+    if not account.is_finished() { ui.label(schedule(account, app.routine)) }
   })
 }
 
@@ -116,4 +116,10 @@ fn outlook(account: Account) -> Text {
   hourly = account.final_per_hour() else return "{fee}."
   verb = if account.is_finished() { "came to" } else { "should come to" }
   "{fee}, which {verb} {wording.money(hourly, currency)} an hour."
+}
+
+fn schedule(account: Account, usual: Routine) -> Text {
+  day = "{wording.length(usual.day)} a day{if usual.is_guess { " (a guess)" } else { "" }}"
+  week = "{usual.days_a_week().with_noun("day", "days")} a week"
+  "{wording.length(account.time_left)} to go after jobs above, at {day}, {week}."
 }

@@ -22,6 +22,8 @@ pub data Routine {
   left_today: Duration,
 } where day >= shortest_day and weekdays.has(true) and left_today >= 0s
 
+pub fn Routine.days_a_week(self) -> Int { @weekdays.count(is_working => is_working) }
+
 pub fn Routine.learn(spans: [Span], local: Zone, now: Moment) -> Routine {
   today = local.to_local(now).date
   worked = latest_days(spans, local)
@@ -82,7 +84,7 @@ pub fn Routine.finishing_day(self, work: Duration) -> Date? {
   if work <= @left_today { return @today }
 
   days_needed = (work - @left_today).micros().ceil_div(@day.micros())
-  days_a_week = @weekdays.count(is_working => is_working)
+  days_a_week = @days_a_week()
   whole_weeks = (days_needed - 1) / days_a_week
   var date = try @today.plus_days(whole_weeks * 7)
   var days_left = days_needed - whole_weeks * days_a_week

@@ -12,7 +12,7 @@ const columns = [
 ]
 
 pub fn show(edit app: App) {
-  ui.panel("Sessions and gaps", height: :fill, () => {
+  ui.panel("Sessions and gaps", height: :fill, padding: (1, 0), () => {
     count = app.entry_count()
     if count == 0 {
       return ui.text("A session begins when a sentence is confirmed.")

@@ -1,0 +1,79 @@
+// Drives the whole screen with generated keys, lines and waits, on a fake disk.
+import io
+import system { FakeDisk }
+import tasks
+import extra/term_ui as ui
+import ./view
+
+with Fs, Disk, FileInfo, FileControl = FakeDisk.new()
+
+table Name | text: Str {
+  lease    | "lease"
+  menu     | "menu"
+  unknown  | "unknown"
+}
+
+type Step =
+  | key(u8)
+  | wait(minutes: u8)
+  | confirm(Name, is_second: Bool, minutes_ago: i8)
+  | clear_log
+
+fn render(edit session: ui.Session, edit app: App) -> Text {
+  session
+    .render((edit provider) => with ui.View = edit provider { view.show(edit app, "desk") })
+    .text()
+}
+
+fn sample_app() -> App {
+  io.make_folders("desk/jobs")
+  for name in ["lease", "menu"] {
+    io.save("desk/jobs/{name}.json", `{"rate": 0.1}`)
+    io.save("desk/jobs/{name}.csv", "sentence,words,match\n1,10,0\n2,0,100\n")
+  }
+
+  var app = App.new(15m, Zone.new_utc(), Clock.now())
+  app.refresh("desk")
+  app
+}
+
+test "whatever happens, at any size, no fee is paid twice and no key goes unsaved" (
+  steps: List<Step>,
+  columns: u8,
+  rows: u8,
+) {
+  run_as_written()  // main.tests covers a failing disk.
+  var app = sample_app(), session = ui.Session.new((Int(columns), Int(rows) / 4))
+  for step in steps {
+    _ = render(edit session, edit app)
+    match step {
+      :key(choice) => {
+        events = session.active_events()
+        session.send_event(events[choice % events.size])
+      }
+      :wait(minutes) => _ = tasks.sleep(1m * minutes)
+      :confirm(name, is_second, minutes_ago) => {
+        line = "{Clock.now() - 1m * minutes_ago} {name.text} {if is_second { 2 } else { 1 }}\n"
+        io.append_lines("desk/confirmed.log", line)
+      }
+      :clear_log => io.remove("desk/confirmed.log")
+    }
+
+    app.refresh("desk")
+    _ = render(edit session, edit app)
+    expect app.books.accounts.all(account => account.earned <= 1)
+    expect not app.notice.starts_with("Not saved")
+
+    // What's on the screen is what a meter that started now would show.
+    var restarted = App.new(15m, Zone.new_utc(), Clock.now())
+    restarted.refresh("desk")
+    expect restarted.books.accounts == app.books.accounts
+      and restarted.books.diary == app.books.diary
+  }
+}
+
+test "a short terminal keeps the jobs and drops their details" {
+  var app = sample_app(), session = ui.Session.new((80, 10))
+  shown = render(edit session, edit app)
+  expect shown.contains("menu") and not shown.contains("Words left")
+}
