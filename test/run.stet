@@ -6,15 +6,25 @@ import settings
 import tasks
 import extra/tui
 
+type Meter { terminal: net.ConnId, screen: tui.Pane = tui.Pane.new(80, 24, 0) }
+
 // Plays the program's output on `screen`, which is a terminal emulator, until that shows `text`.
-fn wait_for(terminal: net.Conn, edit screen: tui.Pane, text: Str) {
-  while not screen.frame(0).text().contains(text) {
-    output = tasks.limit_waits(10s, () => terminal.next()) catch _ { none }
-    _ = screen.push(output else panic("it didn't show {text}, but {screen.frame(0).text()}"))
+fn Meter.wait_for(edit self, text: Str) {
+  start = Clock.monotonic()
+  while not @screen.frame(0).text().contains(text) {
+    output = tasks.limit_waits(60s, () => @terminal.next()) catch _ { none }
+    if output is none or Clock.monotonic() - start > 60s {
+      panic("it didn't show {text}, but {@screen.frame(0).text()}")
+    }
+
+    _ = @screen.push(output else [])
   }
+
+  Console.print("{text} after {Clock.monotonic() - start}")
 }
 
-fn main() {
+// Runs the program on the folder "desk", and quits it once `session` is over.
+fn with_meter<E>(session: fn(edit Meter) fails E) {
   program = settings.program("PROGRAM") else panic("PROGRAM isn't set")
   options = exec.Start {
     input: :terminal,
@@ -24,21 +34,58 @@ fn main() {
     input_permit: exec.any_input(),
   }
 
+  :started(child) = exec.start("{program} desk", options) else panic("it didn't start")
+  terminal = Exec.stream(child, :input) else panic("it has no terminal")
+  var meter = Meter { terminal }
+  session(edit meter)
+  meter.terminal.add("q".bytes)
+
+  // Read to the end, since it can't end while the terminal's buffer is full.
+  while tasks.limit_waits(60s, () => meter.terminal.next()) is not none {}
+  if not exec.wait_for_end(child) is :exited(0) { panic("it didn't end cleanly") }
+}
+
+fn first_day() {
   io.make_folders("desk/jobs")
   io.save("desk/jobs/lease.json", `{"rate": 0.1, "currency": "EUR"}`)
   io.save("desk/jobs/lease.csv", "sentence,words,match\n1,10,0\n2,20,0\n")
+  with_meter((edit meter) => {
+    meter.wait_for("0%")
+    io.append_lines("desk/confirmed.log", "{Clock.now() - 56m} lease 2\n")
+    meter.wait_for("r research for lease")
+    meter.terminal.add("r".bytes)
+    meter.wait_for("1h 00m")
+  })
+}
 
-  :started(child) = exec.start("{program} desk", options) else panic("it didn't start")
-  terminal = Exec.stream(child, :input) else panic("it has no terminal")
-  var screen = tui.Pane.new(80, 24, 0)
-  wait_for(terminal, edit screen, "0%")
-  io.append_lines("desk/confirmed.log", "{Clock.now() - 56m} lease 2\n")
-  wait_for(terminal, edit screen, "30.00 EUR")
-  terminal.add("r".bytes)
-  wait_for(terminal, edit screen, "1h 00m")
-  terminal.add("q".bytes)
+// Ten busy years: 1,000 jobs of 600 sentences, and a log of 600,000 lines.
+fn ten_years() {
+  rows = List.filled_by(600, id => "{id},10,0\n").join("")
+  var log = "", at = Clock.now() - 24h * 3650
+  io.make_folders("desk/jobs")
+  for job in 0..1000 {
+    io.save("desk/jobs/job-{job}.json", `{"rate": 0.1}`, durable: false)
+    io.save("desk/jobs/job-{job}.csv", "sentence,words,match\n{rows}", durable: false)
+    for id in 0..600 {
+      at += if id % 100 == 0 { 12h } else { 1m }
+      log.add("{at} job-{job} {id}\n")
+    }
+  }
 
-  // Read to the end, since it can't end while the terminal's buffer is full.
-  while tasks.limit_waits(10s, () => terminal.next()) is not none {}
-  if not exec.wait_for_end(child) is :exited(0) { panic("it didn't end cleanly") }
+  io.save("desk/confirmed.log", log, durable: false)
+  with_meter((edit meter) => {
+    meter.wait_for("Silent for")
+    io.append_lines("desk/confirmed.log", "{Clock.now()} job-7 1\n")
+    meter.wait_for("on job-7")
+    meter.terminal.add("b".bytes)
+    meter.wait_for("Saved")
+    meter.terminal.add("s".bytes)
+    meter.wait_for("job-999 1h 40m")
+  })
+}
+
+fn main() {
+  first_day()
+  io.remove_tree("desk")
+  ten_years()
 }
