@@ -85,6 +85,9 @@ fn Desk.refresh_log(edit self, path: Path) -> Bool {
   stat = io.stat(path)
   if stat == @log_seen { return false }
 
+  // Reading a named pipe would freeze the screen.
+  if stat is some(found) and found.kind is not :file { fail io.error(path, :not_file) }
+
   @log = Frozen.of(if stat is none { WorkLog {} } else { WorkLog.parse(io.read(path)) })
   @log_seen = stat
   true

@@ -8,6 +8,10 @@ pub type Activity =
   | gap(Answer?)
 
 pub fn Activity.job(self) -> Str? {
+  // Work is always its job's, and a gap is nobody's unless it was research.
+  claim if self is :translating(name) | :reworking(name) { result == name }
+  claim if self is :gap(answer) and answer is not some(:research(_)) { result is none }
+
   match self {
     :translating(job) | :reworking(job) | :gap(some(:research(job))) => job
     :gap(none | some(:other_client | :rest)) => none

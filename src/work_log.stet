@@ -10,10 +10,14 @@ pub data Confirmation { at: Moment, job: Text, sentence: Text }
 // `confirmations` are in order of time, and `problems` describe the lines that were left out.
 pub data WorkLog { confirmations: List<Confirmation> = [], problems: List<Text> = [] }
 
+// A file in the wrong format would otherwise give a problem for every line.
+const most_bad_lines_listed = 20
+
 const blank = ascii_set(" \t")
 
 pub fn WorkLog.parse(contents: [u8]) -> WorkLog {
-  var log = WorkLog {}, rest = contents.strip_prefix("\u{feff}") else contents, number = 0
+  var log = WorkLog {}, rest = contents.strip_prefix("\u{feff}") else contents
+  var number = 0, bad_lines = 0
   while not rest.is_empty() {
     number += 1
     (line, after) = rest.cut('\n')
@@ -28,8 +32,15 @@ pub fn WorkLog.parse(contents: [u8]) -> WorkLog {
     if parse_line(line) is some(confirmation) {
       log.confirmations.push(confirmation)
     } else {
-      log.problems.push("line {number} of the log isn't like 2027-01-07T09:14:03Z JOB SENTENCE")
+      bad_lines += 1
+      if bad_lines <= most_bad_lines_listed {
+        log.problems.push("line {number} of the log isn't like 2027-01-07T09:14:03Z JOB SENTENCE")
+      }
     }
+  }
+
+  if bad_lines > most_bad_lines_listed {
+    log.problems.push("in all, {bad_lines.with_commas()} lines of the log can't be read")
   }
 
   // Lines can arrive late, as when they're copied from another computer.

@@ -35,3 +35,8 @@ test "a damaged line costs only itself" (damage: List<u8>) {
   contents = concat(["1970-01-01T00:00:05Z ", damage, "\n1970-01-01T00:00:06Z lease 1\n"])
   expect summary(contents).has("6|lease|1")
 }
+
+test "a file in the wrong format lists its first lines, and counts the rest" {
+  problems = WorkLog.parse("what\n".repeat(1000)).problems
+  expect problems.size == 21 and problems[20] == "in all, 1,000 lines of the log can't be read"
+}
