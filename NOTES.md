@@ -18,3 +18,47 @@
    the next sentence must have taken.
 5. A finishing estimate counts only the sentences that are left, each kind at its own speed.
 6. What I said about a gap is never lost, and the meter never changes my log or my job files.
+
+## Other rules that a user would notice
+Time
+- The wait for a sentence goes to that sentence's job, even if the one before was another job's.
+- A session's first sentence is given its usual time at the learned speed, up to the pause limit.
+  That comes off the end of the gap.
+- `r` charges the job of the sentence that ended the gap, or the last job if the silence goes on.
+- An answer during a silence covers it up to that moment. What follows is a new pause or gap.
+- Gaps are asked about for seven days, newest first, nights included. Older ones stay unassigned,
+  and can still be answered from the list of sessions.
+- A line that arrives late inside an answered gap takes its own time out, and the rest stands.
+- Undo goes back through this run's answers only.
+
+Money
+- Of a job's discounts, the highest band that a sentence reaches applies. With none, it pays in full.
+- Fees are exact, and are rounded to cents only on the screen. Currencies are never added together.
+- Pay per hour appears once a job has a minute of work.
+- Everything is worked out afresh from the files, so a changed rate applies to the whole job.
+
+Speeds
+- A speed comes from the job's last 200 timed sentences of that kind. With fewer than 10 it comes
+  from all jobs, and failing that it's a guess of 300, 600 or 1,200 words an hour.
+- A session's first sentence, one with no words, and one that's confirmed within a second of the
+  one before teach no speed.
+
+Finishing days
+- Jobs are taken to be done one after another: by due date, with undated ones last, and among equals
+  the one that was touched last. Each one's day includes the work of those above it.
+- The usual day is the median of the last 20 working days before today, or 5 hours until there are
+  three. It counts only time on first confirmations, so it allows for the usual research and rework.
+  A day with under 15 minutes of that isn't a working day.
+- A weekday is a working day if it's worked at least half as often as the busiest. Until the log
+  spans more than a week, Monday to Friday count as well.
+- A job is done when every sentence has been confirmed, and late if its day is after its due date.
+
+Files
+- The files are looked at every second. A bad line or job is reported and left out.
+- A line counts once it ends in a line break and its time has come. Lines may be in any order.
+- A line for an unknown job or sentence earns nothing and is reported. Its time goes to the job
+  that it names, and to no other.
+- A damaged gaps.json is reported and never overwritten, so no answer is taken until it's mended.
+- A link that leads out of the folder isn't followed.
+- A rate has up to four decimal places and is at most a million, as are a sentence's words. A
+  sentence's id has no spaces, a log's times are from 1970 on, and `--pause` is from 1s to 12h.
