@@ -1,9 +1,8 @@
 // Replays the log against the jobs. Everything on the screen is worked out afresh from the files,
 // so a corrected rate or a late line gives the same figures as if it had always been there.
-import arrays
 import ./answers { Assignment }
 import ./diary { Entry }
-import ./job { Job, Kind, Money, Terms }
+import ./job { Job, Kind, Money, Terms, for_each_kind }
 import ./progress { Progress }
 import ./speeds { Pace, Speeds }
 import ./timeline { Activity, Timeline }
@@ -196,7 +195,7 @@ fn Replay.confirm_unknown(edit self, confirmation: Confirmation) {
 fn Replay.accounts(self) -> List<Account> {
   time_by_job = @timeline.time_by_job()
   @tallies.map((name, tally) => {
-    paces = arrays.map(Kind.all, kind => speeds.pace(kind, tally.speeds, @speeds))
+    paces = for_each_kind(kind => speeds.pace(kind, tally.speeds, @speeds))
     Account {
       name,
       terms: tally.job.terms,
@@ -207,7 +206,7 @@ fn Replay.accounts(self) -> List<Account> {
       words: tally.job.words,
       sentences_left: tally.progress.left.size,
       time_left: tally.progress.time_left(paces),
-      words_left: arrays.map(Kind.all, kind => tally.progress.words_left(kind)),
+      words_left: for_each_kind(kind => tally.progress.words_left(kind)),
       paces,
     }
   })

@@ -20,6 +20,9 @@ pub table Kind | title: Str {
   revision     | "Revision"
 }
 
+// Returns an array that's indexed by `Int(kind)`.
+pub fn for_each_kind<T: Owned>(f: fn(Kind) -> T) -> [T; 3] { [f(:fresh), f(:near), f(:revision)] }
+
 table kind_of(similarity: Percent) -> Kind {
   100     => :revision
   75..=99 => :near

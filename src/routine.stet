@@ -2,7 +2,6 @@
 //
 // Only the time that gets new sentences confirmed is counted. So a finishing day allows for the
 // usual amount of research and second thoughts.
-import arrays
 import time { Date }
 import zone { Zone }
 import ./timeline { Span }
@@ -76,7 +75,9 @@ fn working_weekdays(dates: [Date]) -> [Bool; 7] {
   }
 
   busiest = counts.max() else panic("a week has days")
-  arrays.map(counts, count => count * 2 >= busiest)
+  var is_working = [false; 7]
+  for weekday, count in counts { is_working[weekday] = count * 2 >= busiest }
+  is_working
 }
 
 // Returns the day on which this much work would be done, or none if that's after the year 9999.
