@@ -13,8 +13,17 @@ table Name | text: Str {
   unknown  | "unknown"
 }
 
+table Key         | bytes: Str {
+  research        | "r"
+  research_before | "R"
+  rest            | "b"
+  undo            | "u"
+  down_the_list   | "s\x1b[B"
+}
+
 type Step =
-  | key(u8)
+  | key(Key)
+  | click_or_key(u8)
   | wait(minutes: u8)
   | confirm(Name, is_second: Bool, minutes_ago: i8)
   | clear_log
@@ -32,6 +41,8 @@ fn sample_app() -> App {
     io.save("desk/jobs/{name}.csv", "sentence,words,match\n1,10,0\n2,0,100\n")
   }
 
+  // It begins with one gap that has ended, and one that's going on.
+  io.save("desk/confirmed.log", "{Clock.now() - 2h} lease 2\n{Clock.now() - 1h} menu 2\n")
   var app = App.new(15m, Zone.new_utc(), Clock.now())
   app.refresh("desk")
   app
@@ -47,7 +58,8 @@ test "whatever happens, at any size, no fee is paid twice and no key goes unsave
   for step in steps {
     _ = render(edit session, edit app)
     match step {
-      :key(choice) => {
+      :key(key) => session.send_keys(key.bytes)
+      :click_or_key(choice) => {
         events = session.active_events()
         session.send_event(events[choice % events.size])
       }
@@ -73,7 +85,7 @@ test "whatever happens, at any size, no fee is paid twice and no key goes unsave
 }
 
 test "a short terminal keeps the jobs and drops their details" {
-  var app = sample_app(), session = ui.Session.new((80, 10))
+  var app = sample_app(), session = ui.Session.new((80, 14))
   shown = render(edit session, edit app)
   expect shown.contains("menu") and not shown.contains("Words left")
 }

@@ -71,6 +71,11 @@ test "jobs come and go while it runs, and a broken one doesn't hide the others" 
     expect_shown(meter, "0.00 GBP")
     expect not screen(meter).contains("no such file")
 
+    write_file("desk/jobs/._lease.json", "not a job")
+    write_file("desk/jobs/menu.json", `{"rate": -1}`)
+    expect_shown(meter, `! menu.json: "rate"`)
+    expect_shown(meter, "0.00 EUR")
+
     for name in ["lease", "menu"] { remove_file("desk/jobs/{name}.json") }
     expect_shown(meter, "No jobs yet")
   })
