@@ -82,6 +82,21 @@ test "a second confirmation teaches the speed of revision, and a session's first
   expect books.account("b").paces.map(pace => pace.source) == [:all_jobs, :guess, :all_jobs]
 }
 
+test "batches in a log of whole seconds teach no speed" {
+  rows = List.filled_by(2000, id => "{id},15,100\n").join("")
+  job = Job.parse("a", `{"rate": 0.1}`, "sentence,words,match\n{rows}")
+
+  // Ten batches of 200 exact matches, an hour apart, that are confirmed 50 a second.
+  log = List.filled_by(2000, id => Confirmation {
+    at: monday + 1h * (id / 200) + 1s * (id % 200 / 50),
+    job: "a",
+    sentence: "{id}",
+  })
+
+  account = Books.of([job], log, [], 15m, monday + 100h).account("a")
+  expect account.paces[Int(Kind.revision)].words_per_hour() == 1200
+}
+
 test "only research charges a gap to a job" {
   lines = [(0m, "a", "f1"), (62m, "b", "f1")]
   researched = books_of(lines, [(0m, 60m, :research("b"))])

@@ -5,7 +5,7 @@ import ./job { Kind, Words }
 const remembered = 200
 const enough = 10
 
-type Timing { words: Words, took: Duration } where words > 0 and took >= 1s
+type Timing { words: Words, took: Duration } where words > 0 and took > 1s
 
 // `timings` has a queue for each Kind.
 pub type Speeds { timings: [Deque<Timing>; 3] = [Deque(), Deque(), Deque()] }
@@ -18,8 +18,12 @@ pub fn Speeds.learn(edit self, kind: Kind, words: Words, took: Duration) {
     other == kind or identical(@timings[Int(other)], (old @timings)[Int(other)])
   }
 
-  // Nobody reads a sentence in under a second, so the tool must have confirmed a batch.
-  if words == 0 or took < 1s { return }
+  // A batch teaches nothing, and nor does a sentence with no words.
+  claim if words == 0 or took <= 1s { identical(self, old self) }
+
+  // Nobody reads a sentence in a second, so the tool must have confirmed a batch. In a log of whole
+  // seconds, some of a batch's lines are exactly one apart.
+  if words == 0 or took <= 1s { return }
 
   edit timings = @timings[Int(kind)]
   timings.push_back(Timing { words, took })

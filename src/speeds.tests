@@ -25,7 +25,7 @@ test "a speed follows the latest 200 sentences" {
 
 test "batches and sentences with no words teach nothing" {
   var speeds = Speeds.new()
-  speeds.repeat(10, :fresh, 10, 999ms)
+  speeds.repeat(10, :fresh, 10, each(0s, 999ms, 1s))
   speeds.repeat(10, :fresh, 0, 1m)
   expect speeds.per_word(:fresh) is none
 }
@@ -42,6 +42,6 @@ test "a job's own speed comes first, then that of all jobs, and then a guess" {
 
 test "the fastest speed that can be learned can be shown" {
   var speeds = Speeds.new()
-  speeds.repeat(200, :fresh, 1_000_000, 1s)
+  speeds.repeat(200, :fresh, 1_000_000, 1s + 1us)
   expect pace(:fresh, speeds, speeds).words_per_hour() == 3_600_000_000
 }
