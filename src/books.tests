@@ -1,4 +1,6 @@
+import zone { Zone }
 import ./answers { Answer, Answers }
+import ./routine { Routine }
 import ./samples { log_of, monday, sample_job }
 
 fn books_of(lines: [(Duration, Str, Str)], said: [(Duration, Duration, Answer)] = []) -> Books {
@@ -80,6 +82,33 @@ test "a second confirmation teaches the speed of revision, and a session's first
   expect books.account("a").paces.map(pace => pace.per_word) == [10s, 6s, 2s]
   expect books.account("a").paces.map(pace => pace.source) == [:this_job, :guess, :this_job]
   expect books.account("b").paces.map(pace => pace.source) == [:all_jobs, :guess, :all_jobs]
+}
+
+test "the first sentence after an answered gap teaches no speed" {
+  lines = List.filled_by(12, hour => (1h * hour, "a", "f{hour + 1}"))
+  said = List.filled_by(11, hour => (1h * hour, 1h * hour + 55m, Answer.rest))
+  account = books_of(lines.map(((at, job, id)) => (at, job[..], id[..])), said).account("a")
+  expect account.worked == 2m + 11 * 5m
+  expect account.paces.all(pace => pace.source is :guess)
+}
+
+test "a session's first sentence takes its usual time from its own job's speed, if it has one" {
+  var log = List<Confirmation>()
+  for number in 0..=10 { log.append(log_of([(1m * number, "a", "f{number + 1}")])) }
+  for number in 1..=10 { log.append(log_of([(10m + 5m * number, "b", "f{number}")])) }
+  log.append(log_of([(2h, "a", "f30"), (3h, "b", "f30"), (4h, "c", "f30")]))
+
+  books = Books.of(["a", "b", "c"].map(name => sample_job(name)), log, [], 15m, monday + 5h)
+  expect books.account("a").worked == 2m + 10 * 1m + 1m
+  expect books.account("b").worked == 10 * 5m + 5m
+  expect books.account("c").worked == 3m
+}
+
+test "a sentence that's confirmed again is rework, which doesn't lengthen the usual day" {
+  books = books_of([(0m, "a", "f1"), (10m, "a", "f1"), (11m, "b", "f1")])
+  expect books.timeline.spans.map(span => span.activity)
+    == [:translating("a"), :reworking("a"), :translating("b")]
+  expect Routine.learn(books.timeline.spans, Zone.new_utc(), monday + 1h).left_today == 5h - 3m
 }
 
 test "batches in a log of whole seconds teach no speed" {
