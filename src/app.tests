@@ -1,11 +1,12 @@
-// Drives the whole screen with generated keys, lines and waits, on a fake disk.
+// Drives the whole screen with generated keys, lines, waits and clock changes, on a fake disk.
+import clock { FakeClock }
 import io
 import system { FakeDisk }
 import tasks
 import extra/term_ui as ui
 import ./view
 
-with Fs, Disk, FileInfo, FileControl = FakeDisk.new()
+with Fs, Disk, FileInfo, FileControl = FakeDisk.new(), Clock = FakeClock.new()
 
 table Name | text: Str {
   lease    | "lease"
@@ -25,6 +26,7 @@ type Step =
   | key(Key)
   | click_or_key(u8)
   | wait(minutes: u8)
+  | set_clock(minutes: i8)
   | confirm(Name, is_second: Bool, minutes_ago: i8)
   | clear_log
 
@@ -64,6 +66,7 @@ test "whatever happens, at any size, no fee is paid twice and no key goes unsave
         session.send_event(events[choice % events.size])
       }
       :wait(minutes) => _ = tasks.sleep(1m * minutes)
+      :set_clock(minutes) => Clock.jump_after(0s, 1m * minutes)
       :confirm(name, is_second, minutes_ago) => {
         line = "{Clock.now() - 1m * minutes_ago} {name.text} {if is_second { 2 } else { 1 }}\n"
         io.append_lines("desk/confirmed.log", line)
@@ -74,6 +77,7 @@ test "whatever happens, at any size, no fee is paid twice and no key goes unsave
     app.refresh("desk")
     _ = render(edit session, edit app)
     expect app.books.accounts.all(account => account.earned <= 1)
+    expect app.books.diary.all(entry => entry.until() <= Clock.now())
     expect not app.notice.starts_with("Not saved")
 
     // What's on the screen is what a meter that started now would show.
@@ -81,6 +85,7 @@ test "whatever happens, at any size, no fee is paid twice and no key goes unsave
     restarted.refresh("desk")
     expect restarted.books.accounts == app.books.accounts
       and restarted.books.diary == app.books.diary
+    expect restarted.finishing_days == app.finishing_days and restarted.problems() == app.problems()
   }
 }
 

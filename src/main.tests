@@ -2,8 +2,8 @@
 import time
 import extra/tui
 import server/scenarios {
-  HostProcess, becomes_true, checkpoint, power_loss, read_file, remove_file, run_command,
-  set_disk_fault, start_command, wait, write_file,
+  HostProcess, becomes_true, checkpoint, move_clock, power_loss, read_file, remove_file,
+  run_command, set_disk_fault, start_command, wait, write_file,
 }
 
 const sentences = "sentence,words,match\n1,10,0\n2,10,0\n3,10,80\n4,20,0\n"
@@ -106,6 +106,20 @@ test "a line from a clock that's fast counts when its time comes" with scenarios
     expect_shown(meter, "ahead of the clock")
     wait(20s)
     expect_shown(meter, "1.00 EUR")
+  })
+}
+
+test "when the clock is set back, a line that's now ahead of it waits again" with scenarios {
+  at_desk(() => {
+    confirm("lease 1", ago: 5m)
+    confirm("lease 2")
+    meter = start_meter()
+    expect_shown(meter, "7m 2.00 EUR")
+    move_clock(-2m)
+    expect_shown(meter, "2m 1.00 EUR")
+    expect_shown(meter, "ahead of the clock")
+    wait(2m)
+    expect_shown(meter, "7m 2.00 EUR")
   })
 }
 
@@ -255,6 +269,21 @@ test "a job shows what's left of each kind, and whether it will be late" with sc
     confirm("menu 1")
     expect_shown(meter, "menu 100%")
     expect not screen(meter).contains(", late")
+  })
+}
+
+test "a job is late only after its due date, and waits for the jobs above it" with scenarios {
+  at_desk(() => {
+    // Today is a Monday. Each of these takes four hours, of the five in a day.
+    for (name, due) in [("first", clock()), ("second", clock()), ("third", clock() + 48h)] {
+      write_file("desk/jobs/{name}.json", "\{\"rate\": 0.1, \"due\": \"{time.date(due)}\"}")
+      write_file("desk/jobs/{name}.csv", "sentence,words,match\n1,1200,0\n")
+    }
+
+    meter = start_meter()
+    expect_shown(meter, "first 0% 0m 0.00 - today │")
+    expect_shown(meter, "second 0% 0m 0.00 - tomorrow, late │")
+    expect_shown(meter, "third 0% 0m 0.00 - Wed 3 Mar │")
   })
 }
 
