@@ -57,7 +57,7 @@ Files
 - The files are looked at every second. A bad line or job is reported and left out.
 - A line counts once it ends in a line break and its time has come. Lines may be in any order.
 - A line for an unknown job or sentence earns nothing and is reported. Its time goes to the job
-  that it names, and to no other.
+  that it names, and to no other. It has no usual time, so as a session's first it gets none.
 - A damaged gaps.json is reported and never overwritten, so no answer is taken until it's mended.
 - A link that leads out of the folder isn't followed.
 - A rate has up to four decimal places and is at most a million, as are a sentence's words. A

@@ -5,7 +5,7 @@ import ./diary { Entry }
 import ./job { Job, Kind, Money, Terms, for_each_kind }
 import ./progress { Progress }
 import ./speeds { Pace, Speeds }
-import ./timeline { Activity, Timeline }
+import ./timeline { Timeline }
 import ./work_log { Confirmation }
 
 // The longest wait for a sentence that still counts as work. Anything longer is a gap.
@@ -130,8 +130,8 @@ type Replay {
   timeline: Timeline = Timeline.new(),
   speeds: Speeds = Speeds.new(),
   last_confirmed: Moment? = none,
-  // For each job, the first sentence that the log names and the job's files don't.
-  unknown: Map<Text, Text> = Map(),
+  // For each job, the sentences that the log names and the job's files don't, in the log's order.
+  unknown: Map<Text, Set<Text>> = Map(),
 }
 
 fn Replay.new(jobs: [Job], pending: [Assignment], max_pause: MaxPause) -> Replay {
@@ -158,10 +158,10 @@ fn Replay.record_gap(edit self, assignment: Assignment, until: Moment) {
   }
 }
 
-fn Replay.record_work(edit self, began: Moment, at: Moment, take activity: Activity) {
+fn Replay.record_work(edit self, began: Moment, at: Moment, job: Str, is_first: Bool) {
   // A line that arrived late can fall inside an answered gap, which keeps the time before it.
   if @pending.first() is some(next) { @record_gap(next, began) }
-  @timeline.record(began, at, activity)
+  @timeline.record(began, at, if is_first { :translating(job) } else { :reworking(job) })
   @last_confirmed = at
 }
 
@@ -182,14 +182,14 @@ fn Replay.confirm(edit self, confirmation: Confirmation) {
     @speeds.learn(kind, sentence.words, at - began)
   }
 
-  @record_work(began, at, if is_first { :translating(name) } else { :reworking(name) })
+  @record_work(began, at, name, is_first)
 }
 
 // The time still went to the job that's named, so it mustn't fall to the next one in the log.
 fn Replay.confirm_unknown(edit self, confirmation: Confirmation) {
   Confirmation { at, job: name, sentence: id } = confirmation
-  _ = @unknown.get_or_insert(name, id)
-  @record_work(work_began(@timeline.end(), at, 0s, @max_pause), at, :translating(name))
+  is_first = @unknown.get_or_insert(name, Set()).add(id)
+  @record_work(work_began(@timeline.end(), at, 0s, @max_pause), at, name, is_first)
 }
 
 fn Replay.accounts(self) -> List<Account> {
@@ -213,8 +213,8 @@ fn Replay.accounts(self) -> List<Account> {
 }
 
 fn Replay.problems(self) -> List<Text> {
-  @unknown.map((name, sentence) => if @tallies.has(name) {
-    "the log confirms sentence {sentence}, which isn't in {name}.csv"
+  @unknown.map((name, sentences) => if @tallies.has(name) {
+    "the log confirms sentence {sentences.key_at(0)}, which isn't in {name}.csv"
   } else {
     "the log names {name}, which isn't one of the jobs"
   })

@@ -111,6 +111,13 @@ test "a sentence that's confirmed again is rework, which doesn't lengthen the us
   expect Routine.learn(books.timeline.spans, Zone.new_utc(), monday + 1h).left_today == 5h - 3m
 }
 
+test "it's rework even if the job or the sentence isn't known" {
+  (job, id) = each(("archived", "f1"), ("a", "x"))
+  books = books_of([(0m, job, id), (1m, job, "y"), (10m, job, id)])
+  expect books.timeline.spans.map(span => (span.activity, span.length()))
+    == [(:translating(job), 1m), (:reworking(job), 9m)]
+}
+
 test "batches in a log of whole seconds teach no speed" {
   rows = List.filled_by(2000, id => "{id},15,100\n").join("")
   job = Job.parse("a", `{"rate": 0.1}`, "sentence,words,match\n{rows}")
