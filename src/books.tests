@@ -177,7 +177,8 @@ test "jobs queue by their deadlines, then by which was touched last, and finishe
 }
 
 // A slow model, which goes through the time in ticks of 30 seconds and asks whose each one is. It
-// knows only the guessed speeds, so it takes too few lines for any to be learned.
+// knows only the guessed speeds, so it takes too few lines for any to be learned. model.tests has
+// one for long logs.
 type Tick = Int where 0 <= it < 200
 type Client = a | b
 type Id = f1 | f2 | n1 | r1

@@ -1,0 +1,232 @@
+// Compares the meter with a slow model of NOTES.md, on weeks of made-up work. The work goes through
+// the files, and the model uses none of the program's rules.
+import clock { FakeClock }
+import io
+import random { Rng }
+import system { FakeDisk }
+import time { Date }
+import zone
+import ./answers { Answer, Assignment }
+import ./app { App }
+import ./desk { Desk }
+import ./job { Kind, Money }
+import ./samples { monday }
+import ./speeds { Pace, Source }
+import ./work_log { Confirmation }
+
+with Fs, Disk, FileInfo, FileControl = FakeDisk.new(), Clock = FakeClock.new()
+
+// A sentence's id is its position.
+data Row { words: Int, similarity: Int }
+data Order { name: Text, due: Date?, rows: List<Row> }
+
+data World {
+  orders: List<Order>,
+  log: List<Confirmation>,
+  said: List<Assignment>,
+  max_pause: Duration,
+  now: Moment,
+}
+
+fn pick<T: Copy>(edit rng: Rng, choices: [T]) -> T { choices[rng.below(choices.size)] }
+
+fn made_up_order(edit rng: Rng, name: Str) -> Order {
+  due = pick(edit rng, [none, time.date(monday + 24h * 9), time.date(monday + 24h * 30)])
+  rows = List.filled_by(pick(edit rng, [2, 20, 60]), _ => Row {
+    words: pick(edit rng, [0, 1, 7, 7, 40, 2000]),
+    similarity: pick(edit rng, [0, 74, 75, 99, 100]),
+  })
+
+  Order { name, due, rows }
+}
+
+// The waits are often on either side of a limit. Job z isn't known, and nor is sentence 99.
+fn made_up_world(seed: u64, line_count: Int) -> World {
+  var rng = random.new(seed)
+  orders = ["a", "b", "c"].map(name => made_up_order(edit rng, name))
+  max_pause = pick(edit rng, [1s, 3m, 15m, 15m, 2h, 12h])
+  pauses = [0s, 1s, 1001ms, 20s, 3m, 10m, max_pause]
+  silences = [max_pause + 1ms, 1h, 20h, 24h, 24h, 72h]
+
+  var log = List<Confirmation>(), said = List<Assignment>(), at = monday
+  for _ in 0..line_count {
+    at += if rng.below(7) == 0 { pick(edit rng, silences) } else { pick(edit rng, pauses) }
+    job = pick(edit rng, ["a", "a", "a", "b", "b", "c", "z"])
+    size = orders.first_where(order => order.name == job)?.rows.size else 3
+    id = if rng.below(20) == 0 { 99 } else { rng.below(size) }
+    log.push(Confirmation { at, job, sentence: "{id}" })
+
+    // Later lines may fall inside an answer, as if they had arrived late.
+    from = at + pick(edit rng, [0s, 0s, 1m])
+    if rng.below(8) == 0 and (said.last()?.until else from) <= from {
+      length = pick(edit rng, [20s, 3m, 55m, 1h, 19h])
+      answer = pick(edit rng, [Answer.research("a"), :research("c"), :other_client, :rest])
+      said.push(Assignment { from, until: from + length, answer })
+      if rng.below(2) == 0 { at = from + length }
+    }
+  }
+
+  now = at + pick(edit rng, [-30h, -3m, 0s, 1h, 30h])
+  World { orders, log, said, max_pause, now }
+}
+
+fn World.meter(self) -> App {
+  io.make_folders("desk/jobs")
+  for order in @orders {
+    due = if order.due is some(date) { ", \"due\": \"{date}\"" } else { "" }
+    discounts = `[{"from": 100, "off": 20}, {"from": 75, "off": 50}]`
+    io.save("desk/jobs/{order.name}.json", "\{\"rate\": 0.1, \"discounts\": {discounts}{due}}")
+    var rows = "sentence,words,match\n"
+    for id, row in order.rows { rows.add("{id},{row.words},{row.similarity}\n") }
+    io.save("desk/jobs/{order.name}.csv", rows)
+  }
+
+  io.save("desk/confirmed.log", @log.map(line => "{line.at} {line.job} {line.sentence}\n").join(""))
+  var desk = Desk.new()
+  for each in @said { desk.save_answer("desk", each.from, each.until, each.answer) }
+
+  Clock.jump_after(0s, @now - Clock.now())
+  var app = App.new(@max_pause, zone.parse_posix("NZDT-13") else panic("that's a zone"), @now)
+  app.refresh("desk")
+  app
+}
+
+fn Row.kind(self) -> Kind {
+  if @similarity == 100 { :revision } else if @similarity >= 75 { :near } else { :fresh }
+}
+
+fn Row.fee(self) -> Money {
+  Money.units(@words * [100_000, 50_000, 80_000][Int(@kind())])
+}
+
+// The time that one line took. `timed_words` is 0 unless it teaches a speed.
+data Stint { job: Text, from: Moment, until: Moment, is_first: Bool, kind: Kind, timed_words: Int }
+
+fn modeled_pace(stints: [Stint], job: Str, kind: Kind) -> Pace {
+  timed = stints.filter(stint => stint.kind == kind and stint.timed_words > 0)
+  own = timed.filter(stint => stint.job == job)
+  for (known, source) in [(own, Source.this_job), (timed, Source.all_jobs)] {
+    if known.size < 10 { continue }
+    latest = known.last_items(200)
+    took = 1us * latest.sum(stint => (stint.until - stint.from).micros())
+    return Pace { per_word: took / latest.sum(stint => stint.timed_words), source }
+  }
+
+  Pace { per_word: [12s, 6s, 3s][Int(kind)], source: :guess }
+}
+
+fn World.lines_so_far(self) -> List<Confirmation> { @log.filter(line => line.at <= @now) }
+
+fn World.answers_so_far(self) -> List<Assignment> { @said.filter(each => each.until <= @now) }
+
+fn World.row(self, line: Confirmation) -> Row? {
+  order = try @orders.first_where(each => each.name == line.job)
+  order.rows.get(try line.sentence.to_int())
+}
+
+fn World.stints(self) -> List<Stint> {
+  lines = @lines_so_far()
+  var stints = List<Stint>()
+  for index, line in lines {
+    is_first =
+      not lines[..index].any(each => each.job == line.job and each.sentence == line.sentence)
+    row = @row(line) else Row { words: 0, similarity: 0 }
+    kind = if is_first { row.kind() } else { :revision }
+
+    previous = lines[..index].last()?.at
+    signs_of_life = @said.map(each => each.until).filter(until => until <= line.at)
+      + lines[..index].last_items(1).map(each => each.at)
+    from = if signs_of_life.max() is some(last) and line.at - last <= @max_pause {
+      last
+    } else {
+      line.at - min(modeled_pace(stints, line.job, kind).per_word * row.words, @max_pause)
+    }
+
+    timed_words = if previous == from and line.at - from > 1s { row.words } else { 0 }
+    stints.push(Stint { job: line.job, from, until: line.at, is_first, kind, timed_words })
+  }
+
+  stints
+}
+
+// An answer stands for as much of its time as no line took.
+fn World.time_said(self, stints: [Stint], answer: Answer) -> Duration {
+  var total = 0s
+  for each in @answers_so_far().filter(each => each.answer == answer) {
+    total += each.until - each.from - time_within(stints, each.from, each.until)
+  }
+
+  total
+}
+
+fn time_within(stints: [Stint], from: Moment, until: Moment) -> Duration {
+  var total = 0s
+  for stint in stints {
+    total += max(min(stint.until, until) - max(stint.from, from), 0s)
+  }
+
+  total
+}
+
+fn World.rows_left(self, order: Order) -> List<Row> {
+  done = Set.of(@lines_so_far().filter(line => line.job == order.name).map(line => line.sentence))
+  var left = List<Row>()
+  for id, row in order.rows {
+    if not done.has("{id}") { left.push(row) }
+  }
+
+  left
+}
+
+fn World.time_left(self, stints: [Stint], order: Order) -> Duration {
+  paces = Kind.all.map(kind => modeled_pace(stints, order.name, kind))
+  var total = 0s
+  for row in @rows_left(order) { total += paces[Int(row.kind())].per_word * row.words }
+  total
+}
+
+fn expect_agreement(world: World) {
+  (app, stints) = (world.meter(), world.stints())
+  expect app.books.accounts.size == world.orders.size
+  for order in world.orders {
+    account = app.books.accounts.first_where(each => each.name == order.name) else panic("no job")
+    own = stints.filter(stint => stint.job == order.name)
+    worked =
+      time_within(own, Moment.epoch(), world.now) + world.time_said(stints, :research(order.name))
+    left = world.rows_left(order)
+
+    expect account.worked == worked
+    expect account.earned == order.rows.sum(row => row.fee()) - left.sum(row => row.fee())
+    expect account.is_finished() == left.is_empty()
+    expect account.time_left == world.time_left(stints, order)
+    for kind in Kind.all {
+      expect account.paces[Int(kind)] == modeled_pace(stints, order.name, kind)
+      expect account.words_left[Int(kind)]
+        == left.filter(row => row.kind() == kind).sum(row => row.words)
+    }
+  }
+
+  for answer in [Answer.research("a"), :research("c"), :other_client, :rest] {
+    var listed = 0s
+    for entry in app.books.diary {
+      if entry is :gap(gap) and gap.answer == answer { listed += gap.until - gap.from }
+    }
+
+    expect listed == world.time_said(stints, answer)
+  }
+
+  times = world.log.map(line => line.at) + world.said.map(each => each.until)
+  expect app.books.expires == times.filter(at => at > world.now).min()
+}
+
+test "the meter agrees with the model" (seed: u64, line_count: u8) {
+  run_as_written()  // main.tests covers a failing disk.
+  expect_agreement(made_up_world(seed, Int(line_count)))
+}
+
+test "it still agrees when there are more timings than a speed remembers" {
+  world = World { ..made_up_world(each(1, 2, 3), 1500), max_pause: 15m }
+  timed = world.stints().filter(stint => stint.timed_words > 0 and stint.kind is :revision)
+  expect timed.count(stint => stint.job == "a") > 200
+  expect_agreement(world)
+}
