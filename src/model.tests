@@ -185,6 +185,65 @@ fn World.time_left(self, stints: [Stint], order: Order) -> Duration {
   total
 }
 
+// The meter runs in a zone that's 13 hours ahead, so its days aren't those of UTC.
+fn local_date(at: Moment) -> Date { time.date(at + 13h) }
+
+fn midnight_before(date: Date) -> Moment { date.start_of_day() - 13h }
+
+fn day_after(date: Date) -> Date { time.date(date.start_of_day() + 24h) }
+
+// `weekdays` begin with Monday.
+data Week { day: Duration, weekdays: List<Bool>, left_today: Duration }
+
+fn World.week(self, stints: [Stint]) -> Week {
+  firsts = stints.filter(stint => stint.is_first)
+  today = local_date(@now)
+  var days = List<(Date, Duration)>(), date = local_date(monday - 24h)
+  while date < today {
+    worked = time_within(firsts, midnight_before(date), midnight_before(day_after(date)))
+    if worked >= 15m { days.push((date, worked)) }
+    date = day_after(date)
+  }
+
+  recent = days.last_items(20)
+  day = if recent.size < 3 { 5h } else { recent.map(each => each.1).sorted()[recent.size / 2] }
+  is_short = recent.all(each => time.days_between(recent[0].0, each.0) < 7)
+  counts = List.filled_by(7, weekday => if is_short and weekday < 5 {
+    1
+  } else {
+    recent.count(each => each.0.weekday() == weekday + 1)
+  })
+
+  weekdays = counts.map(count => counts.all(other => count * 2 >= other))
+  done = time_within(firsts, midnight_before(today), @now)
+  left = min(day - done, midnight_before(day_after(today)) - @now)
+  is_day_off = not weekdays[today.weekday() - 1] and done == 0s
+  Week { day, weekdays, left_today: if is_day_off { 0s } else { max(left, 0s) } }
+}
+
+// The unfinished jobs, in the order that they'll be done.
+fn World.queue(self) -> List<Order> {
+  @orders.filter(order => not @rows_left(order).is_empty()).sorted_by(order => {
+    touched = @lines_so_far().last_where(line => line.job == order.name and @row(line) is not none)
+    (order.due is none, order.due?.day_number() else 0, -(touched?.at.micros() else 0))
+  })
+}
+
+fn expect_finishing_days(world: World, stints: [Stint], app: App) {
+  week = world.week(stints)
+  var date = local_date(world.now), spare = week.left_today
+  for place, order in world.queue() {
+    spare -= world.time_left(stints, order)
+    while spare < 0s {
+      date = day_after(date)
+      if week.weekdays[date.weekday() - 1] { spare += week.day }
+    }
+
+    expect app.books.accounts[place].name == order.name
+    expect app.finishing_days[place] == date
+  }
+}
+
 fn expect_agreement(world: World) {
   (app, stints) = (world.meter(), world.stints())
   expect app.books.accounts.size == world.orders.size
@@ -217,6 +276,7 @@ fn expect_agreement(world: World) {
 
   times = world.log.map(line => line.at) + world.said.map(each => each.until)
   expect app.books.expires == times.filter(at => at > world.now).min()
+  expect_finishing_days(world, stints, app)
 }
 
 test "the meter agrees with the model" (seed: u64, line_count: u8) {
