@@ -10,16 +10,16 @@ import ./wording
 
 pub type Page = jobs | sessions | problems
 
-pub data App {
+pub type App {
   max_pause: MaxPause,
-  zone: Frozen<Zone>,
+  pub readonly zone: Frozen<Zone>,
   // The time of the last refresh.
-  now: Moment,
+  pub readonly now: Moment,
   desk: Desk = Desk.new(),
-  books: Frozen<Books> = Frozen.of(Books {}),
-  routine: Routine,
-  finishing_days: List<Date?> = [],  // for each of the books' accounts
-  page: Page = :jobs,
+  pub readonly books: Frozen<Books> = Frozen.of(Books {}),
+  pub readonly routine: Routine,
+  pub readonly finishing_days: List<Date?> = [],  // for each of the books' accounts
+  pub page: Page = :jobs,
   // Until the user moves, the job that was last worked on is highlighted.
   selected_job: Text? = none,
   // The highlighted session or gap. It's counted from the oldest, so that it stays put as rows are
@@ -27,8 +27,10 @@ pub data App {
   selected_entry: Size? = none,
   // Each gap that has been answered in this run, as it was before.
   undo_history: List<Gap> = [],
-  notice: Text = "",
+  pub notice: Text = "",
 }
+  // The books never run ahead of the clock, even after that has been set back.
+  claim @books.timeline.is_over_by(@now)
 
 pub fn App.new(max_pause: MaxPause, take local: Zone, now: Moment) -> App {
   App { max_pause, routine: Routine.learn([], local, now), zone: Frozen.of(local), now }

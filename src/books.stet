@@ -8,7 +8,7 @@ import ./job { Job, Kind, Money, Terms, for_each_kind }
 import ./progress { Progress }
 import ./speeds { Pace, Speeds }
 import ./timeline { Timeline }
-import ./work_log { Confirmation }
+import ./work_log { Confirmation, is_in_order }
 
 // The longest wait for a sentence that still counts as work. Anything longer is a gap.
 pub type MaxPause = Duration where 1s <= it <= 12h, "has to be from 1s to 12h"
@@ -68,7 +68,6 @@ pub data Books {
   expires: Moment? = none,
 }
 
-// `confirmations` have to be in order of time.
 pub fn Books.of(
   jobs: [Job],
   confirmations: [Confirmation],
@@ -76,10 +75,17 @@ pub fn Books.of(
   max_pause: MaxPause,
   now: Moment,
 ) -> Books {
+  proved require is_in_order(confirmations)
+
+  // No time is recorded before it has passed.
+  claim result.timeline.is_over_by(now)
+
   past = confirmations.partition_point(confirmation => confirmation.at <= now)
   answered = assignments.filter(each => each.until <= now).sorted_by(each => each.until)
   var replay = Replay.new(jobs, answered, max_pause)
   for confirmation in confirmations[..past] {
+    invariant replay.timeline.is_over_by(now)
+
     replay.apply_answers(confirmation.at)
     replay.confirm(confirmation)
   }

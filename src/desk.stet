@@ -12,7 +12,7 @@ pub data Shelf { jobs: List<Job> = [], problems: List<Text> = [] }
 // The large values are Frozen because the screen copies its state at every event.
 pub type Desk {
   pub readonly shelf: Frozen<Shelf> = Frozen.of(Shelf {}),
-  pub readonly log: Frozen<WorkLog> = Frozen.of(WorkLog {}),
+  pub readonly log: Frozen<WorkLog> = Frozen.of(WorkLog.new()),
   pub readonly answers: Frozen<Answers> = Frozen.of(Answers.new()),
   // How the files looked just before they were read, or none if they have to be read again.
   jobs_seen: List<io.Entry>? = none,
@@ -88,7 +88,7 @@ fn Desk.refresh_log(edit self, path: Path) -> Bool {
   // Reading a named pipe would freeze the screen.
   if stat is some(found) and found.kind is not :file { fail io.error(path, :not_file) }
 
-  @log = Frozen.of(if stat is none { WorkLog {} } else { WorkLog.parse(io.read(path)) })
+  @log = Frozen.of(if stat is none { WorkLog.new() } else { WorkLog.parse(io.read(path)) })
   @log_seen = stat
   true
 }

@@ -43,7 +43,11 @@ fn Replay.new(jobs: [Job], pending: [Assignment], max_pause: MaxPause) -> Replay
 
 // Records the answered gaps that are over by this time.
 fn Replay.apply_answers(edit self, time: Moment) {
+  claim @timeline.end() == (old @timeline).end() or @timeline.is_over_by(time)
+
   while @pending.first() is some(next) and next.until <= time {
+    invariant @timeline.end() == (old @timeline).end() or @timeline.is_over_by(time)
+
     @record_gap(next, next.until)
     @pending = @pending[1..]
   }
@@ -64,6 +68,8 @@ fn Replay.record_work(edit self, began: Moment, at: Moment, job: Str, is_first: 
 }
 
 fn Replay.confirm(edit self, confirmation: Confirmation) {
+  claim @timeline.end() == confirmation.at
+
   Confirmation { at, job: name, sentence: id } = confirmation
   edit tally = @tallies.get(name) else return @confirm_unknown(confirmation)
   sentence = tally.job.sentences.get(id) else return @confirm_unknown(confirmation)

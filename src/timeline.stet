@@ -50,10 +50,14 @@ pub fn Timeline.new() -> Timeline { Timeline {} }
 
 pub fn Timeline.end(self) -> Moment? { @spans.last()?.until }
 
+pub spec fn Timeline.is_over_by(self, time: Moment) -> Bool { (@end() else time) <= time }
+
 // Adds whatever part of this span comes after the end. If it begins later, the hole is left
 // as a gap that has no answer.
 pub fn Timeline.record(edit self, from: Moment, until: Moment, take activity: Activity) {
   require from <= until and (@end() else until) <= until
+
+  claim @end() == until
 
   // The new time goes to this activity's job, and no other job's time changes.
   spec added = until - max(from, (old @end()) else from)

@@ -7,8 +7,20 @@ import time
 
 pub data Confirmation { at: Moment, job: Text, sentence: Text }
 
-// `confirmations` are in order of time, and `problems` describe the lines that were left out.
-pub data WorkLog { confirmations: List<Confirmation> = [], problems: List<Text> = [] }
+pub spec fn is_in_order(lines: [Confirmation]) -> Bool {
+  every i in 0..lines.size {
+    every j in i + 1..lines.size { lines[i].at <= lines[j].at }
+  }
+}
+
+// `problems` describe the lines that were left out.
+pub type WorkLog {
+  pub readonly confirmations: List<Confirmation> = [],
+  pub readonly problems: List<Text> = [],
+}
+  claim is_in_order(@confirmations)
+
+pub fn WorkLog.new() -> WorkLog { WorkLog {} }
 
 // A file in the wrong format would otherwise give a problem for every line.
 const most_bad_lines_listed = 20
@@ -16,7 +28,8 @@ const most_bad_lines_listed = 20
 const blank = ascii_set(" \t")
 
 pub fn WorkLog.parse(contents: [u8]) -> WorkLog {
-  var log = WorkLog {}, rest = contents.strip_prefix("\u{feff}") else contents
+  var confirmations = List<Confirmation>(), problems = List<Text>()
+  var rest = contents.strip_prefix("\u{feff}") else contents
   var number = 0, bad_lines = 0
   while not rest.is_empty() {
     number += 1
@@ -24,28 +37,28 @@ pub fn WorkLog.parse(contents: [u8]) -> WorkLog {
 
     // The tool may be partway through this line, and "lease 1" could be the start of "lease 17".
     rest = after else {
-      log.problems.push("line {number} of the log will count once it ends in a line break")
+      problems.push("line {number} of the log will count once it ends in a line break")
       break
     }
 
     if line.trim().is_empty() { continue }
     if parse_line(line) is some(confirmation) {
-      log.confirmations.push(confirmation)
+      confirmations.push(confirmation)
     } else {
       bad_lines += 1
       if bad_lines <= most_bad_lines_listed {
-        log.problems.push("line {number} of the log isn't like 2027-01-07T09:14:03Z JOB SENTENCE")
+        problems.push("line {number} of the log isn't like 2027-01-07T09:14:03Z JOB SENTENCE")
       }
     }
   }
 
   if bad_lines > most_bad_lines_listed {
-    log.problems.push("in all, {bad_lines.with_commas()} lines of the log can't be read")
+    problems.push("in all, {bad_lines.with_commas()} lines of the log can't be read")
   }
 
   // Lines can arrive late, as when they're copied from another computer.
-  log.confirmations.sort_by(confirmation => confirmation.at)
-  log
+  confirmations.sort_by(confirmation => confirmation.at)
+  WorkLog { confirmations, problems }
 }
 
 fn parse_line(line: [u8]) -> Confirmation? {
