@@ -12,7 +12,7 @@ pub Answers is Json { is_saved = true }
 
 pub fn Answers.new() -> Answers { Answers {} }
 
-spec fn says(gaps: [Assignment], at: Moment, answer: Answer) -> Bool {
+pub spec fn says(gaps: [Assignment], at: Moment, answer: Answer) -> Bool {
   any gap in gaps { gap.from <= at < gap.until and gap.answer == answer }
 }
 

@@ -2,12 +2,12 @@
 // so a corrected rate or a late line gives the same figures as if it had always been there.
 part replay
 
-import ./answers { Assignment }
+import ./answers { Assignment, says }
 import ./diary { Entry }
 import ./job { Job, Kind, Money, Terms, for_each_kind }
 import ./progress { Progress }
 import ./speeds { Pace, Speeds }
-import ./timeline { Timeline }
+import ./timeline { Activity, Span, Timeline, went_to }
 import ./work_log { Confirmation, is_in_order }
 
 // The longest wait for a sentence that still counts as work. Anything longer is a gap.
@@ -80,13 +80,22 @@ pub fn Books.of(
   // No time is recorded before it has passed.
   claim result.timeline.is_over_by(now)
 
+  // A job is charged only for the wait for one of its own lines, up to the pause limit, or for what
+  // the user said was its research. No gap has an answer that the user didn't give.
+  claim is_justified(result.timeline.spans, confirmations, assignments, max_pause)
+
   past = confirmations.partition_point(confirmation => confirmation.at <= now)
   answered = assignments.filter(each => each.until <= now).sorted_by(each => each.until)
   var replay = Replay.new(jobs, answered, max_pause)
-  for confirmation in confirmations[..past] {
+  for index, confirmation in confirmations[..past] {
     invariant replay.timeline.is_over_by(now)
+    invariant index == 0 or replay.timeline.end() == confirmations[index - 1].at
+    invariant every each in replay.pending { assignments.has(each) }
+    invariant replay.max_pause == max_pause
+    invariant is_justified(replay.timeline.spans, confirmations, assignments, max_pause)
 
     replay.apply_answers(confirmation.at)
+    prove is_justified(replay.timeline.spans, confirmations, assignments, max_pause)
     replay.confirm(confirmation)
   }
 
@@ -109,4 +118,28 @@ pub fn Books.of(
   }
 
   books
+}
+
+spec fn is_justified(
+  spans: [Span],
+  lines: [Confirmation],
+  said: [Assignment],
+  max_pause: Duration,
+) -> Bool {
+  every at: Moment, activity: Activity {
+    if went_to(spans, at, activity) {
+      match activity {
+        :translating(job) | :reworking(job) => any index, line in lines {
+          line.job == job and is_wait_for(lines, index, at) and line.at - at <= max_pause
+        }
+        :gap(some(answer)) => says(said, at, answer)
+        :gap(none) => true
+      }
+    }
+  }
+}
+
+// Whether the line at `index` is the first to come after this moment.
+spec fn is_wait_for(lines: [Confirmation], index: Int, at: Moment) -> Bool {
+  0 <= index < lines.size and at < lines[index].at and (index == 0 or lines[index - 1].at <= at)
 }

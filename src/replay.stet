@@ -41,12 +41,31 @@ fn Replay.new(jobs: [Job], pending: [Assignment], max_pause: MaxPause) -> Replay
   Replay { max_pause, tallies, pending }
 }
 
+// Whether the replay did nothing but record some of its answers, and take them off the list.
+spec fn only_answered(before: Replay, after: Replay) -> Bool {
+  identical(after, Replay { ..before, timeline: after.timeline, pending: after.pending })
+    and (every each in after.pending { before.pending.has(each) })
+    and (if before.timeline.end() is some(was) { after.timeline.end() is some(end) and was <= end })
+    and every at: Moment, activity: Activity {
+      if went_to(after.timeline.spans, at, activity) { is_kept_or_said(before, at, activity) }
+    }
+}
+
+spec fn is_kept_or_said(before: Replay, at: Moment, activity: Activity) -> Bool {
+  went_to(before.timeline.spans, at, activity)
+    or activity is :gap(none)
+    or (activity is :gap(some(answer)) and says(before.pending, at, answer))
+}
+
 // Records the answered gaps that are over by this time.
 fn Replay.apply_answers(edit self, time: Moment) {
   claim @timeline.end() == (old @timeline).end() or @timeline.is_over_by(time)
+  claim only_answered(old self, self)
+  claim if @pending.first() is some(next) { time < next.until }
 
   while @pending.first() is some(next) and next.until <= time {
     invariant @timeline.end() == (old @timeline).end() or @timeline.is_over_by(time)
+    invariant only_answered(old self, self)
 
     @record_gap(next, next.until)
     @pending = @pending[1..]
@@ -68,7 +87,18 @@ fn Replay.record_work(edit self, began: Moment, at: Moment, job: Str, is_first: 
 }
 
 fn Replay.confirm(edit self, confirmation: Confirmation) {
+  proved require if @pending.first() is some(next) { confirmation.at < next.until }
+
   claim @timeline.end() == confirmation.at
+  claim @pending == old @pending and @max_pause == old @max_pause
+  claim every at: Moment, activity: Activity {
+    if went_to(@timeline.spans, at, activity) {
+      is_kept_or_said(old self, at, activity)
+        or ((activity == :translating(confirmation.job) or activity == :reworking(confirmation.job))
+          and ((old @timeline).end() else at) <= at < confirmation.at
+          and confirmation.at - at <= @max_pause)
+    }
+  }
 
   Confirmation { at, job: name, sentence: id } = confirmation
   edit tally = @tallies.get(name) else return @confirm_unknown(confirmation)

@@ -46,6 +46,11 @@ spec fn charged(spans: [Span], job: Str) -> Int {
   spans.sum(span => if span.activity.job() == job { span.length().micros() } else { 0 })
 }
 
+// Whether these spans say that this moment went to this activity.
+pub spec fn went_to(spans: [Span], at: Moment, activity: Activity) -> Bool {
+  any span in spans { span.from <= at < span.until and span.activity == activity }
+}
+
 pub fn Timeline.new() -> Timeline { Timeline {} }
 
 pub fn Timeline.end(self) -> Moment? { @spans.last()?.until }
@@ -60,10 +65,18 @@ pub fn Timeline.record(edit self, from: Moment, until: Moment, take activity: Ac
   claim @end() == until
 
   // The new time goes to this activity's job, and no other job's time changes.
-  spec added = until - max(from, (old @end()) else from)
+  spec start = max(from, (old @end()) else from)
+  spec added = until - start
   claim every job: Text {
     charged(@spans, job)
       == charged(old @spans, job) + if activity.job() == job { added.micros() } else { 0 }
+  }
+
+  // Apart from the hole, only the new time is given to anything, and nothing is taken back.
+  claim every at: Moment, other: Activity {
+    other is :gap(none)
+      or went_to(@spans, at, other)
+        == (went_to(old @spans, at, other) or (other == activity and start <= at < until))
   }
 
   end = @end() else from
@@ -77,6 +90,12 @@ pub fn Timeline.record(edit self, from: Moment, until: Moment, take activity: Ac
 // A run of sentences shares one span, which keeps years of work quick to go through.
 fn Timeline.extend(edit self, take span: Span) {
   proved require span.from <= span.until and (@end() else span.from) == span.from
+
+  claim every at: Moment, other: Activity {
+    went_to(@spans, at, other)
+      == (went_to(old @spans, at, other)
+        or (other == span.activity and span.from <= at < span.until))
+  }
 
   if @spans.last() is some(last)
       and last.activity == span.activity
