@@ -1,13 +1,13 @@
 // Replays the log against the jobs. Everything on the screen is worked out afresh from the files,
 // so a corrected rate or a late line gives the same figures as if it had always been there.
-part replay
+part replay, replay_lemmas
 
 import ./answers { Assignment, says }
 import ./diary { Entry }
-import ./job { Job, Kind, Money, Terms, for_each_kind }
+import ./job { Job, Kind, Money, Sentence, Terms, for_each_kind }
 import ./progress { Progress }
 import ./speeds { Pace, Speeds }
-import ./timeline { Activity, Span, Timeline, went_to }
+import ./timeline { Activity, Span, Timeline, charged, went_to }
 import ./work_log { Confirmation, is_in_order }
 
 // The longest wait for a sentence that still counts as work. Anything longer is a gap.
@@ -84,6 +84,17 @@ pub fn Books.of(
   // the user said was its research. No gap has an answer that the user didn't give.
   claim is_justified(result.timeline.spans, confirmations, assignments, max_pause)
 
+  // Each job has an account. That has earned the fee of each sentence that has been confirmed,
+  // once, and has the others left, each at the speed of its kind.
+  spec lines = confirmations.filter(line => line.at <= now)
+  claim every job in jobs {
+    any account in result.accounts { account.name == job.name }
+  }
+
+  claim every account in result.accounts {
+    any job in jobs { is_account_of(account, job, lines) }
+  }
+
   past = confirmations.partition_point(confirmation => confirmation.at <= now)
   answered = assignments.filter(each => each.until <= now).sorted_by(each => each.until)
   var replay = Replay.new(jobs, answered, max_pause)
@@ -92,6 +103,7 @@ pub fn Books.of(
     invariant index == 0 or replay.timeline.end() == confirmations[index - 1].at
     invariant every each in replay.pending { assignments.has(each) }
     invariant replay.max_pause == max_pause
+    invariant are_tallies_of(replay.tallies, jobs, confirmations[..index])
     invariant is_justified(replay.timeline.spans, confirmations, assignments, max_pause)
 
     replay.apply_answers(confirmation.at)
@@ -100,10 +112,26 @@ pub fn Books.of(
   }
 
   replay.apply_answers(now)
+  prove lines == confirmations[..past]
+  accounts = replay.accounts()
+  prove every index, each in replay.tallies.entry_list() {
+    is_account_of(accounts[index], each.value.job, lines)
+  } by {
+    account_is_right(accounts[index], each.value, lines)
+  }
+
+  prove every job in jobs {
+    any account in accounts { account.name == job.name }
+  }
+
+  prove every account in accounts {
+    any job in jobs { is_account_of(account, job, lines) }
+  }
+
   early_times = assignments.map(each => each.until).filter(until => until > now)
 
   var books = Books {
-    accounts: replay.accounts().sorted_by(account => account.place_in_queue()),
+    accounts: accounts.sorted_by(account => account.place_in_queue()),
     problems: replay.problems(),
     diary: diary.entries(replay.timeline.spans),
     timeline: replay.timeline,
@@ -142,4 +170,36 @@ spec fn is_justified(
 // Whether the line at `index` is the first to come after this moment.
 spec fn is_wait_for(lines: [Confirmation], index: Int, at: Moment) -> Bool {
   0 <= index < lines.size and at < lines[index].at and (index == 0 or lines[index - 1].at <= at)
+}
+
+spec fn is_confirmed(lines: [Confirmation], job: Str, id: Str) -> Bool {
+  any line in lines { line.job == job and line.sentence == id }
+}
+
+// Adds up something about each of the job's sentences that none of these lines confirms.
+spec fn sum_left(job: Job, lines: [Confirmation], amount: fn(Sentence) -> Int) -> Int {
+  job.sentences.entry_list()
+    .sum(each => if is_confirmed(lines, job.name, each.key) { 0 } else { amount(each.value) })
+}
+
+spec fn is_account_of(account: Account, job: Job, lines: [Confirmation]) -> Bool {
+  account.name == job.name
+    and account.fee == job.fee
+    and 0 <= account.earned <= job.fee
+    and account.earned.units == job.fee.units - sum_left(job, lines, each => each.fee.units)
+    and account.sentences_left == sum_left(job, lines, _ => 1)
+    and (every kind: Kind {
+      account.words_left[Int(kind)] == sum_left(job, lines, each => words_of(kind, each))
+    })
+    // A Duration ends at 36,000 years.
+    and account.time_left.micros()
+      == min(sum_left(job, lines, each => time_for(each, account.paces)), 1 << 60)
+}
+
+spec fn words_of(kind: Kind, sentence: Sentence) -> Int {
+  if sentence.kind == kind { sentence.words } else { 0 }
+}
+
+spec fn time_for(sentence: Sentence, paces: [Pace; 3]) -> Int {
+  paces[Int(sentence.kind)].per_word.micros() * sentence.words
 }

@@ -20,6 +20,22 @@ type Tally {
   last_confirmed: Moment? = none,
 }
 
+// Whether the tally has left just those of its job's sentences that these lines don't confirm.
+spec fn Tally.follows(self, lines: [Confirmation]) -> Bool {
+  @progress.fee == @job.fee and every id: Text {
+    @progress.left.get(id)
+      == if is_confirmed(lines, @job.name, id) { none } else { @job.sentences.get(id) }
+  }
+}
+
+spec fn are_tallies_of(tallies: Map<Text, Tally>, jobs: [Job], lines: [Confirmation]) -> Bool {
+  (every job in jobs { tallies.has(job.name) }) and every name, tally in tallies {
+    tally.job.name == name
+      and tally.follows(lines)
+      and any job in jobs { identical(job, tally.job) }
+  }
+}
+
 type Replay {
   max_pause: MaxPause,
   tallies: Map<Text, Tally>,
@@ -33,8 +49,12 @@ type Replay {
 }
 
 fn Replay.new(jobs: [Job], pending: [Assignment], max_pause: MaxPause) -> Replay {
+  claim are_tallies_of(result.tallies, jobs, [])
+
   var tallies = Map<Text, Tally>()
-  for job in jobs {
+  for index, job in jobs {
+    invariant are_tallies_of(tallies, jobs[..index], [])
+
     tallies[job.name] = Tally { job, progress: Progress.new(job) }
   }
 
@@ -100,6 +120,24 @@ fn Replay.confirm(edit self, confirmation: Confirmation) {
     }
   }
 
+  // The line takes its own sentence off what's left, and no other.
+  claim every name: Text { @tallies.has(name) == (old @tallies).has(name) }
+  claim every name, tally in @tallies {
+    (old @tallies).get(name) is some(was)
+      and identical(tally.job, was.job)
+      and tally.progress.fee == was.progress.fee
+      and every id: Text {
+        tally.progress.left.get(id)
+          == if name == confirmation.job
+              and id == confirmation.sentence
+              and was.job.sentences.has(id) {
+                none
+              } else {
+                was.progress.left.get(id)
+              }
+      }
+  }
+
   Confirmation { at, job: name, sentence: id } = confirmation
   edit tally = @tallies.get(name) else return @confirm_unknown(confirmation)
   sentence = tally.job.sentences.get(id) else return @confirm_unknown(confirmation)
@@ -127,23 +165,42 @@ fn Replay.confirm_unknown(edit self, confirmation: Confirmation) {
 }
 
 fn Replay.accounts(self) -> List<Account> {
+  claim result.size == @tallies.size
+  claim every index, each in @tallies.entry_list() { each.value.is_shown_by(result[index]) }
+
   time_by_job = @timeline.time_by_job()
-  @tallies.map((name, tally) => {
-    paces = for_each_kind(kind => speeds.pace(kind, tally.speeds, @speeds))
-    Account {
-      name,
-      terms: tally.job.terms,
-      fee: tally.progress.fee,
-      earned: tally.progress.earned,
-      worked: time_by_job.get(name) else 0s,
-      last_confirmed: tally.last_confirmed,
-      words: tally.job.words,
-      sentences_left: tally.progress.left.size,
-      time_left: tally.progress.time_left(paces),
-      words_left: for_each_kind(kind => tally.progress.words_left(kind)),
-      paces,
-    }
-  })
+  @tallies.map((name, tally) => tally.account(time_by_job.get(name) else 0s, @speeds))
+}
+
+fn Tally.account(self, worked: Duration, all_jobs: Speeds) -> Account {
+  claim @is_shown_by(result) and result.worked == worked
+
+  paces = for_each_kind(kind => speeds.pace(kind, @speeds, all_jobs))
+  Account {
+    name: @job.name,
+    terms: @job.terms,
+    fee: @progress.fee,
+    earned: @progress.earned,
+    worked,
+    last_confirmed: @last_confirmed,
+    words: @job.words,
+    sentences_left: @progress.left.size,
+    time_left: @progress.time_left(paces),
+    words_left: for_each_kind(kind => @progress.words_left(kind)),
+    paces,
+  }
+}
+
+spec fn Tally.is_shown_by(self, account: Account) -> Bool {
+  left = @progress.left.values()
+  account.name == @job.name
+    and account.fee == @progress.fee
+    and account.earned == @progress.earned
+    and account.sentences_left == left.size
+    and (every kind: Kind {
+      account.words_left[Int(kind)] == left.sum(each => words_of(kind, each))
+    })
+    and account.time_left.micros() == min(left.sum(each => time_for(each, account.paces)), 1 << 60)
 }
 
 fn Replay.problems(self) -> List<Text> {

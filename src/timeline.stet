@@ -42,7 +42,7 @@ spec fn elapsed(spans: [Span]) -> Int {
 }
 
 // The microseconds that these spans charge to a job.
-spec fn charged(spans: [Span], job: Str) -> Int {
+pub spec fn charged(spans: [Span], job: Str) -> Int {
   spans.sum(span => if span.activity.job() == job { span.length().micros() } else { 0 })
 }
 
