@@ -84,6 +84,18 @@ pub fn Books.of(
   // the user said was its research. No gap has an answer that the user didn't give.
   claim is_justified(result.timeline.spans, confirmations, assignments, max_pause)
 
+  // A job's hours are its part of the timeline, and all the jobs' hours fit in the time that has
+  // passed since any work could have begun.
+  claim every account in result.accounts {
+    account.worked.micros() == charged(result.timeline.spans, account.name)
+  }
+
+  claim every since: Moment {
+    if since <= now and is_before_all(since, confirmations, assignments, max_pause) {
+      result.accounts.sum(account => account.worked.micros()) <= now.micros() - since.micros()
+    }
+  }
+
   // Each job has an account. That has earned the fee of each sentence that has been confirmed,
   // once, and has the others left, each at the speed of its kind.
   spec lines = confirmations.filter(line => line.at <= now)
@@ -103,6 +115,12 @@ pub fn Books.of(
     invariant index == 0 or replay.timeline.end() == confirmations[index - 1].at
     invariant every each in replay.pending { assignments.has(each) }
     invariant replay.max_pause == max_pause
+    invariant every since: Moment {
+      if is_before_all(since, confirmations, assignments, max_pause) {
+        since <= (replay.timeline.start() else since)
+      }
+    }
+
     invariant are_tallies_of(replay.tallies, jobs, confirmations[..index])
     invariant is_justified(replay.timeline.spans, confirmations, assignments, max_pause)
 
@@ -128,6 +146,9 @@ pub fn Books.of(
     any job in jobs { is_account_of(account, job, lines) }
   }
 
+  proof timeline.jobs_share_the_time(replay.timeline, replay.tallies.keys())
+  prove accounts.sum(account => account.worked.micros())
+    == replay.tallies.keys().sum(job => charged(replay.timeline.spans, job))
   early_times = assignments.map(each => each.until).filter(until => until > now)
 
   var books = Books {
@@ -165,6 +186,16 @@ spec fn is_justified(
       }
     }
   }
+}
+
+spec fn is_before_all(
+  since: Moment,
+  lines: [Confirmation],
+  said: [Assignment],
+  max_pause: Duration,
+) -> Bool {
+  (every line in lines { line.at - since >= max_pause })
+    and every each in said { since <= each.from }
 }
 
 // Whether the line at `index` is the first to come after this moment.

@@ -65,6 +65,8 @@ fn Replay.new(jobs: [Job], pending: [Assignment], max_pause: MaxPause) -> Replay
 spec fn only_answered(before: Replay, after: Replay) -> Bool {
   identical(after, Replay { ..before, timeline: after.timeline, pending: after.pending })
     and (every each in after.pending { before.pending.has(each) })
+    and (after.timeline.start() == before.timeline.start()
+      or any each in before.pending { after.timeline.start() == each.from })
     and (if before.timeline.end() is some(was) { after.timeline.end() is some(end) and was <= end })
     and every at: Moment, activity: Activity {
       if went_to(after.timeline.spans, at, activity) { is_kept_or_said(before, at, activity) }
@@ -110,6 +112,10 @@ fn Replay.confirm(edit self, confirmation: Confirmation) {
   proved require if @pending.first() is some(next) { confirmation.at < next.until }
 
   claim @timeline.end() == confirmation.at
+  claim @timeline.start() is some(start)
+    and (start == (old @timeline).start()
+      or confirmation.at - start <= @max_pause
+      or any each in @pending { start == each.from })
   claim @pending == old @pending and @max_pause == old @max_pause
   claim every at: Moment, activity: Activity {
     if went_to(@timeline.spans, at, activity) {
@@ -166,7 +172,10 @@ fn Replay.confirm_unknown(edit self, confirmation: Confirmation) {
 
 fn Replay.accounts(self) -> List<Account> {
   claim result.size == @tallies.size
-  claim every index, each in @tallies.entry_list() { each.value.is_shown_by(result[index]) }
+  claim every index, each in @tallies.entry_list() {
+    each.value.is_shown_by(result[index])
+      and result[index].worked.micros() == charged(@timeline.spans, each.key)
+  }
 
   time_by_job = @timeline.time_by_job()
   @tallies.map((name, tally) => tally.account(time_by_job.get(name) else 0s, @speeds))

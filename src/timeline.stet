@@ -55,6 +55,8 @@ pub fn Timeline.new() -> Timeline { Timeline {} }
 
 pub fn Timeline.end(self) -> Moment? { @spans.last()?.until }
 
+pub spec fn Timeline.start(self) -> Moment? { @spans.first()?.from }
+
 pub spec fn Timeline.is_over_by(self, time: Moment) -> Bool { (@end() else time) <= time }
 
 // Adds whatever part of this span comes after the end. If it begins later, the hole is left
@@ -62,7 +64,7 @@ pub spec fn Timeline.is_over_by(self, time: Moment) -> Bool { (@end() else time)
 pub fn Timeline.record(edit self, from: Moment, until: Moment, take activity: Activity) {
   require from <= until and (@end() else until) <= until
 
-  claim @end() == until
+  claim @start() == ((old self).start() else from) and @end() == until
 
   // The new time goes to this activity's job, and no other job's time changes.
   spec start = max(from, (old @end()) else from)
@@ -125,4 +127,30 @@ pub fn Timeline.time_by_job(self) -> Map<Text, Duration> {
   }
 
   totals
+}
+
+// However many jobs there are, they share the time from the timeline's start to its end.
+pub proof fn jobs_share_the_time(timeline: Timeline, jobs: [Text]) {
+  require jobs.all_distinct(job => job)
+  claim jobs.sum(job => charged(timeline.spans, job))
+    <= if timeline.start() is some(start) and timeline.end() is some(end) {
+      end.micros() - start.micros()
+    } else {
+      0
+    }
+
+  charged_together(timeline.spans, jobs)
+}
+
+proof fn charged_together(spans: [Span], jobs: [Text]) {
+  require jobs.all_distinct(job => job)
+  decreases jobs.size
+  claim jobs.sum(job => charged(spans, job))
+    == spans.sum(span => if (any job in jobs { span.activity.job() == job }) {
+      span.length().micros()
+    } else {
+      0
+    })
+
+  if jobs.size > 0 { charged_together(spans, jobs[..jobs.size - 1]) }
 }
