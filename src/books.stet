@@ -77,6 +77,8 @@ pub fn Books.of(
 ) -> Books {
   proved require is_in_order(confirmations)
 
+  spec lines = confirmations.filter(line => line.at <= now)
+
   // No time is recorded before it has passed.
   claim result.timeline.is_over_by(now)
 
@@ -96,9 +98,14 @@ pub fn Books.of(
     }
   }
 
+  // Every pause adds to the hours of the job whose line ends it, even if that confirms a sentence
+  // again.
+  claim every account in result.accounts {
+    account.worked.micros() >= pauses_for(account.name, lines, assignments, max_pause)
+  }
+
   // Each job has an account. That has earned the fee of each sentence that has been confirmed,
   // once, and has the others left, each at the speed of its kind.
-  spec lines = confirmations.filter(line => line.at <= now)
   claim every job in jobs {
     any account in result.accounts { account.name == job.name }
   }
@@ -115,6 +122,11 @@ pub fn Books.of(
     invariant index == 0 or replay.timeline.end() == confirmations[index - 1].at
     invariant every each in replay.pending { assignments.has(each) }
     invariant replay.max_pause == max_pause
+    invariant every job: Text {
+      charged(replay.timeline.spans, job)
+        >= pauses_for(job, confirmations[..index], assignments, max_pause)
+    }
+
     invariant every since: Moment {
       if is_before_all(since, confirmations, assignments, max_pause) {
         since <= (replay.timeline.start() else since)
@@ -130,6 +142,7 @@ pub fn Books.of(
   }
 
   replay.apply_answers(now)
+  prove is_justified(replay.timeline.spans, confirmations, assignments, max_pause)
   prove lines == confirmations[..past]
   accounts = replay.accounts()
   prove every index, each in replay.tallies.entry_list() {
@@ -201,6 +214,22 @@ spec fn is_before_all(
 // Whether the line at `index` is the first to come after this moment.
 spec fn is_wait_for(lines: [Confirmation], index: Int, at: Moment) -> Bool {
   0 <= index < lines.size and at < lines[index].at and (index == 0 or lines[index - 1].at <= at)
+}
+
+// The microseconds in the pauses that end in one of this job's lines. It leaves out a pause during
+// which an answered gap ends, since the user has said what some of that was.
+spec fn pauses_for(
+  job: Str,
+  lines: [Confirmation],
+  said: [Assignment],
+  max_pause: Duration,
+) -> Int {
+  if lines.size < 2 { return 0 }
+  (previous, line) = (lines[lines.size - 2], lines[lines.size - 1])
+  is_pause = line.at - previous.at <= max_pause
+    and not any each in said { previous.at < each.until <= line.at }
+  earlier = pauses_for(job, lines[..lines.size - 1], said, max_pause)
+  if line.job == job and is_pause { earlier + (line.at - previous.at).micros() } else { earlier }
 }
 
 spec fn is_confirmed(lines: [Confirmation], job: Str, id: Str) -> Bool {

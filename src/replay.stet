@@ -67,6 +67,9 @@ spec fn only_answered(before: Replay, after: Replay) -> Bool {
     and (every each in after.pending { before.pending.has(each) })
     and (after.timeline.start() == before.timeline.start()
       or any each in before.pending { after.timeline.start() == each.from })
+    and (every job: Text {
+      charged(after.timeline.spans, job) >= charged(before.timeline.spans, job)
+    })
     and (if before.timeline.end() is some(was) { after.timeline.end() is some(end) and was <= end })
     and every at: Moment, activity: Activity {
       if went_to(after.timeline.spans, at, activity) { is_kept_or_said(before, at, activity) }
@@ -81,12 +84,14 @@ spec fn is_kept_or_said(before: Replay, at: Moment, activity: Activity) -> Bool 
 
 // Records the answered gaps that are over by this time.
 fn Replay.apply_answers(edit self, time: Moment) {
-  claim @timeline.end() == (old @timeline).end() or @timeline.is_over_by(time)
+  claim @timeline.end() == (old @timeline).end()
+    or any each in old @pending { @timeline.end() == each.until and each.until <= time }
   claim only_answered(old self, self)
   claim if @pending.first() is some(next) { time < next.until }
 
   while @pending.first() is some(next) and next.until <= time {
-    invariant @timeline.end() == (old @timeline).end() or @timeline.is_over_by(time)
+    invariant @timeline.end() == (old @timeline).end()
+      or any each in old @pending { @timeline.end() == each.until and each.until <= time }
     invariant only_answered(old self, self)
 
     @record_gap(next, next.until)
@@ -124,6 +129,14 @@ fn Replay.confirm(edit self, confirmation: Confirmation) {
           and ((old @timeline).end() else at) <= at < confirmation.at
           and confirmation.at - at <= @max_pause)
     }
+  }
+
+  // A pause goes to the line's job, whether or not its sentence has been confirmed before.
+  spec wait = confirmation.at - ((old @timeline).end() else confirmation.at)
+  claim every job: Text {
+    charged(@timeline.spans, job)
+      >= charged((old @timeline).spans, job)
+        + if job == confirmation.job and wait <= @max_pause { wait.micros() } else { 0 }
   }
 
   // The line takes its own sentence off what's left, and no other.
