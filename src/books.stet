@@ -83,7 +83,8 @@ pub fn Books.of(
   claim result.timeline.is_over_by(now)
 
   // A job is charged only for the wait for one of its own lines, up to the pause limit, or for what
-  // the user said was its research. No gap has an answer that the user didn't give.
+  // the user said was its research. The wait is rework just if its line is a repeat. No gap has an
+  // answer that the user didn't give.
   claim is_justified(result.timeline.spans, confirmations, assignments, max_pause)
 
   // A job's hours are its part of the timeline, and all the jobs' hours fit in the time that has
@@ -122,6 +123,10 @@ pub fn Books.of(
     invariant index == 0 or replay.timeline.end() == confirmations[index - 1].at
     invariant every each in replay.pending { assignments.has(each) }
     invariant replay.max_pause == max_pause
+    invariant every job: Text, id: Text {
+      replay.has_seen(job, id) == is_confirmed(confirmations[..index], job, id)
+    }
+
     invariant every job: Text {
       charged(replay.timeline.spans, job)
         >= pauses_for(job, confirmations[..index], assignments, max_pause)
@@ -192,7 +197,10 @@ spec fn is_justified(
     if went_to(spans, at, activity) {
       match activity {
         :translating(job) | :reworking(job) => any index, line in lines {
-          line.job == job and is_wait_for(lines, index, at) and line.at - at <= max_pause
+          line.job == job
+            and is_wait_for(lines, index, at)
+            and line.at - at <= max_pause
+            and (activity is :reworking(_)) == is_confirmed(lines[..index], job, line.sentence)
         }
         :gap(some(answer)) => says(said, at, answer)
         :gap(none) => true

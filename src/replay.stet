@@ -61,6 +61,14 @@ fn Replay.new(jobs: [Job], pending: [Assignment], max_pause: MaxPause) -> Replay
   Replay { max_pause, tallies, pending }
 }
 
+spec fn Replay.has_seen(self, job: Str, id: Str) -> Bool {
+  if @tallies.get(job) is some(tally) and tally.job.sentences.has(id) {
+    not tally.progress.left.has(id)
+  } else {
+    @unknown.get(job) is some(ids) and ids.has(id)
+  }
+}
+
 // Whether the replay did nothing but record some of its answers, and take them off the list.
 spec fn only_answered(before: Replay, after: Replay) -> Bool {
   identical(after, Replay { ..before, timeline: after.timeline, pending: after.pending })
@@ -122,10 +130,21 @@ fn Replay.confirm(edit self, confirmation: Confirmation) {
       or confirmation.at - start <= @max_pause
       or any each in @pending { start == each.from })
   claim @pending == old @pending and @max_pause == old @max_pause
+  claim every job: Text, id: Text {
+    @has_seen(job, id)
+      == ((old self).has_seen(job, id) or (job == confirmation.job and id == confirmation.sentence))
+  }
+
+  spec is_repeat = (old self).has_seen(confirmation.job, confirmation.sentence)
   claim every at: Moment, activity: Activity {
     if went_to(@timeline.spans, at, activity) {
       is_kept_or_said(old self, at, activity)
-        or ((activity == :translating(confirmation.job) or activity == :reworking(confirmation.job))
+        or (activity
+            == (if is_repeat {
+              :reworking(confirmation.job)
+            } else {
+              :translating(confirmation.job)
+            })
           and ((old @timeline).end() else at) <= at < confirmation.at
           and confirmation.at - at <= @max_pause)
     }
