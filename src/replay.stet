@@ -20,22 +20,6 @@ type Tally {
   last_confirmed: Moment? = none,
 }
 
-// Whether the tally has left just those of its job's sentences that these lines don't confirm.
-spec fn Tally.follows(self, lines: [Confirmation]) -> Bool {
-  @progress.fee == @job.fee and every id: Text {
-    @progress.left.get(id)
-      == if is_confirmed(lines, @job.name, id) { none } else { @job.sentences.get(id) }
-  }
-}
-
-spec fn are_tallies_of(tallies: Map<Text, Tally>, jobs: [Job], lines: [Confirmation]) -> Bool {
-  (every job in jobs { tallies.has(job.name) }) and every name, tally in tallies {
-    tally.job.name == name
-      and tally.follows(lines)
-      and any job in jobs { identical(job, tally.job) }
-  }
-}
-
 type Replay {
   max_pause: MaxPause,
   tallies: Map<Text, Tally>,
@@ -61,46 +45,44 @@ fn Replay.new(jobs: [Job], pending: [Assignment], max_pause: MaxPause) -> Replay
   Replay { max_pause, tallies, pending }
 }
 
-spec fn Replay.has_seen(self, job: Str, id: Str) -> Bool {
-  if @tallies.get(job) is some(tally) and tally.job.sentences.has(id) {
-    not tally.progress.left.has(id)
-  } else {
-    @unknown.get(job) is some(ids) and ids.has(id)
+// The lines and the answers are those up to now, and the answers are in the order that they end.
+fn Replay.of(
+  jobs: [Job],
+  lines: [Confirmation],
+  said: [Assignment],
+  max_pause: MaxPause,
+  now: Moment,
+) -> Replay {
+  proved require is_in_order(lines) and every line in lines { line.at <= now }
+
+  claim result.timeline.is_over_by(now)
+  claim result.has_counted(jobs, lines, said, max_pause)
+  claim is_justified(result.timeline.spans, lines, said, max_pause)
+
+  var replay = Replay.new(jobs, said, max_pause)
+  for index, line in lines {
+    invariant replay.timeline.end() == lines[..index].last()?.at
+    invariant replay.max_pause == max_pause and every each in replay.pending { said.has(each) }
+    invariant replay.has_counted(jobs, lines[..index], said, max_pause)
+    invariant is_justified(replay.timeline.spans, lines, said, max_pause)
+
+    replay.apply_answers(line.at)
+    prove replay.has_counted(jobs, lines[..index], said, max_pause)
+    prove is_justified(replay.timeline.spans, lines, said, max_pause)
+    replay.confirm(line)
   }
-}
 
-// Whether the replay did nothing but record some of its answers, and take them off the list.
-spec fn only_answered(before: Replay, after: Replay) -> Bool {
-  identical(after, Replay { ..before, timeline: after.timeline, pending: after.pending })
-    and (every each in after.pending { before.pending.has(each) })
-    and (after.timeline.start() == before.timeline.start()
-      or any each in before.pending { after.timeline.start() == each.from })
-    and (every job: Text {
-      charged(after.timeline.spans, job) >= charged(before.timeline.spans, job)
-    })
-    and (if before.timeline.end() is some(was) { after.timeline.end() is some(end) and was <= end })
-    and every at: Moment, activity: Activity {
-      if went_to(after.timeline.spans, at, activity) { is_kept_or_said(before, at, activity) }
-    }
-}
-
-spec fn is_kept_or_said(before: Replay, at: Moment, activity: Activity) -> Bool {
-  went_to(before.timeline.spans, at, activity)
-    or activity is :gap(none)
-    or (activity is :gap(some(answer)) and says(before.pending, at, answer))
+  replay.apply_answers(now)
+  replay
 }
 
 // Records the answered gaps that are over by this time.
 fn Replay.apply_answers(edit self, time: Moment) {
-  claim @timeline.end() == (old @timeline).end()
-    or any each in old @pending { @timeline.end() == each.until and each.until <= time }
-  claim only_answered(old self, self)
+  claim only_answered(old self, self, time)
   claim if @pending.first() is some(next) { time < next.until }
 
   while @pending.first() is some(next) and next.until <= time {
-    invariant @timeline.end() == (old @timeline).end()
-      or any each in old @pending { @timeline.end() == each.until and each.until <= time }
-    invariant only_answered(old self, self)
+    invariant only_answered(old self, self, time)
 
     @record_gap(next, next.until)
     @pending = @pending[1..]
@@ -124,57 +106,9 @@ fn Replay.record_work(edit self, began: Moment, at: Moment, job: Str, is_first: 
 fn Replay.confirm(edit self, confirmation: Confirmation) {
   proved require if @pending.first() is some(next) { confirmation.at < next.until }
 
-  claim @timeline.end() == confirmation.at
-  claim @timeline.start() is some(start)
-    and (start == (old @timeline).start()
-      or confirmation.at - start <= @max_pause
-      or any each in @pending { start == each.from })
   claim @pending == old @pending and @max_pause == old @max_pause
-  claim every job: Text, id: Text {
-    @has_seen(job, id)
-      == ((old self).has_seen(job, id) or (job == confirmation.job and id == confirmation.sentence))
-  }
-
-  spec is_repeat = (old self).has_seen(confirmation.job, confirmation.sentence)
-  claim every at: Moment, activity: Activity {
-    if went_to(@timeline.spans, at, activity) {
-      is_kept_or_said(old self, at, activity)
-        or (activity
-            == (if is_repeat {
-              :reworking(confirmation.job)
-            } else {
-              :translating(confirmation.job)
-            })
-          and ((old @timeline).end() else at) <= at < confirmation.at
-          and confirmation.at - at <= @max_pause)
-    }
-  }
-
-  // A pause goes to the line's job, whether or not its sentence has been confirmed before.
-  spec wait = confirmation.at - ((old @timeline).end() else confirmation.at)
-  claim every job: Text {
-    charged(@timeline.spans, job)
-      >= charged((old @timeline).spans, job)
-        + if job == confirmation.job and wait <= @max_pause { wait.micros() } else { 0 }
-  }
-
-  // The line takes its own sentence off what's left, and no other.
-  claim every name: Text { @tallies.has(name) == (old @tallies).has(name) }
-  claim every name, tally in @tallies {
-    (old @tallies).get(name) is some(was)
-      and identical(tally.job, was.job)
-      and tally.progress.fee == was.progress.fee
-      and every id: Text {
-        tally.progress.left.get(id)
-          == if name == confirmation.job
-              and id == confirmation.sentence
-              and was.job.sentences.has(id) {
-                none
-              } else {
-                was.progress.left.get(id)
-              }
-      }
-  }
+  claim only_charged(old self, self, confirmation)
+  claim only_ticked_off(old self, self, confirmation)
 
   Confirmation { at, job: name, sentence: id } = confirmation
   edit tally = @tallies.get(name) else return @confirm_unknown(confirmation)
@@ -203,11 +137,7 @@ fn Replay.confirm_unknown(edit self, confirmation: Confirmation) {
 }
 
 fn Replay.accounts(self) -> List<Account> {
-  claim result.size == @tallies.size
-  claim every index, each in @tallies.entry_list() {
-    each.value.is_shown_by(result[index])
-      and result[index].worked.micros() == charged(@timeline.spans, each.key)
-  }
+  claim @is_shown_by(result)
 
   time_by_job = @timeline.time_by_job()
   @tallies.map((name, tally) => tally.account(time_by_job.get(name) else 0s, @speeds))
@@ -230,18 +160,6 @@ fn Tally.account(self, worked: Duration, all_jobs: Speeds) -> Account {
     words_left: for_each_kind(kind => @progress.words_left(kind)),
     paces,
   }
-}
-
-spec fn Tally.is_shown_by(self, account: Account) -> Bool {
-  left = @progress.left.values()
-  account.name == @job.name
-    and account.fee == @progress.fee
-    and account.earned == @progress.earned
-    and account.sentences_left == left.size
-    and (every kind: Kind {
-      account.words_left[Int(kind)] == left.sum(each => words_of(kind, each))
-    })
-    and account.time_left.micros() == min(left.sum(each => time_for(each, account.paces)), 1 << 60)
 }
 
 fn Replay.problems(self) -> List<Text> {

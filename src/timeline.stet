@@ -33,7 +33,7 @@ pub type Timeline { pub readonly spans: List<Span> = [] }
   claim @spans.sum(span => span.length().micros()) == elapsed(@spans)
 
 // The microseconds from the start of the first span to the end of the last.
-spec fn elapsed(spans: [Span]) -> Int {
+pub spec fn elapsed(spans: [Span]) -> Int {
   if spans.size == 0 {
     0
   } else {
@@ -132,12 +132,7 @@ pub fn Timeline.time_by_job(self) -> Map<Text, Duration> {
 // However many jobs there are, they share the time from the timeline's start to its end.
 pub proof fn jobs_share_the_time(timeline: Timeline, jobs: [Text]) {
   require jobs.all_distinct(job => job)
-  claim jobs.sum(job => charged(timeline.spans, job))
-    <= if timeline.start() is some(start) and timeline.end() is some(end) {
-      end.micros() - start.micros()
-    } else {
-      0
-    }
+  claim jobs.sum(job => charged(timeline.spans, job)) <= elapsed(timeline.spans)
 
   charged_together(timeline.spans, jobs)
 }

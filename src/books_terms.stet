@@ -1,0 +1,90 @@
+// The terms that the claims of Books.of use. They're worked out from the jobs, the log and the
+// answers, and share no code with the replay.
+part of books
+
+// Whether a line or an answer accounts for each moment that these spans give to anything.
+spec fn is_justified(
+  spans: [Span],
+  lines: [Confirmation],
+  said: [Assignment],
+  max_pause: Duration,
+) -> Bool {
+  every at: Moment, activity: Activity {
+    if went_to(spans, at, activity) {
+      match activity {
+        :translating(job) | :reworking(job) => any index, line in lines {
+          line.job == job
+            and is_wait_for(lines, index, at)
+            and line.at - at <= max_pause
+            and (activity is :reworking(_)) == is_confirmed(lines[..index], job, line.sentence)
+        }
+        :gap(some(answer)) => says(said, at, answer)
+        :gap(none) => true
+      }
+    }
+  }
+}
+
+// Whether no line's work and no answered gap could have begun before this time.
+spec fn is_before_all(
+  since: Moment,
+  lines: [Confirmation],
+  said: [Assignment],
+  max_pause: Duration,
+) -> Bool {
+  (every line in lines { line.at - since >= max_pause })
+    and every each in said { since <= each.from }
+}
+
+// Whether the line at `index` is the first to come after this moment.
+spec fn is_wait_for(lines: [Confirmation], index: Int, at: Moment) -> Bool {
+  0 <= index < lines.size and at < lines[index].at and (index == 0 or lines[index - 1].at <= at)
+}
+
+// The microseconds in the pauses that end in one of this job's lines. It leaves out a pause during
+// which an answered gap ends, since the user has said what some of that was.
+spec fn pauses_for(
+  job: Str,
+  lines: [Confirmation],
+  said: [Assignment],
+  max_pause: Duration,
+) -> Int {
+  if lines.size < 2 { return 0 }
+  (previous, line) = (lines[lines.size - 2], lines[lines.size - 1])
+  is_pause = line.at - previous.at <= max_pause
+    and not any each in said { previous.at < each.until <= line.at }
+  earlier = pauses_for(job, lines[..lines.size - 1], said, max_pause)
+  if line.job == job and is_pause { earlier + (line.at - previous.at).micros() } else { earlier }
+}
+
+spec fn is_confirmed(lines: [Confirmation], job: Str, id: Str) -> Bool {
+  any line in lines { line.job == job and line.sentence == id }
+}
+
+// Adds up something about each of the job's sentences that none of these lines confirms.
+spec fn sum_left(job: Job, lines: [Confirmation], amount: fn(Sentence) -> Int) -> Int {
+  job.sentences.entry_list()
+    .sum(each => if is_confirmed(lines, job.name, each.key) { 0 } else { amount(each.value) })
+}
+
+spec fn is_account_of(account: Account, job: Job, lines: [Confirmation]) -> Bool {
+  account.name == job.name
+    and account.fee == job.fee
+    and 0 <= account.earned <= job.fee
+    and account.earned.units == job.fee.units - sum_left(job, lines, each => each.fee.units)
+    and account.sentences_left == sum_left(job, lines, _ => 1)
+    and (every kind: Kind {
+      account.words_left[Int(kind)] == sum_left(job, lines, each => words_of(kind, each))
+    })
+    // A Duration ends at 36,000 years.
+    and account.time_left.micros()
+      == min(sum_left(job, lines, each => time_for(each, account.paces)), 1 << 60)
+}
+
+spec fn words_of(kind: Kind, sentence: Sentence) -> Int {
+  if sentence.kind == kind { sentence.words } else { 0 }
+}
+
+spec fn time_for(sentence: Sentence, paces: [Pace; 3]) -> Int {
+  paces[Int(sentence.kind)].per_word.micros() * sentence.words
+}
