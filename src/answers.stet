@@ -16,6 +16,15 @@ pub spec fn says(gaps: [Assignment], at: Moment, answer: Answer) -> Bool {
   any gap in gaps { gap.from <= at < gap.until and gap.answer == answer }
 }
 
+// Only an edit by hand can make two answers overlap.
+pub spec fn are_apart(gaps: [Assignment]) -> Bool {
+  every one in gaps {
+    every other in gaps {
+      one == other or one.until <= other.from or other.until <= one.from
+    }
+  }
+}
+
 // Replaces whatever was said about this time. With none, it's left unanswered.
 pub fn Answers.set(edit self, from: Moment, until: Moment, answer: Answer?) {
   require from < until
@@ -25,6 +34,8 @@ pub fn Answers.set(edit self, from: Moment, until: Moment, answer: Answer?) {
     says(@gaps, at, said)
       == if from <= at < until { answer == said } else { says(old @gaps, at, said) }
   }
+
+  claim if are_apart(old @gaps) { are_apart(@gaps) }
 
   earlier = @gaps
     .filter(gap => gap.from < from)

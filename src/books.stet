@@ -2,7 +2,7 @@
 // so a corrected rate or a late line gives the same figures as if it had always been there.
 part books_terms, replay, replay_proofs
 
-import ./answers { Assignment, says }
+import ./answers { Assignment, are_apart, says }
 import ./diary { Entry }
 import ./job { Job, Kind, Money, Sentence, Terms, for_each_kind }
 import ./progress { Progress }
@@ -86,6 +86,13 @@ pub fn Books.of(
   // the user said was its research. The wait is rework just if its line is a repeat. No gap has an
   // answer that the user didn't give.
   claim is_justified(result.timeline.spans, lines, assignments, max_pause)
+
+  // An answer that's over stands for all of its time, except what a line of the log took.
+  claim if are_apart(assignments) {
+    every each in assignments {
+      each.until > now or stands(result.timeline.spans, each, each.until)
+    }
+  }
 
   // A job's hours are its part of the timeline, and all the jobs' hours fit in the time that has
   // passed since any work could have begun.

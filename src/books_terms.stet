@@ -25,6 +25,17 @@ spec fn is_justified(
   }
 }
 
+// Whether each moment of an answered gap, up to `end`, went to that answer or to work.
+spec fn stands(spans: [Span], said: Assignment, end: Moment) -> Bool {
+  every at: Moment {
+    if said.from <= at < min(said.until, end) {
+      went_to(spans, at, :gap(said.answer)) or any job: Text {
+        went_to(spans, at, :translating(job)) or went_to(spans, at, :reworking(job))
+      }
+    }
+  }
+}
+
 // Whether no line's work and no answered gap could have begun before this time.
 spec fn is_before_all(
   since: Moment,

@@ -58,6 +58,11 @@ fn Replay.of(
   claim result.timeline.is_over_by(now)
   claim result.has_counted(jobs, lines, said, max_pause)
   claim is_justified(result.timeline.spans, lines, said, max_pause)
+  claim if is_queue(said) {
+    every each in said {
+      each.until > now or stands(result.timeline.spans, each, each.until)
+    }
+  }
 
   var replay = Replay.new(jobs, said, max_pause)
   for index, line in lines {
@@ -65,6 +70,7 @@ fn Replay.of(
     invariant replay.max_pause == max_pause and every each in replay.pending { said.has(each) }
     invariant replay.has_counted(jobs, lines[..index], said, max_pause)
     invariant is_justified(replay.timeline.spans, lines, said, max_pause)
+    invariant if is_queue(said) { replay.keeps(said) }
 
     replay.apply_answers(line.at)
     prove replay.has_counted(jobs, lines[..index], said, max_pause)
@@ -79,10 +85,17 @@ fn Replay.of(
 // Records the answered gaps that are over by this time.
 fn Replay.apply_answers(edit self, time: Moment) {
   claim only_answered(old self, self, time)
+  claim every said: List<Assignment> {
+    if (old self).keeps(said) { @keeps(said) }
+  }
+
   claim if @pending.first() is some(next) { time < next.until }
 
   while @pending.first() is some(next) and next.until <= time {
     invariant only_answered(old self, self, time)
+    invariant every said: List<Assignment> {
+      if (old self).keeps(said) { @keeps(said) }
+    }
 
     @record_gap(next, next.until)
     @pending = @pending[1..]
@@ -97,6 +110,12 @@ fn Replay.record_gap(edit self, assignment: Assignment, until: Moment) {
 }
 
 fn Replay.record_work(edit self, began: Moment, at: Moment, job: Str, is_first: Bool) {
+  proved require if @pending.first() is some(next) { at < next.until }
+
+  claim every said: List<Assignment> {
+    if (old self).keeps(said) { @keeps(said) }
+  }
+
   // A line that arrived late can fall inside an answered gap, which keeps the time before it.
   if @pending.first() is some(next) { @record_gap(next, began) }
   @timeline.record(began, at, if is_first { :translating(job) } else { :reworking(job) })
@@ -109,6 +128,9 @@ fn Replay.confirm(edit self, confirmation: Confirmation) {
   claim @pending == old @pending and @max_pause == old @max_pause
   claim only_charged(old self, self, confirmation)
   claim only_ticked_off(old self, self, confirmation)
+  claim every said: List<Assignment> {
+    if (old self).keeps(said) { @keeps(said) }
+  }
 
   Confirmation { at, job: name, sentence: id } = confirmation
   edit tally = @tallies.get(name) else return @confirm_unknown(confirmation)
@@ -131,6 +153,8 @@ fn Replay.confirm(edit self, confirmation: Confirmation) {
 
 // The time still went to the job that's named, so it mustn't fall to the next one in the log.
 fn Replay.confirm_unknown(edit self, confirmation: Confirmation) {
+  proved require if @pending.first() is some(next) { confirmation.at < next.until }
+
   Confirmation { at, job: name, sentence: id } = confirmation
   is_first = @unknown.get_or_insert(name, Set()).add(id)
   @record_work(work_began(@timeline.end(), at, 0s, @max_pause), at, name, is_first)

@@ -43,6 +43,24 @@ spec fn Replay.has_seen(self, job: Str, id: Str) -> Bool {
   }
 }
 
+// Whether these answers are in order, and don't overlap.
+spec fn is_queue(said: [Assignment]) -> Bool {
+  every i in 0..said.size {
+    every j in i + 1..said.size { said[i] == said[j] or said[i].until <= said[j].from }
+  }
+}
+
+// Whether each answer stands as far as the timeline goes, and is still to come if it goes further.
+spec fn Replay.keeps(self, said: [Assignment]) -> Bool {
+  is_queue(@pending) and every each in said {
+    if @timeline.end() is some(end) {
+      stands(@timeline.spans, each, end) and (each.until <= end or @pending.has(each))
+    } else {
+      @pending.has(each)
+    }
+  }
+}
+
 // Whether the replay did nothing but record some of its answers, and take them off the list.
 spec fn only_answered(before: Replay, after: Replay, time: Moment) -> Bool {
   identical(after, Replay { ..before, timeline: after.timeline, pending: after.pending })
