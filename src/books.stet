@@ -56,6 +56,17 @@ pub fn Account.per_hour(self) -> Money? { per_hour(@earned, @worked) }
 
 // Under a minute is too little to go on.
 fn per_hour(amount: Money, time: Duration) -> Money? {
+  // It's rounded down to a millionth, and there's one unless that's too large to hold.
+  claim if time < 1m {
+    result is none
+  } else {
+    if result is some(pay) {
+      pay.units == (amount.units * 1h.micros()) / time.micros()
+    } else {
+      amount.units.abs() > Int.max_value() / 60
+    }
+  }
+
   if time < 1m { none } else { amount.mul_div(1h.micros(), time.micros(), :down) }
 }
 

@@ -112,6 +112,8 @@ fn Desk.refresh_answers(edit self, path: Path) -> Bool {
 // Changes what the file holds now, since another meter may be using it too. A file that can't be
 // read is left as it is. The next refresh picks up the change.
 pub fn Desk.save_answer(edit self, folder: Path, from: Moment, until: Moment, answer: Answer?) {
+  claim never uses files except [io.update]
+
   io.update("{folder}/gaps.json", wait: 2s, saved => {
     var answers = if saved is some(contents) { parse_answers(contents) } else { Answers.new() }
     answers.set(from, until, answer)

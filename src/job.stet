@@ -99,6 +99,16 @@ fn Terms.fee_for(self, words: Words, similarity: Percent) -> Money {
   // A discount never makes a sentence cost the translator money, or pay more than the full rate.
   claim 0 <= result.units <= @rate.units * words * 100
 
+  claim if @discounts.all(each => each.from > similarity) {
+    result.units == @rate.units * words * 100
+  } else {
+    any band in @discounts {
+      band.from <= similarity
+        and @discounts.all(other => other.from <= band.from or other.from > similarity)
+        and result.units == @rate.units * words * (100 - band.off)
+    }
+  }
+
   reached = @discounts.filter(discount => discount.from <= similarity)
   off = reached.max_by(discount => discount.from)?.off else 0
   Money.units(@rate.units * words * (100 - off))

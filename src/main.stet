@@ -10,7 +10,11 @@ import zone
 import extra/term_ui as ui
 import ./app { App }
 import ./books { MaxPause }
+import ./desk { Desk }
 import ./view
+
+// The only way that the meter changes a file is by saving an answer.
+claim never uses files except [files.read, Desk.save_answer]
 
 // Shows what each translation job is paying per hour, and when it's likely to be finished.
 data Options {
