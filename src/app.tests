@@ -1,6 +1,7 @@
 // Drives the whole screen with generated keys, lines, waits and clock changes, on a fake disk.
 import clock { FakeClock }
 import io
+import sim
 import system { FakeDisk }
 import tasks
 import extra/term_ui as ui
@@ -93,4 +94,47 @@ test "a short terminal keeps the jobs and drops their details" {
   var app = sample_app(), session = ui.Session.new((80, 14))
   shown = render(edit session, edit app)
   expect shown.contains("menu") and not shown.contains("Words left")
+}
+
+fn App.answers_listed(self) -> List<Answer?> {
+  @books.diary.filter_map(entry => if entry is :gap(gap) { some(gap.answer) } else { none })
+}
+
+test "undo goes back an answer at a time, and only past what was saved" {
+  var app = sample_app()
+  [going_on, ended] = app.gaps_to_ask() else panic("there are two gaps")
+  expect going_on.until == app.now
+  app.answer("desk", ended, :rest)
+  app.answer("desk", going_on, :other_client)
+
+  Fs.denied = ["desk/gaps.json"]
+  app.answer("desk", ended, :research("lease"))
+  app.undo("desk")
+  expect app.notice.starts_with("Not saved") and app.answers_listed() == [:rest, :other_client]
+
+  Fs.denied = []
+  app.undo("desk")
+  expect app.answers_listed() == [:rest]
+  app.undo("desk")
+  expect app.answers_listed() == [none] and not app.can_undo()
+}
+
+test "a line counts from the very moment that it's dated" {
+  sim.set_max_delay(0ms)
+  var app = sample_app()
+  io.append_lines("desk/confirmed.log", "{Clock.now() + 1s} lease 1\n")
+  app.refresh("desk")
+  _ = tasks.sleep(1s)
+  app.refresh("desk")
+  expect app.books.accounts.sum(account => account.earned) == 1
+}
+
+test "a silence is asked about once it's longer than the user's own limit" {
+  sim.set_max_delay(0ms)
+  _ = sample_app()
+  for (limit, is_asked) in [(59m, true), (1h, false)] {
+    var app = App.new(limit, Zone.new_utc(), Clock.now())
+    app.refresh("desk")
+    expect (app.open_gap() is not none) == is_asked
+  }
 }

@@ -40,3 +40,29 @@ test "a log that can't be read is reported, and its earlier lines stay in use" {
   expect not desk.refresh("desk") and desk.log.confirmations.size == 1
   expect desk.problems().size == 1 and desk.problems()[0].starts_with("desk/confirmed.log: ")
 }
+
+test "a job that can't be read is tried again, though nothing in the folder has changed" {
+  io.make_folders("desk/jobs")
+  io.save("desk/jobs/lease.json", `{"rate": 0.1}`)
+  io.save("desk/jobs/lease.csv", "sentence,words,match\n1,10,0\n")
+  var desk = Desk.new()
+  Fs.denied = ["desk/jobs/lease.csv"]
+  _ = desk.refresh("desk")
+  expect desk.shelf.jobs.is_empty() and desk.problems().size == 1
+
+  Fs.denied = []
+  expect desk.refresh("desk") and desk.shelf.jobs.size == 1 and desk.problems().is_empty()
+}
+
+test "answers stay in use while gaps.json can't be read, and go when it's removed" {
+  var desk = Desk.new()
+  desk.save_answer("desk", monday, monday + 1h, :rest)
+  _ = desk.refresh("desk")
+
+  Fs.denied = ["desk/gaps.json"]
+  expect not desk.refresh("desk") and desk.answers.gaps.size == 1 and desk.problems().size == 1
+
+  Fs.denied = []
+  io.remove("desk/gaps.json")
+  expect desk.refresh("desk") and desk.answers.gaps.is_empty()
+}
