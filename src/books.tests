@@ -153,6 +153,18 @@ test "a line that arrives late takes its time out of an answered gap, and the re
   expect books.time_on_a_and_b() == (2m + 58m, 2m)
 }
 
+test "answers count in whatever order they're saved" {
+  said = [(2h, 3h, Answer.research("b")), (0m, 1h, Answer.research("a"))]
+  expect books_of([(0m, "a", "f1")], said).time_on_a_and_b() == (62m, 1h)
+}
+
+test "pay per hour appears at a minute, and 100% only when nothing is left" {
+  expect books_of([(0m, "a", "n1")]).account("a").per_hour() == 30
+  job = Job.parse("a", `{"rate": 1}`, "sentence,words,match\n1,5,0\n2,0,0\n")
+  account = Books.of([job], log_of([(0m, "a", "1")]), [], 15m, monday).account("a")
+  expect account.percent_done() == 99 and not account.is_finished()
+}
+
 test "an answer from the future waits for its time" {
   books = books_of([(0m, "a", "f1")], [(0m, 101h, :research("a"))])
   expect books.account("a").worked == 2m and books.expires == monday + 101h

@@ -1,3 +1,4 @@
+import ./answers { Assignment }
 import ./books { Books }
 import ./samples { log_of, monday, sample_job }
 
@@ -28,4 +29,19 @@ test "gaps are asked about for a week, newest first, and know the jobs on each s
   expect unanswered(diary, monday + 169h).map(gap => (gap.job_before, gap.job_after))
     == [("b", "a"), ("a", "a")]
   expect unanswered(diary, monday + 169h + 1s).map(gap => minutes(:gap(gap))) == [(63, 120)]
+}
+
+test "every part of a silence knows the jobs on each side" {
+  said = [1h, 2h].map(until => Assignment {
+    from: monday + until - 1h,
+    until: monday + until,
+    answer: :rest,
+  })
+
+  log = log_of([(0m, "a", "f1"), (3h, "b", "f1")])
+  diary = Books.of([sample_job("a"), sample_job("b")], log, said, 15m, monday + 3h).diary
+  expect diary.size == 5
+  expect diary[1..4].all(
+    entry => entry is :gap(gap) and gap.job_before == "a" and gap.job_after == "b"
+  )
 }

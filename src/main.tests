@@ -296,3 +296,33 @@ test "a strip shows where today went, and leaves out the night" with scenarios {
     press(meter, "r", "█ work 4m ▓ research 56m\n")
   })
 }
+
+test "the strip begins at midnight when that was worked, and tells the answers apart"
+    with scenarios {
+  at_desk(() => {
+    confirm("lease 1", ago: 10h)
+    confirm("lease 2", ago: 8h)
+    meter = start_command("desk --pause 3h", has_terminal: true)
+    press(meter, "c", "█ work 1h 00m ▒ other client 8h 00m\n")
+    expect_shown(meter, "00:00 █")
+  })
+}
+
+test "a job's details say where a speed comes from, and how long is left" with scenarios {
+  at_desk(() => {
+    for minutes in 0..=10 { confirm("lease 1", ago: 1m * minutes) }
+    write_file("desk/jobs/menu.json", `{"rate": 0.2}`)
+    write_file("desk/jobs/menu.csv", "sentence,words,match\n1,900,100\n")
+    meter = start_meter()
+    expect_shown(meter, "Revision 0 0m 600 this job")
+    press(meter, "\x1b[B", "Revision 900 1h 30m 600 all jobs")
+    expect_shown(meter, "1h 30m to go after jobs above, at 5h 00m a day (a guess), 5 days a week.")
+  })
+}
+
+test "times are the user's own" with scenarios {
+  scenarios.run(main, autostart: false, settings: ["TZ=JST-9"], () => {
+    write_file("desk/confirmed.log", "")
+    expect_shown(start_meter(), "Mon 1 Mar 18:00")
+  })
+}
