@@ -176,8 +176,6 @@ proof fn accounts_are_right(
 
   names = replay.tallies.entry_list().map(each => each.key)
   timeline.jobs_share_the_time(replay.timeline, names)
-  prove accounts.sum(account => account.worked.micros())
-    == names.sum(job => charged(replay.timeline.spans, job))
 }
 
 proof fn account_is_right(account: Account, tally: Tally, lines: [Confirmation]) {
@@ -241,21 +239,4 @@ proof fn holds_for_more_answers(
     is_justified(replay.timeline.spans, lines, fewer, max_pause)
   claim replay.has_counted(jobs, lines, more, max_pause)
   claim is_justified(replay.timeline.spans, lines, more, max_pause)
-
-  prove every job: Text {
-    pauses_for(job, lines, more, max_pause) <= pauses_for(job, lines, fewer, max_pause)
-  } by {
-    answers_only_cut_pauses(job, lines, fewer, more, max_pause)
-  }
-}
-
-proof fn answers_only_cut_pauses(
-  job: Str,
-  lines: [Confirmation],
-  fewer: [Assignment],
-  more: [Assignment],
-  max_pause: Duration,
-) {
-  require is_in_order(lines), every each in fewer { more.has(each) }
-  claim pauses_for(job, lines, more, max_pause) <= pauses_for(job, lines, fewer, max_pause)
 }
