@@ -3,6 +3,7 @@
 import clock { FakeClock }
 import io
 import random { Rng }
+import sim
 import system { FakeDisk }
 import time { Date }
 import zone
@@ -71,6 +72,7 @@ fn made_up_world(seed: u64, line_count: Int) -> World {
 }
 
 fn World.meter(self) -> App {
+  sim.set_max_delay(0ms)  // The clock has to stand still while the files are read.
   io.make_folders("desk/jobs")
   for order in @orders {
     due = if order.due is some(date) { ", \"due\": \"{date}\"" } else { "" }
@@ -88,6 +90,7 @@ fn World.meter(self) -> App {
   Clock.jump_after(0s, @now - Clock.now())
   var app = App.new(@max_pause, zone.parse_posix("NZDT-13") else panic("that's a zone"), @now)
   app.refresh("desk")
+  expect app.now == @now
   app
 }
 
