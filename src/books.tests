@@ -168,6 +168,7 @@ test "pay per hour appears at a minute, and 100% only when nothing is left" {
 test "an answer from the future waits for its time" {
   books = books_of([(0m, "a", "f1")], [(0m, 101h, :research("a"))])
   expect books.account("a").worked == 2m and books.expires == monday + 101h
+  expect books_of([(0m, "a", "f1")], [(0m, 100h, :research("a"))]).account("a").worked == 100h + 2m
 }
 
 test "what's left is estimated by kind, and confirming again doesn't shrink it" {

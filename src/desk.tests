@@ -66,3 +66,18 @@ test "answers stay in use while gaps.json can't be read, and go when it's remove
   io.remove("desk/gaps.json")
   expect desk.refresh("desk") and desk.answers.gaps.is_empty()
 }
+
+test "whichever call of a refresh fails, the next one catches up" {
+  io.make_folders("desk/jobs")
+  io.save("desk/jobs/lease.json", `{"rate": 0.1}`)
+  io.save("desk/jobs/lease.csv", "sentence,words,match\n1,10,0\n")
+  var desk = Desk.new()
+  desk.save_answer("desk", monday, monday + 1h, :rest)
+
+  Fs.failing_calls = [each(0..40)]
+  _ = desk.refresh("desk")
+  Fs.failing_calls = []
+  _ = desk.refresh("desk")
+  expect desk.problems().is_empty()
+  expect (desk.shelf.jobs.size, desk.log.confirmations.size, desk.answers.gaps.size) == (1, 1, 1)
+}

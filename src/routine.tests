@@ -25,6 +25,18 @@ test "the usual day is the middle one of the last twenty" {
   expect learned(days, monday + 24h * 200).day == 1h + 50m
 }
 
+test "today doesn't take the place of one of the twenty, and the oldest counts whole" {
+  var spans = List<Span>()
+  for span in spans_of(List.filled_by(60, day => (day, 2h - 1m * day))) {
+    spans.append([
+      Span { ..span, until: span.until - 20m },
+      Span { ..span, from: span.until - 20m },
+    ])
+  }
+
+  expect Routine.learn(spans, Zone.new_utc(), monday + 24h * 59 + 3h).day == 2h - 48m
+}
+
 test "the working week is learned, and one odd day doesn't change it" {
   sunday_to_tuesday = [-1, 0, 1, 6, 7, 8, 11, 13, 14, 15].map(day => (day, 2h))
   expect learned(sunday_to_tuesday, monday + 24h * 16).weekdays
