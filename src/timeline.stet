@@ -10,6 +10,7 @@ pub type Activity =
 pub fn Activity.job(self) -> Str? {
   // Work is always its job's, and a gap is nobody's unless it was research.
   claim if self is :translating(name) | :reworking(name) { result == name }
+  claim if self is :gap(some(:research(name))) { result == name }
   claim if self is :gap(answer) and answer is not some(:research(_)) { result is none }
 
   match self {
@@ -53,7 +54,11 @@ pub spec fn went_to(spans: [Span], at: Moment, activity: Activity) -> Bool {
 
 pub fn Timeline.new() -> Timeline { Timeline {} }
 
-pub fn Timeline.end(self) -> Moment? { @spans.last()?.until }
+pub fn Timeline.end(self) -> Moment? {
+  claim every span in @spans { result is some(end) and span.until <= end }
+
+  @spans.last()?.until
+}
 
 pub spec fn Timeline.start(self) -> Moment? { @spans.first()?.from }
 
