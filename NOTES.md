@@ -29,6 +29,7 @@ Time
 - Gaps are asked about for seven days, newest first, nights included. Older ones stay unassigned,
   and can still be answered from the list of sessions.
 - A line that arrives late inside an answered gap takes its own time out, and the rest stands.
+- If the clock is set back, the lines and answers that are now ahead of it wait for their time.
 - Undo goes back through this run's answers only.
 
 Money
@@ -40,8 +41,8 @@ Money
 Speeds
 - A speed comes from the job's last 200 timed sentences of that kind. With fewer than 10 it comes
   from all jobs, and failing that it's a guess of 300, 600 or 1,200 words an hour.
-- A session's first sentence, one with no words, and one that's confirmed within a second of the
-  one before teach no speed.
+- A session's first sentence, one with no words, and one that's confirmed a second or less after
+  the one before teach no speed. Nor does the first one after an answered gap.
 
 Finishing days
 - Jobs are taken to be done one after another: by due date, with undated ones last, and among equals

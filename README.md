@@ -63,21 +63,48 @@ Other columns are ignored.
 
 ## What's proved
 
-- No two stretches of recorded time overlap. A job's hours are the sum of its own stretches, and all
-  the jobs' hours never come to more than the time that has passed.
-- A stretch that's a break, another client's or unassigned is charged to no job.
-- A pause goes whole to the sentence that ends it, and no sentence gets more than the pause limit.
-- A sentence's fee is earned at its first confirmation and never again, so a job never earns more
-  than it's worth. A fee is never negative or above the full rate.
-- Timing one kind of work never changes the timings of another. The time left is the sum of the
-  unconfirmed sentences' words, each at the speed of its kind.
+These hold for the books that the screen shows, whatever the jobs, the log, the answers, the pause
+limit and the time. Most are claims on `Books.of`, in src/books.stet.
+
+- No moment is charged to two jobs. Nothing is recorded past the time that the meter last read from
+  the clock, even if that has been set back, and all the jobs' hours fit in the time since work
+  could have begun.
+- A job is charged only for the wait for one of its own lines, up to the pause limit, or for a gap
+  that you said was its research. The wait counts as rework just when the line is a repeat.
+- A pause between two lines goes whole to the second one's job, even if it confirms a sentence
+  again. This leaves out a pause during which an answered gap ends.
+- A job has earned the fee of each sentence that's been confirmed, once, and never more than it's
+  worth.
+- The words and the time left are those of the unconfirmed sentences, each at the speed that the job
+  shows for its kind.
+- Once its time is over, an answer stands for all of that time, except what a line of the log took.
+  This leaves out answers that overlap, which the meter never makes.
+
+These are proved of single steps. That they're given the right values is only tested.
+
+- A sentence's fee is the full rate less the highest discount band that it reaches.
+- Pay per hour is the amount divided by the time, from a minute on.
+- Timing one kind of work never changes the timings of another. A sentence that has no words, or
+  took a second or less, adds no timing, and any other does.
 - Answering a gap changes what's said about that time, and about no other.
 
-The replay that feeds the log to those rules is only tested, against a slow model and examples. That
-includes that confirming again adds time. So are reading the files, choosing a discount, learning
-the speeds and the working week, pay per hour, finishing days, the screen, and saving answers through
-crashes, a full disk and a second meter. The limit on which files it may change is checked at run
-time.
+The compiler checks that saving an answer is the only way that the meter changes a file. That the
+file is gaps.json is checked at run time.
+
+## What's only tested
+
+The proofs begin once the files have been read, and end before anything is drawn.
+
+A slow model (src/model.tests) is compared with the meter on weeks of made-up work. It covers which
+sentences teach a speed, the speeds themselves, how much time a session's first sentence gets (which
+is how confirming again adds time after a gap), the order of the jobs, the working week and the
+finishing days.
+
+Other tests cover reading the files, keeping the books up to date as the files and the clock change,
+grouping sessions, which gap a key answers, undo, whether a job is late, the screen, and saving
+answers through crashes, a full disk and a second meter.
+
+## Speed
 
 With ten years of work (1,000 jobs and 600,000 lines) it starts in about a second, takes about half a
 second over each new line, and uses 190 MB.
