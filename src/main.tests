@@ -235,6 +235,24 @@ test "a damaged gaps.json is reported and left alone" with scenarios {
   })
 }
 
+test "answers that overlap are reported, and left for the user to mend" with scenarios {
+  with_a_gap(() => {
+    // A break has been added by hand in the middle of some research.
+    now = clock()
+    saved = """
+      \{"gaps": [
+        \{"from": "{now - 58m}", "until": "{now - 2m}", "answer": \{"research": "lease"}},
+        \{"from": "{now - 30m}", "until": "{now - 20m}", "answer": "break"}
+      ]}
+      """
+    write_file("desk/gaps.json", saved)
+    meter = start_meter()
+    expect_shown(meter, "! gaps.json: two answers overlap at {now - 30m}")
+    press(meter, "b", "Not saved")
+    expect read_file("desk/gaps.json") == saved
+  })
+}
+
 test "two meters that answer at the same time keep both answers" with scenarios {
   with_a_gap(() => {
     confirm("lease 3", ago: 100m)
