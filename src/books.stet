@@ -86,7 +86,7 @@ pub fn Books.of(
   max_pause: MaxPause,
   now: Moment,
 ) -> Books {
-  proved require is_in_order(confirmations)
+  proved require is_in_order(confirmations) and are_apart(assignments)
 
   spec lines = confirmations.filter(line => line.at <= now)
 
@@ -99,10 +99,8 @@ pub fn Books.of(
   claim is_justified(result.timeline.spans, lines, assignments, max_pause)
 
   // An answer that's over stands for all of its time, except what a line of the log took.
-  claim if are_apart(assignments) {
-    every each in assignments {
-      each.until > now or stands(result.timeline.spans, each, each.until)
-    }
+  claim every each in assignments {
+    each.until > now or stands(result.timeline.spans, each, each.until)
   }
 
   // A job's hours are its part of the timeline, and all the jobs' hours fit in the time that has
