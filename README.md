@@ -78,7 +78,7 @@ limit and the time. Most are claims on `Books.of`, in src/books.stet.
 - The words and the time left are those of the unconfirmed sentences, each at the speed that the job
   shows for its kind.
 - Once its time is over, an answer stands for all of that time, except what a line of the log took.
-  This leaves out answers that overlap, which the meter never makes.
+  Answers that overlap, which the meter never makes, are refused when gaps.json is read.
 
 These are proved of single steps. That they're given the right values is only tested.
 

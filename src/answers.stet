@@ -25,6 +25,21 @@ pub spec fn are_apart(gaps: [Assignment]) -> Bool {
   }
 }
 
+// Returns a moment that two answers both cover.
+pub fn Answers.overlap(self) -> Moment? {
+  claim (result is none) == are_apart(@gaps)
+
+  sorted = @gaps.sorted_by(gap => gap.from)
+  for index in 1..sorted.size {
+    invariant are_apart(sorted[..min(index, sorted.size)])
+
+    (previous, gap) = (sorted[index - 1], sorted[index])
+    if gap != previous and gap.from < previous.until { return gap.from }
+  }
+
+  none
+}
+
 // Replaces whatever was said about this time. With none, it's left unanswered.
 pub fn Answers.set(edit self, from: Moment, until: Moment, answer: Answer?) {
   require from < until

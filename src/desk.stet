@@ -2,7 +2,7 @@
 import io
 import json
 import system { Stat }
-import ./answers { Answer, Answers }
+import ./answers { Answer, Answers, are_apart }
 import ./job { Invalid, Job }
 import ./work_log { WorkLog }
 
@@ -21,6 +21,7 @@ pub type Desk {
   // What the last refresh couldn't read. The earlier contents stay in use meanwhile.
   failures: List<Text> = [],
 }
+  claim are_apart(@answers.gaps)
 
 pub fn Desk.new() -> Desk { Desk {} }
 
@@ -97,7 +98,17 @@ fn Desk.refresh_log(edit self, path: Path) -> Bool {
 pub data Unusable { message: Text }
 
 fn parse_answers(saved: [u8]) -> Answers {
-  json.decode_saved<Answers>(saved) catch e { fail Unusable { message: "gaps.json: {e}" } }
+  claim if succeeds { are_apart(result.gaps) }
+
+  answers = json.decode_saved<Answers>(saved) catch e {
+    fail Unusable { message: "gaps.json: {e}" }
+  }
+
+  if answers.overlap() is some(at) {
+    fail Unusable { message: "gaps.json: two answers overlap at {at}" }
+  }
+
+  answers
 }
 
 fn Desk.refresh_answers(edit self, path: Path) -> Bool {
