@@ -1,3 +1,4 @@
+import file_details
 import sim
 import system { FakeDisk, FakeLog }
 import ./samples { monday }
@@ -80,4 +81,27 @@ test "whichever call of a refresh fails, the next one catches up" {
   _ = desk.refresh("desk")
   expect desk.problems().is_empty()
   expect (desk.shelf.jobs.size, desk.log.confirmations.size, desk.answers.gaps.size) == (1, 1, 1)
+}
+
+test "a named pipe in place of any file is reported, and isn't waited for" {
+  io.make_folders("desk/jobs")
+  io.save("desk/jobs/lease.json", `{"rate": 0.1}`)
+  io.save("desk/jobs/lease.csv", "sentence,words,match\n1,10,0\n")
+  name = each("confirmed.log", "gaps.json", "jobs/lease.json", "jobs/lease.csv")
+  folder: Path = "desk"
+  path = folder.inside(name) else panic("it's a name")
+  io.remove(path)
+  file_details.make_pipe(path, 0x180)
+
+  var desk = Desk.new()
+  _ = desk.refresh("desk")
+  expect desk.problems()
+    == ["desk/{name}: it's a pipe, a socket or a device that can't be used here"]
+}
+
+test "nor is an answer saved to a named pipe" {
+  file_details.make_pipe("desk/gaps.json", 0x180)
+  var desk = Desk.new()
+  expect desk.save_answer("desk", monday, monday + 1h, :rest) fails Unusable { .. }
+  expect io.stat("desk/gaps.json")?.kind == :pipe
 }
