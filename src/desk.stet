@@ -1,4 +1,5 @@
 // The translator's folder, and what was last read from it.
+import file_details
 import io
 import json
 import system { Stat }
@@ -82,14 +83,14 @@ fn read_job(folder: Path, name: Str) -> Job {
   Job.parse(name, io.read("{folder}/{name}.json"), io.read_text("{folder}/{name}.csv"))
 }
 
+// Unlike `io.read`, this refuses a named pipe, which would freeze the screen.
+fn read_file(path: Path) -> List<u8> { file_details.open_regular_file(path).read_all() }
+
 fn Desk.refresh_log(edit self, path: Path) -> Bool {
   stat = io.stat(path)
   if stat == @log_seen { return false }
 
-  // Reading a named pipe would freeze the screen.
-  if stat is some(found) and found.kind is not :file { fail io.error(path, :not_file) }
-
-  @log = Frozen.of(if stat is none { WorkLog.new() } else { WorkLog.parse(io.read(path)) })
+  @log = Frozen.of(if stat is none { WorkLog.new() } else { WorkLog.parse(read_file(path)) })
   @log_seen = stat
   true
 }
@@ -115,7 +116,7 @@ fn Desk.refresh_answers(edit self, path: Path) -> Bool {
   stat = io.stat(path)
   if stat == @answers_seen { return false }
 
-  @answers = Frozen.of(if stat is none { Answers.new() } else { parse_answers(io.read(path)) })
+  @answers = Frozen.of(if stat is none { Answers.new() } else { parse_answers(read_file(path)) })
   @answers_seen = stat
   true
 }
