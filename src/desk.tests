@@ -105,3 +105,15 @@ test "nor is an answer saved to a named pipe" {
   expect desk.save_answer("desk", monday, monday + 1h, :rest) fails Unusable { .. }
   expect io.stat("desk/gaps.json")?.kind == :pipe
 }
+
+test "a change to a job's terms is noticed when they're behind a link" {
+  io.make_folders("desk/jobs/agency")
+  io.save("desk/jobs/agency/terms", `{"rate": 0.1}`)
+  file_details.make_symlink("agency/terms", "desk/jobs/lease.json")
+  io.save("desk/jobs/lease.csv", "sentence,words,match\n1,10,0\n")
+  var desk = Desk.new()
+  expect desk.refresh("desk") and desk.shelf.jobs[0].fee == 1
+
+  Fs.files["desk/jobs/agency/terms"] = copy `{"rate": 0.25}`.bytes
+  expect desk.refresh("desk") and desk.shelf.jobs[0].fee == 2.5
+}
