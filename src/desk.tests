@@ -1,6 +1,7 @@
 import file_details
 import sim
 import system { FakeDisk, FakeLog }
+import tasks
 import ./samples { monday }
 
 fn disk_with_a_log() -> FakeDisk {
@@ -116,4 +117,71 @@ test "a change to a job's terms is noticed when they're behind a link" {
 
   Fs.files["desk/jobs/agency/terms"] = copy `{"rate": 0.25}`.bytes
   expect desk.refresh("desk") and desk.shelf.jobs[0].fee == 2.5
+}
+
+// Any of the files may be a link, with `link` as its text, which leads to `target`.
+table File  | place: Path            | link: Path | target: Path {
+  log       | "desk/confirmed.log"   | "kept/1"   | "desk/kept/1"
+  answers   | "desk/gaps.json"       | "kept/2"   | "desk/kept/2"
+  terms     | "desk/jobs/lease.json" | "kept/3"   | "desk/jobs/kept/3"
+  sentences | "desk/jobs/lease.csv"  | "kept/4"   | "desk/jobs/kept/4"
+}
+
+fn File.path(self, is_target: Bool) -> Path {
+  if is_target { @target } else { @place }
+}
+
+// Every version of a file has the same size.
+fn File.contents(self, version: u8) -> Text {
+  number = 100 + Int(version)
+  match self {
+    :log => "{monday} lease {number}\n"
+    :answers => {
+      var answers = Answers.new()
+      answers.set(monday, monday + 1m * number, :rest)
+      json.encode(answers)
+    }
+    :terms => "\{\"rate\": {number}}"
+    :sentences => "sentence,words,match\n1,{number},0\n"
+  }
+}
+
+type Change = write(File, is_target: Bool, version: u8) | remove(File, is_target: Bool) | link(File)
+
+fn Change.make(self) {
+  match self {
+    :write(file, is_target, version) => {
+      // This writes in place. A save would touch the folder too, and give the change away.
+      io.open_to_write(file.path(is_target)).write_at(0, file.contents(version))
+    }
+    :remove(file, is_target) => io.remove(file.path(is_target))
+    :link(file) => {
+      io.remove(file.place)
+      file_details.make_symlink(file.link, file.place)
+    }
+  }
+}
+
+test "however the files change, a desk that was open has what a new one reads" (
+  changes: List<Change>,
+) {
+  run_as_written()  // Other tests here cover a failing disk.
+  io.make_folders("desk/kept")
+  io.make_folders("desk/jobs/kept")
+  for file in File.all {
+    for is_target in [false, true] { Change.write(file, is_target, 0).make() }
+  }
+
+  var desk = Desk.new()
+  for change in changes {
+    _ = tasks.sleep(1s)
+    change.make()
+    _ = desk.refresh("desk")
+
+    var opened = Desk.new()
+    _ = opened.refresh("desk")
+    expect desk.problems() == opened.problems()
+    expect desk.shelf.jobs == opened.shelf.jobs
+    expect desk.log == opened.log and desk.answers == opened.answers
+  }
 }
