@@ -61,6 +61,6 @@ Files
   that it names, and to no other. It has no usual time, so as a session's first it gets none.
 - A damaged gaps.json is reported and never overwritten, so no answer is taken until it's mended.
   One in which two answers overlap counts as damaged.
-- A link that leads out of the folder isn't followed.
+- A link that leads out of the folder isn't followed, nor is a job's file that leads out of jobs/.
 - A rate has up to four decimal places and is at most a million, as are a sentence's words. A
   sentence's id has no spaces, a log's times are from 1970 on, and `--pause` is from 1s to 12h.

@@ -50,7 +50,7 @@ fn Desk.note_failure(edit self, take message: Text) -> Bool {
 }
 
 fn Desk.refresh_jobs(edit self, folder: Path) -> Bool {
-  listing = io.list(folder) catch io.Error { reason: :missing, .. } { [] }
+  listing = list_through_links(folder)
   if @jobs_seen == listing { return false }
 
   @jobs_seen = listing
@@ -77,6 +77,20 @@ fn Desk.refresh_jobs(edit self, folder: Path) -> Bool {
 
   @shelf = Frozen.of(shelf)
   true
+}
+
+// A link's own Stat stays the same when the file that it leads to is changed.
+fn list_through_links(folder: Path) -> List<io.Entry> {
+  var listing = io.list(folder) catch io.Error { reason: :missing, .. } { [] }
+  for edit entry in listing {
+    if entry.stat.kind is not :link { continue }
+
+    // If a job needs a link that can't be followed, reading the job reports that.
+    target = io.stat("{folder}/{entry.name}") catch _ { none }
+    if target is some(stat) { entry.stat = stat }
+  }
+
+  listing
 }
 
 fn read_job(folder: Path, name: Str) -> Job {
