@@ -56,6 +56,16 @@ test "a job that can't be read is tried again, though nothing in the folder has 
   expect desk.refresh("desk") and desk.shelf.jobs.size == 1 and desk.problems().is_empty()
 }
 
+test "a job that still can't be read doesn't have everything worked out again" {
+  io.make_folders("desk/jobs")
+  io.save("desk/jobs/lease.json", `{"rate": 0.1}`)
+  io.save("desk/jobs/lease.csv", "sentence,words,match\n1,10,0\n")
+  file_details.chmod("desk/jobs/lease.csv", 0)
+  var desk = Desk.new()
+  expect desk.refresh("desk")
+  expect not desk.refresh("desk") and desk.problems().size == 1
+}
+
 test "answers stay in use while gaps.json can't be read, and go when it's removed" {
   var desk = Desk.new()
   desk.save_answer("desk", monday, monday + 1h, :rest)
