@@ -156,11 +156,17 @@ fn File.contents(self, version: u8) -> Text {
   }
 }
 
-type Change = write(File, is_target: Bool, version: u8) | remove(File, is_target: Bool) | link(File)
+type Change =
+  | write(File, is_target: Bool, version: u8)
+  | remove(File, is_target: Bool)
+  | link(File)
+  | put_folder(File)
 
 fn Change.make(self) {
   match self {
     :write(file, is_target, version) => {
+      if io.stat(file.path(is_target))?.kind == :folder { io.remove(file.place) }
+
       // This writes in place. A save would touch the folder too, and give the change away.
       io.open_to_write(file.path(is_target)).write_at(0, file.contents(version))
     }
@@ -168,6 +174,10 @@ fn Change.make(self) {
     :link(file) => {
       io.remove(file.place)
       file_details.make_symlink(file.link, file.place)
+    }
+    :put_folder(file) => {
+      io.remove(file.place)
+      io.make_folders(file.place)
     }
   }
 }
@@ -187,11 +197,15 @@ test "however the files change, a desk that was open has what a new one reads" (
     _ = tasks.sleep(1s)
     change.make()
     _ = desk.refresh("desk")
+    expect not desk.refresh("desk")  // Nothing has changed since, so there's nothing to work out.
 
     var opened = Desk.new()
     _ = opened.refresh("desk")
     expect desk.problems() == opened.problems()
     expect desk.shelf.jobs == opened.shelf.jobs
-    expect desk.log == opened.log and desk.answers == opened.answers
+
+    // While the log or the answers can't be read, their earlier contents stay in use.
+    if io.stat(File.log.place)?.kind != :folder { expect desk.log == opened.log }
+    if io.stat(File.answers.place)?.kind != :folder { expect desk.answers == opened.answers }
   }
 }
