@@ -19,6 +19,8 @@ pub type Desk {
   jobs_seen: List<io.Entry>? = none,
   log_seen: Stat? = none,
   answers_seen: Stat? = none,
+  // The jobs whose failure could pass with no change to how their files look.
+  jobs_to_retry: Map<Text, io.Error> = Map(),
   // What the last refresh couldn't read. The earlier contents stay in use meanwhile.
   failures: List<Text> = [],
 }
@@ -51,9 +53,13 @@ fn Desk.note_failure(edit self, take message: Text) -> Bool {
 
 fn Desk.refresh_jobs(edit self, folder: Path) -> Bool {
   listing = list_through_links(folder)
-  if @jobs_seen == listing { return false }
+  if @jobs_seen == listing
+      and @jobs_to_retry.all((name, error) => fails_again(folder, name, error)) {
+    return false
+  }
 
   @jobs_seen = listing
+  @jobs_to_retry.clear()
   var shelf = Shelf {}
   for entry in listing {
     name = entry.name.strip_suffix(".json") else continue
@@ -63,9 +69,7 @@ fn Desk.refresh_jobs(edit self, folder: Path) -> Bool {
         Invalid(invalid) => shelf.problems.push(invalid.message)
         io.Error(error) => {
           shelf.problems.push("{error.unquoted()}")
-
-          // Other failures can pass with no change to the listing.
-          if error.reason is not :missing | :not_utf8 { @jobs_seen = none }
+          if error.reason is not :missing | :not_utf8 { @jobs_to_retry[name] = error }
         }
       }
 
@@ -95,6 +99,11 @@ fn list_through_links(folder: Path) -> List<io.Entry> {
 
 fn read_job(folder: Path, name: Str) -> Job {
   Job.parse(name, io.read("{folder}/{name}.json"), io.read_text("{folder}/{name}.csv"))
+}
+
+fn fails_again(folder: Path, name: Str, earlier: io.Error) -> Bool {
+  _ = read_job(folder, name) catch e { return e is io.Error(error) and error == earlier }
+  false
 }
 
 // Unlike `io.read`, this refuses a named pipe, which would freeze the screen.

@@ -64,6 +64,9 @@ test "a job that still can't be read doesn't have everything worked out again" {
   var desk = Desk.new()
   expect desk.refresh("desk")
   expect not desk.refresh("desk") and desk.problems().size == 1
+
+  file_details.chmod("desk/jobs/lease.csv", 0x180)
+  expect desk.refresh("desk") and desk.shelf.jobs.size == 1 and desk.problems().is_empty()
 }
 
 test "answers stay in use while gaps.json can't be read, and go when it's removed" {
