@@ -212,3 +212,20 @@ test "however the files change, a desk that was open has what a new one reads" (
     if io.stat(File.answers.place)?.kind != :folder { expect desk.answers == opened.answers }
   }
 }
+
+test "a saved answer is read back, even if gaps.json looks just as it did" {
+  var desk = Desk.new()
+  desk.save_answer("desk", monday, monday + 1h, :research("a"))
+  _ = desk.refresh("desk")
+  before = io.stat("desk/gaps.json") else panic("it was saved")
+
+  // The new contents get the old inode and time, as they can after two quick saves.
+  file_details.make_hard_link("desk/gaps.json", "desk/old")
+  desk.save_answer("desk", monday, monday + 1h, :research("b"))
+  io.open_to_write("desk/old").write_at(0, io.read("desk/gaps.json"))
+  file_details.set_times("desk/old", before.modified, before.modified)
+  io.rename("desk/old", "desk/gaps.json")
+  expect io.stat("desk/gaps.json") == before
+
+  expect desk.refresh("desk") and desk.answers.gaps[0].answer == :research("b")
+}
