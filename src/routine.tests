@@ -50,6 +50,15 @@ test "today has what's left of a usual day, until midnight, and none on a day of
   expect learned([(5, 1h)], monday + 24h * 5 + 1h).left_today == 4h
 }
 
+test "a few sentences on a day off don't make it a working day" {
+  saturday = monday + 24h * 5
+  routine = learned([(5, 2m)], saturday + 1h)
+  expect "{routine.finishing_day(4h) else panic("it's soon")}" == "2027-01-11"
+
+  expect learned([(5, 15m - 1s)], saturday + 1h).left_today == 0s
+  expect learned([(5, 15m)], saturday + 1h).left_today == 5h - 15m
+}
+
 test "work across midnight is shared between the user's own days" {
   auckland = zone.parse_posix("NZDT-13") else panic("that's a zone")
   routine = Routine.learn(spans_of([(0, 3h)]), auckland, monday + 3h)
