@@ -220,7 +220,7 @@ fn World.week(self, stints: [Stint]) -> Week {
   weekdays = counts.map(count => counts.all(other => count * 2 >= other))
   done = time_within(firsts, midnight_before(today), @now)
   left = min(day - done, midnight_before(day_after(today)) - @now)
-  is_day_off = not weekdays[today.weekday() - 1] and done == 0s
+  is_day_off = not weekdays[today.weekday() - 1] and done < 15m
   Week { day, weekdays, left_today: if is_day_off { 0s } else { max(left, 0s) } }
 }
 
@@ -234,6 +234,8 @@ fn World.queue(self) -> List<Order> {
 
 fn expect_finishing_days(world: World, stints: [Stint], app: App) {
   week = world.week(stints)
+  expect app.routine.left_today == week.left_today
+
   var date = local_date(world.now), spare = week.left_today
   for place, order in world.queue() {
     spare -= world.time_left(stints, order)
