@@ -50,8 +50,10 @@ Finishing days
 - The usual day is the median of the last 20 working days before today, or 5 hours until there are
   three. It counts only time on first confirmations, so it allows for the usual research and rework.
   A day with under 15 minutes of that isn't a working day.
-- A weekday is a working day if it's worked at least half as often as the busiest. Until the log
-  spans more than a week, Monday to Friday count as well.
+- A weekday is a working day if it's worked at least half as often as the busiest. Until those days
+  span more than a week, Monday to Friday count as well.
+- Today has what's left of a usual day, up to midnight. A day off has none until it has had its 15
+  minutes.
 - A job is done when every sentence has been confirmed, and late if its day is after its due date.
 
 Files

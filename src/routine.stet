@@ -34,7 +34,7 @@ pub fn Routine.learn(spans: [Span], local: Zone, now: Moment) -> Routine {
   day = if is_guess { guessed_day } else { days.map(each => each.value).sorted()[days.size / 2] }
   weekdays = working_weekdays(days.map(each => each.key))
 
-  is_working_today = weekdays[today.weekday() - 1] or done_today > 0s
+  is_working_today = weekdays[today.weekday() - 1] or done_today >= shortest_day
   midnight = local.start_of_day(today.plus_days(1) else panic("the year is 9999"))
   left_today = if is_working_today { max(min(day - done_today, midnight - now), 0s) } else { 0s }
   Routine { day, is_guess, weekdays, today, left_today }
