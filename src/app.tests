@@ -119,6 +119,35 @@ test "undo goes back an answer at a time, and only past what was saved" {
   expect app.answers_listed() == [none] and not app.can_undo()
 }
 
+// What gaps.json says about a moment.
+fn saved_answer(at: Moment) -> Answer? {
+  var desk = Desk.new()
+  _ = desk.refresh("desk")
+  (try desk.answers.gaps.first_where(gap => gap.from <= at < gap.until)).answer
+}
+
+test "undo brings back an answer that was waiting for the clock" {
+  var app = sample_app()
+  silence = app.open_gap() else panic("there's a silence")
+  app.answer("desk", silence, :research("menu"))
+
+  // Now the answer ends in the future, so the same silence is asked about again.
+  Clock.jump_after(0s, -2m)
+  app.refresh("desk")
+  app.answer("desk", app.open_gap() else panic("there's a silence"), :rest)
+  app.undo("desk")
+  expect saved_answer(silence.from) == :research("menu")
+}
+
+test "undo leaves what has been said since in another meter" {
+  var first = sample_app(), second = sample_app()
+  gap = first.gaps_to_ask()[1]
+  first.answer("desk", gap, :rest)
+  second.answer("desk", gap, :research("menu"))
+  first.undo("desk")
+  expect saved_answer(gap.from) == :research("menu")
+}
+
 test "a line counts from the very moment that it's dated" {
   sim.set_max_delay(0ms)
   var app = sample_app()
