@@ -119,11 +119,12 @@ test "undo goes back an answer at a time, and only past what was saved" {
   expect app.answers_listed() == [none] and not app.can_undo()
 }
 
-// What gaps.json says about a moment.
-fn saved_answer(at: Moment) -> Answer? {
+// What gaps.json says about each of these moments.
+fn saved_answers(moments: [Moment]) -> List<Answer?> {
   var desk = Desk.new()
   _ = desk.refresh("desk")
-  (try desk.answers.gaps.first_where(gap => gap.from <= at < gap.until)).answer
+  expect desk.problems().is_empty()
+  moments.map(at => desk.answers.gaps.first_where(gap => gap.from <= at < gap.until)?.answer)
 }
 
 test "undo brings back an answer that was waiting for the clock" {
@@ -136,7 +137,7 @@ test "undo brings back an answer that was waiting for the clock" {
   app.refresh("desk")
   app.answer("desk", app.open_gap() else panic("there's a silence"), :rest)
   app.undo("desk")
-  expect saved_answer(silence.from) == :research("menu")
+  expect saved_answers([silence.from]) == [:research("menu")]
 }
 
 test "undo leaves what has been said since in another meter" {
@@ -145,7 +146,63 @@ test "undo leaves what has been said since in another meter" {
   first.answer("desk", gap, :rest)
   second.answer("desk", gap, :research("menu"))
   first.undo("desk")
-  expect saved_answer(gap.from) == :research("menu")
+  expect saved_answers([gap.from]) == [:research("menu")]
+}
+
+type Meter = first | second
+
+type Turn =
+  | answer(Meter, pick: u8, is_break: Bool)
+  | undo(Meter)
+  | set_clock(minutes: i8)
+  | confirm(minutes_ago: u8)
+
+// An answer that a meter could take back, with what was said about each moment until then.
+data Given { gap: Gap, answer: Answer, before: List<Answer?> }
+
+fn App.listed_gaps(self) -> List<Gap> {
+  List
+    .filled_by(@entry_count(), row => @entry(row))
+    .filter_map(entry => if entry is :gap(gap) { gap } else { none })
+}
+
+test "in two meters, undo takes back its own answer and loses no other" (turns: List<Turn>) {
+  run_as_written()  // main.tests covers a failing disk.
+  var meters = [sample_app(), sample_app()], given = [List<Given>(), List<Given>()]
+  start = Clock.now()
+  moments = List.filled_by(100, index => start - 4h + 5m * index)
+  var said = saved_answers(moments)
+  for turn in turns {
+    match turn {
+      :answer(meter, pick, is_break) => {
+        meters[Int(meter)].refresh("desk")
+        gaps = meters[Int(meter)].listed_gaps()
+        if gaps.is_empty() { continue }
+        gap = gaps[pick % gaps.size]
+        answer: Answer = if is_break { :rest } else { :research(meter.name) }
+        meters[Int(meter)].answer("desk", gap, answer)
+        given[Int(meter)].push(Given { gap, answer, before: said })
+        for index, at in moments {
+          if gap.from <= at < gap.until { said[index] = answer }
+        }
+      }
+      :undo(meter) => {
+        meters[Int(meter)].undo("desk")
+        last = given[Int(meter)].pop() else continue
+        for index, at in moments {
+          if last.gap.from <= at < last.gap.until and said[index] == last.answer {
+            said[index] = last.before[index]
+          }
+        }
+      }
+      :set_clock(minutes) => Clock.jump_after(0s, 1m * minutes)
+      :confirm(minutes_ago) => {
+        io.append_lines("desk/confirmed.log", "{Clock.now() - 1m * minutes_ago} lease 1\n")
+      }
+    }
+
+    expect saved_answers(moments) == said
+  }
 }
 
 test "a line counts from the very moment that it's dated" {
