@@ -30,7 +30,8 @@ Time
   and can still be answered from the list of sessions.
 - A line that arrives late inside an answered gap takes its own time out, and the rest stands.
 - If the clock is set back, the lines and answers that are now ahead of it wait for their time.
-- Undo goes back through this run's answers only.
+- Undo goes back through this run's answers only. It puts back what gaps.json held before, except
+  where another meter has given a different answer since.
 
 Money
 - Of a job's discounts, the highest band that a sentence reaches applies. With none, it pays in full.

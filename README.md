@@ -88,8 +88,8 @@ These are proved of single steps. That they're given the right values is only te
   took a second or less, adds no timing, and any other does.
 - Answering a gap changes what's said about that time, and about no other.
 
-The compiler checks that saving an answer is the only way that the meter changes a file. That the
-file is gaps.json is checked at run time.
+The compiler checks that saving an answer or taking one back is the only way that the meter changes
+a file. That the file is gaps.json is checked at run time.
 
 ## What's only tested
 

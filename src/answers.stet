@@ -62,3 +62,29 @@ pub fn Answers.set(edit self, from: Moment, until: Moment, answer: Answer?) {
   if answer is some(given) { @gaps.push(Assignment { from, until, answer: given }) }
   @gaps.append(later)
 }
+
+// Returns the parts of these answers that fall in this time.
+pub fn during(gaps: [Assignment], from: Moment, until: Moment) -> List<Assignment> {
+  require from < until
+
+  gaps
+    .filter(gap => gap.from < until and from < gap.until)
+    .map(gap => Assignment { ..gap, from: max(gap.from, from), until: min(gap.until, until) })
+}
+
+// An answer, and what had been said about its time until it was given.
+pub data Replacement { given: Assignment, replaced: List<Assignment> }
+
+// Any time that has been given another answer since, as in a second meter, keeps that one.
+pub fn Answers.take_back(edit self, replacement: Replacement) {
+  claim if are_apart(old @gaps) { are_apart(@gaps) }
+
+  given = replacement.given
+  for part in during(@gaps, given.from, given.until) {
+    if part.answer != given.answer { continue }
+    @set(part.from, part.until, none)
+    for earlier in during(replacement.replaced, part.from, part.until) {
+      @set(earlier.from, earlier.until, earlier.answer)
+    }
+  }
+}

@@ -1,7 +1,7 @@
 // What the screen works from, and what the keys do to it.
 import time { Date }
 import zone { Zone }
-import ./answers { Answer }
+import ./answers { Answer, Assignment, Replacement }
 import ./books { Books, MaxPause }
 import ./desk { Desk }
 import ./diary { Entry, Gap }
@@ -25,8 +25,8 @@ pub type App {
   // The highlighted session or gap. It's counted from the oldest, so that it stays put as rows are
   // added above it. Until the user moves, it's the newest.
   selected_entry: Size? = none,
-  // Each gap that has been answered in this run, as it was before.
-  undo_history: List<Gap> = [],
+  // The answers that have been saved in this run, with the newest last.
+  undo_history: List<Replacement> = [],
   pub notice: Text = "",
 }
   // The books never run ahead of the clock, even after that has been set back.
@@ -96,24 +96,30 @@ pub fn App.gap_in_question(self) -> Gap? {
 }
 
 pub fn App.answer(edit self, folder: Path, gap: Gap, answer: Answer) {
-  if @save(folder, gap, answer) { @undo_history.push(gap) }
+  replacement = @desk.save_answer(folder, gap.from, gap.until, answer) catch e {
+    @notice = "Not saved: {e.message}"
+    return
+  }
+
+  @refresh(folder)
+  @notice = "Saved: {@describe(replacement.given)}"
+  @undo_history.push(replacement)
 }
 
 pub fn App.can_undo(self) -> Bool { not @undo_history.is_empty() }
 
 pub fn App.undo(edit self, folder: Path) {
-  gap = @undo_history.last() else return
-  if @save(folder, gap, gap.answer) { _ = @undo_history.pop() }
-}
-
-// Tells the user how it went, and returns whether the answer is on the disk.
-fn App.save(edit self, folder: Path, gap: Gap, answer: Answer?) -> Bool {
-  @desk.save_answer(folder, gap.from, gap.until, answer) catch e {
+  replacement = @undo_history.last() else return
+  @desk.take_back_answer(folder, replacement) catch e {
     @notice = "Not saved: {e.message}"
-    return false
+    return
   }
 
   @refresh(folder)
-  @notice = "Saved: {wording.period(@zone, gap.from, gap.until)}, {wording.answer(answer)}"
-  true
+  @notice = "Taken back: {@describe(replacement.given)}"
+  _ = @undo_history.pop()
+}
+
+fn App.describe(self, said: Assignment) -> Text {
+  "{wording.period(@zone, said.from, said.until)}, {wording.answer(said.answer)}"
 }

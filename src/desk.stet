@@ -3,7 +3,7 @@ import file_details
 import io
 import json
 import system { Stat }
-import ./answers { Answer, Answers, are_apart }
+import ./answers { Answer, Answers, Assignment, Replacement, are_apart, during }
 import ./job { Invalid, Job }
 import ./work_log { WorkLog }
 
@@ -144,14 +144,37 @@ fn Desk.refresh_answers(edit self, path: Path) -> Bool {
   true
 }
 
-// Changes what the file holds now, since another meter may be using it too. A file that can't be
-// read is left as it is. The next refresh picks up the change.
-pub fn Desk.save_answer(edit self, folder: Path, from: Moment, until: Moment, answer: Answer?) {
+// What it replaces comes from the file, since the screen may not have shown all of that.
+pub fn Desk.save_answer(
+  edit self,
+  folder: Path,
+  from: Moment,
+  until: Moment,
+  answer: Answer,
+) -> Replacement {
   claim never uses files except [io.update]
 
+  before = @update_answers(folder, (edit answers) => answers.set(from, until, answer))
+  Replacement {
+    given: Assignment { from, until, answer },
+    replaced: during(before.gaps, from, until),
+  }
+}
+
+pub fn Desk.take_back_answer(edit self, folder: Path, replacement: Replacement) {
+  claim never uses files except [io.update]
+
+  _ = @update_answers(folder, (edit answers) => answers.take_back(replacement))
+}
+
+// Changes what the file holds now, since another meter may be using it too, and returns what it
+// held. A file that can't be read is left as it is. The next refresh picks up the change.
+fn Desk.update_answers(edit self, folder: Path, change: readonly fn(edit Answers)) -> Answers {
+  var before = Answers.new()
   io.update("{folder}/gaps.json", wait: 2s, saved => {
-    var answers = if saved is some(contents) { parse_answers(contents) } else { Answers.new() }
-    answers.set(from, until, answer)
+    before = if saved is some(contents) { parse_answers(contents) } else { Answers.new() }
+    var answers = copy before
+    change(edit answers)
     json.encode(answers).into_bytes()
   }) catch io.Error(error) {
     fail Unusable { message: "{error.unquoted()}" }
@@ -159,4 +182,5 @@ pub fn Desk.save_answer(edit self, folder: Path, from: Moment, until: Moment, an
 
   // Two quick saves can leave files with the same size, time and inode.
   @answers_seen = none
+  before
 }

@@ -21,10 +21,10 @@ fn saved_answers() -> List<Answer> {
 
 test "no crash, failing disk or power cut loses an answer that was saved" {
   var first = Desk.new()
-  first.save_answer("desk", monday, monday + 1h, :rest)
+  _ = first.save_answer("desk", monday, monday + 1h, :rest)
   simulate(() => sim.with_crashes(() => {
     var desk = Desk.new()
-    desk.save_answer("desk", monday + 2h, monday + 3h, :other_client) catch _ { return }
+    _ = desk.save_answer("desk", monday + 2h, monday + 3h, :other_client) catch _ { return }
     Log.line("saved")
   }))
 
@@ -71,7 +71,7 @@ test "a job that still can't be read doesn't have everything worked out again" {
 
 test "answers stay in use while gaps.json can't be read, and go when it's removed" {
   var desk = Desk.new()
-  desk.save_answer("desk", monday, monday + 1h, :rest)
+  _ = desk.save_answer("desk", monday, monday + 1h, :rest)
   _ = desk.refresh("desk")
 
   Fs.denied = ["desk/gaps.json"]
@@ -87,7 +87,7 @@ test "whichever call of a refresh fails, the next one catches up" {
   io.save("desk/jobs/lease.json", `{"rate": 0.1}`)
   io.save("desk/jobs/lease.csv", "sentence,words,match\n1,10,0\n")
   var desk = Desk.new()
-  desk.save_answer("desk", monday, monday + 1h, :rest)
+  _ = desk.save_answer("desk", monday, monday + 1h, :rest)
 
   Fs.failing_calls = [each(0..40)]
   _ = desk.refresh("desk")
@@ -215,13 +215,13 @@ test "however the files change, a desk that was open has what a new one reads" (
 
 test "a saved answer is read back, even if gaps.json looks just as it did" {
   var desk = Desk.new()
-  desk.save_answer("desk", monday, monday + 1h, :research("a"))
+  _ = desk.save_answer("desk", monday, monday + 1h, :research("a"))
   _ = desk.refresh("desk")
   before = io.stat("desk/gaps.json") else panic("it was saved")
 
   // The new contents get the old inode and time, as they can after two quick saves.
   file_details.make_hard_link("desk/gaps.json", "desk/old")
-  desk.save_answer("desk", monday, monday + 1h, :research("b"))
+  _ = desk.save_answer("desk", monday, monday + 1h, :research("b"))
   io.open_to_write("desk/old").write_at(0, io.read("desk/gaps.json"))
   file_details.set_times("desk/old", before.modified, before.modified)
   io.rename("desk/old", "desk/gaps.json")

@@ -13,8 +13,8 @@ import ./books { MaxPause }
 import ./desk { Desk }
 import ./view
 
-// The only way that the meter changes a file is by saving an answer.
-claim never uses files except [files.read, Desk.save_answer]
+// The only way that the meter changes a file is by saving an answer or taking one back.
+claim never uses files except [files.read, Desk.save_answer, Desk.take_back_answer]
 
 // Shows what each translation job is paying per hour, and when it's likely to be finished.
 data Options {

@@ -183,6 +183,7 @@ test "a key assigns a gap, u takes that back, and an answer survives a power cut
     press(meter, "r", "1h 00m 2.00 EUR 2.00 EUR")
     expect not screen(meter).contains("What was")
     press(meter, "u", "4m 2.00 EUR 30.00 EUR")
+    expect_shown(meter, "Taken back: Mon 1 Mar 08:02 - 08:58, research for lease")
     press(meter, "c", ", another client")
     expect_shown(meter, "4m 2.00 EUR 30.00 EUR")
 

@@ -85,7 +85,9 @@ fn World.meter(self) -> App {
 
   io.save("desk/confirmed.log", @log.map(line => "{line.at} {line.job} {line.sentence}\n").join(""))
   var desk = Desk.new()
-  for each in @said { desk.save_answer("desk", each.from, each.until, each.answer) }
+  for each in @said {
+    _ = desk.save_answer("desk", each.from, each.until, each.answer)
+  }
 
   Clock.jump_after(0s, @now - Clock.now())
   var app = App.new(@max_pause, zone.parse_posix("NZDT-13") else panic("that's a zone"), @now)
