@@ -215,6 +215,20 @@ test "a silence can be answered in parts as it goes on, and changed from the lis
   })
 }
 
+test "a key answers the gap that was picked, though a late line has added rows" with scenarios {
+  with_a_gap(() => {
+    confirm("lease 3", ago: 160m)
+    meter = start_meter()
+    press(meter, "s\x1b[B\x1b[B\x1b[Bb", "1h 40m break")
+    press(meter, "\x1b[A\x1b[A", "(56m)?")
+
+    confirm("lease 4", ago: 100m)
+    expect_shown(meter, "4m lease 4m")
+    press(meter, "r", "56m research for lease")
+    expect screen(meter).count("m break") == 2
+  })
+}
+
 test "an answer that can't be saved is asked for again" with scenarios {
   with_a_gap(() => {
     meter = start_meter()
