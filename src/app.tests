@@ -51,6 +51,15 @@ fn sample_app() -> App {
   app
 }
 
+// Adds a line for each of these numbers of minutes ago. Half are for a sentence with no words.
+fn App.confirm_late(edit self, minutes_ago: [u8]) {
+  for minutes in minutes_ago {
+    io.append_lines("desk/confirmed.log", "{@now - 1m * minutes} lease {minutes % 2 + 1}\n")
+  }
+
+  @refresh("desk")
+}
+
 test "whatever happens, at any size, no fee is paid twice and no key goes unsaved" (
   steps: List<Step>,
   columns: u8,
@@ -88,6 +97,24 @@ test "whatever happens, at any size, no fee is paid twice and no key goes unsave
       and restarted.books.diary == app.books.diary
     expect restarted.finishing_days == app.finishing_days and restarted.problems() == app.problems()
   }
+}
+
+test "any row can be picked, and the highlight stays at that time as lines arrive" (
+  earlier: List<u8>,
+  pick: u8,
+  later: List<u8>,
+) {
+  run_as_written()  // main.tests covers a failing disk.
+  var app = sample_app()
+  app.confirm_late(earlier)
+  row = pick % app.entry_count()
+  app.select_entry(row)
+  expect app.entry_row() == row
+
+  picked = app.entry(row).from()
+  app.confirm_late(later)
+  highlighted = app.entry(app.entry_row())
+  expect highlighted.from() <= picked <= highlighted.until()
 }
 
 test "a short terminal keeps the jobs and drops their details" {
