@@ -22,9 +22,9 @@ pub type App {
   pub page: Page = :jobs,
   // Until the user moves, the job that was last worked on is highlighted.
   selected_job: Text? = none,
-  // The highlighted session or gap. It's counted from the oldest, so that it stays put as rows are
-  // added above it. Until the user moves, it's the newest.
-  selected_entry: Size? = none,
+  // The place in time of the highlighted session or gap, so that it stays put as rows come and go.
+  // Until the user moves, the newest is highlighted.
+  selected_place: (Moment, Bool)? = none,
   // The answers that have been saved in this run, with the newest last.
   undo_history: List<Replacement> = [],
   pub notice: Text = "",
@@ -76,11 +76,13 @@ pub fn App.entry(self, row: Size) -> Entry {
 }
 
 pub fn App.entry_row(self) -> Size {
-  selected = @selected_entry else return 0
-  max(@entry_count() - 1 - selected, 0)  // The log may have been cut short since.
+  place = @selected_place else return 0
+  var newer = @books.diary.count(entry => entry.place() > place)
+  if @open_gap() is some(gap) and Entry.gap(gap).place() > place { newer += 1 }
+  min(newer, max(@entry_count() - 1, 0))  // The log may have been cut short since.
 }
 
-pub fn App.select_entry(edit self, row: Size) { @selected_entry = @entry_count() - 1 - row }
+pub fn App.select_entry(edit self, row: Size) { @selected_place = @entry(row).place() }
 
 // The newest is first.
 pub fn App.gaps_to_ask(self) -> List<Gap> {

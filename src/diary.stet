@@ -30,6 +30,9 @@ pub fn Entry.until(self) -> Moment {
   }
 }
 
+// Puts entries in order. A session that has no length begins when the gap after it does.
+pub fn Entry.place(self) -> (Moment, Bool) { (@from(), self is :gap(_)) }
+
 pub fn Entry.latest_job(self) -> Text? {
   match self {
     :session(session) => session.last_job
