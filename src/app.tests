@@ -146,6 +146,23 @@ test "undo goes back an answer at a time, and only past what was saved" {
   expect app.answers_listed() == [none] and not app.can_undo()
 }
 
+fn App.worked_on(self, job: Str) -> Duration {
+  @books.accounts.first_where(account => account.name == job)?.worked else panic("no such job")
+}
+
+test "late lines keep their time when the rest of their gap gets a new answer" {
+  var app = sample_app()
+  app.answer("desk", app.gaps_to_ask()[1], :rest)
+  app.confirm_late([100, 90])
+  expect app.worked_on("lease") == 2m + 10m
+
+  :gap(after_them) = app.entry(2) else panic("the break goes on")
+  app.answer("desk", after_them, :other_client)
+  expect app.worked_on("lease") == 2m + 10m
+  app.undo("desk")
+  expect app.worked_on("lease") == 2m + 10m
+}
+
 // What gaps.json says about each of these moments.
 fn saved_answers(moments: [Moment]) -> List<Answer?> {
   var desk = Desk.new()
