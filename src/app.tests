@@ -210,6 +210,25 @@ fn App.listed_gaps(self) -> List<Gap> {
     .filter_map(entry => if entry is :gap(gap) { gap } else { none })
 }
 
+fn App.sessions(self) -> List<Entry> { @books.diary.filter(entry => entry is :session(_)) }
+
+data Round { late_lines: List<u8>, minutes_waited: u8, pick: u8, is_break: Bool }
+
+test "answering a gap changes no session, whatever lines have arrived late" (rounds: List<Round>) {
+  run_as_written()  // main.tests covers a failing disk.
+  var app = sample_app()
+  for round in rounds {
+    _ = tasks.sleep(1m * round.minutes_waited)
+    app.confirm_late(round.late_lines.first_items(3))
+    (gaps, sessions) = (app.listed_gaps(), app.sessions())
+    if gaps.is_empty() { continue }
+
+    answer: Answer = if round.is_break { :rest } else { :research("menu") }
+    app.answer("desk", gaps[round.pick % gaps.size], answer)
+    expect app.sessions() == sessions
+  }
+}
+
 test "in two meters, undo takes back its own answer and loses no other" (turns: List<Turn>) {
   run_as_written()  // main.tests covers a failing disk.
   var meters = [sample_app(), sample_app()], given = [List<Given>(), List<Given>()]
