@@ -28,7 +28,8 @@ Time
 - An answer during a silence covers it up to that moment. What follows is a new pause or gap.
 - Gaps are asked about for seven days, newest first, nights included. Older ones stay unassigned,
   and can still be answered from the list of sessions.
-- A line that arrives late inside an answered gap takes its own time out, and the rest stands.
+- A line that arrives late inside an answered gap takes its own time out, and the rest stands. So
+  does one that's dated just where one answer ends and the next begins.
 - If the clock is set back, the lines and answers that are now ahead of it wait for their time.
 - Undo goes back through this run's answers only. It puts back what gaps.json held before, except
   where another meter has given a different answer since.

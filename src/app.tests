@@ -212,9 +212,15 @@ fn App.listed_gaps(self) -> List<Gap> {
 
 fn App.sessions(self) -> List<Entry> { @books.diary.filter(entry => entry is :session(_)) }
 
+fn App.time_in_sessions(self) -> Int {
+  @sessions().sum(session => (session.until() - session.from()).micros())
+}
+
 data Round { late_lines: List<u8>, minutes_waited: u8, pick: u8, is_break: Bool }
 
-test "answering a gap changes no session, whatever lines have arrived late" (rounds: List<Round>) {
+test "answering a gap takes no time from a session, whatever has arrived late" (
+  rounds: List<Round>,
+) {
   run_as_written()  // main.tests covers a failing disk.
   var app = sample_app()
   for round in rounds {
@@ -224,8 +230,15 @@ test "answering a gap changes no session, whatever lines have arrived late" (rou
     if gaps.is_empty() { continue }
 
     answer: Answer = if round.is_break { :rest } else { :research("menu") }
-    app.answer("desk", gaps[round.pick % gaps.size], answer)
-    expect app.sessions() == sessions
+    (gap, worked) = (gaps[round.pick % gaps.size], app.time_in_sessions())
+    app.answer("desk", gap, answer)
+
+    // A line that was given no time may now be between two answers, and take its time out.
+    if sessions.any(session => session.from() == gap.from) {
+      expect app.time_in_sessions() >= worked
+    } else {
+      expect app.sessions() == sessions
+    }
   }
 }
 

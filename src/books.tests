@@ -153,6 +153,13 @@ test "a line that arrives late takes its time out of an answered gap, and the re
   expect books.time_on_a_and_b() == (2m + 58m, 2m)
 }
 
+test "a line at the end of an answer is inside it only if another answer goes on from there" {
+  lines = [(0m, "a", "f1"), (10m, "b", "f1")]
+  first = (0m, 10m, Answer.rest)
+  expect books_of(lines, [first]).account("b").worked == 0s
+  expect books_of(lines, [first, (10m, 1h, :other_client)]).account("b").worked == 10m
+}
+
 test "answers count in whatever order they're saved" {
   said = [(2h, 3h, Answer.research("b")), (0m, 1h, Answer.research("a"))]
   expect books_of([(0m, "a", "f1")], said).time_on_a_and_b() == (62m, 1h)
@@ -209,7 +216,9 @@ table modeled_sentence(id: Id) -> (Int, Money) {
 fn modeled_owner(tick: Int, lines: [Line], said: [Said]) -> Client? {
   if lines.find_where(line => line.at > tick) is some(index) {
     next = lines[index]
-    signs_of_life = lines[..index].map(line => Int(line.at)) + said.map(each => Int(each.until))
+    is_inside = said.any(each => each.from == next.at)
+    signs_of_life = lines[..index].map(line => Int(line.at))
+      + said.map(each => Int(each.until)).filter(until => until != next.at or not is_inside)
     is_again = lines[..index].any(line => line.job == next.job and line.id == next.id)
     var began = next.at - if is_again { 1 } else { modeled_sentence(next.id).0 }
     if signs_of_life.filter(at => at <= next.at).max() is some(last) and next.at - last <= 30 {

@@ -139,7 +139,10 @@ fn World.stints(self) -> List<Stint> {
     kind = if is_first { row.kind() } else { :revision }
 
     previous = lines[..index].last()?.at
-    signs_of_life = @said.map(each => each.until).filter(until => until <= line.at)
+    is_inside = @answers_so_far().any(each => each.from == line.at)
+    signs_of_life = @said
+        .map(each => each.until)
+        .filter(until => until < line.at or (until == line.at and not is_inside))
       + lines[..index].last_items(1).map(each => each.at)
     from = if signs_of_life.max() is some(last) and line.at - last <= @max_pause {
       last

@@ -54,14 +54,13 @@ fn Replay.of(
   now: Moment,
 ) -> Replay {
   proved require is_in_order(lines) and every line in lines { line.at <= now }
+  proved require every each in said { each.until <= now }
 
   claim result.timeline.is_over_by(now)
   claim result.has_counted(jobs, lines, said, max_pause)
   claim is_justified(result.timeline.spans, lines, said, max_pause)
   claim if is_queue(said) {
-    every each in said {
-      each.until > now or stands(result.timeline.spans, each, each.until)
-    }
+    every each in said { stands(result.timeline.spans, each, each.until) }
   }
 
   var replay = Replay.new(jobs, said, max_pause)
@@ -89,9 +88,9 @@ fn Replay.apply_answers(edit self, time: Moment) {
     if (old self).keeps(said) { @keeps(said) }
   }
 
-  claim if @pending.first() is some(next) { time < next.until }
+  claim if @pending.first() is some(next) { time < next.until or @runs_on_past(time) }
 
-  while @pending.first() is some(next) and next.until <= time {
+  while @pending.first() is some(next) and next.until <= time and not @runs_on_past(time) {
     invariant only_answered(old self, self, time)
     invariant every said: List<Assignment> {
       if (old self).keeps(said) { @keeps(said) }
@@ -102,6 +101,12 @@ fn Replay.apply_answers(edit self, time: Moment) {
   }
 }
 
+// Whether the next answer ends at this very time, and another begins. That's what a new answer
+// leaves of an old one that had a late line in it, and the line is still inside an answered gap.
+fn Replay.runs_on_past(self, time: Moment) -> Bool {
+  @pending.first()?.until == time and @pending.first_where(each => each.until > time)?.from == time
+}
+
 // Records what's left of an answered gap before `until`, if anything is.
 fn Replay.record_gap(edit self, assignment: Assignment, until: Moment) {
   if max(assignment.from, @timeline.end() else assignment.from) < until {
@@ -110,7 +115,7 @@ fn Replay.record_gap(edit self, assignment: Assignment, until: Moment) {
 }
 
 fn Replay.record_work(edit self, began: Moment, at: Moment, job: Str, is_first: Bool) {
-  proved require if @pending.first() is some(next) { at < next.until }
+  proved require if @pending.first() is some(next) { at <= next.until }
 
   claim every said: List<Assignment> {
     if (old self).keeps(said) { @keeps(said) }
@@ -123,7 +128,7 @@ fn Replay.record_work(edit self, began: Moment, at: Moment, job: Str, is_first: 
 }
 
 fn Replay.confirm(edit self, confirmation: Confirmation) {
-  proved require if @pending.first() is some(next) { confirmation.at < next.until }
+  proved require if @pending.first() is some(next) { confirmation.at <= next.until }
 
   claim @pending == old @pending and @max_pause == old @max_pause
   claim only_charged(old self, self, confirmation)
@@ -153,7 +158,7 @@ fn Replay.confirm(edit self, confirmation: Confirmation) {
 
 // The time still went to the job that's named, so it mustn't fall to the next one in the log.
 fn Replay.confirm_unknown(edit self, confirmation: Confirmation) {
-  proved require if @pending.first() is some(next) { confirmation.at < next.until }
+  proved require if @pending.first() is some(next) { confirmation.at <= next.until }
 
   Confirmation { at, job: name, sentence: id } = confirmation
   is_first = @unknown.get_or_insert(name, Set()).add(id)
