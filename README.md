@@ -72,7 +72,7 @@ limit and the time. Most are claims on `Books.of`, in src/books.stet.
 - A job is charged only for the wait for one of its own lines, up to the pause limit, or for a gap
   that you said was its research. The wait counts as rework just when the line is a repeat.
 - A pause between two lines goes whole to the second one's job, even if it confirms a sentence
-  again. This leaves out a pause during which an answered gap ends.
+  again. If an answered gap ends during the pause, that's proved only of the time from then on.
 - A job has earned the fee of each sentence that's been confirmed, once, and never more than it's
   worth.
 - The words and the time left are those of the unconfirmed sentences, each at the speed that the job

@@ -115,8 +115,9 @@ pub fn Books.of(
     }
   }
 
-  // Every pause adds to the hours of the job whose line ends it, even if that confirms a sentence
-  // again.
+  // Every pause goes to the job whose line ends it and adds to its hours, even if that confirms a
+  // sentence again.
+  claim are_pauses_work(result.timeline.spans, lines, assignments, max_pause)
   claim every account in result.accounts {
     account.worked.micros() >= pauses_for(account.name, lines, assignments, max_pause)
   }

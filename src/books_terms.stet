@@ -52,6 +52,30 @@ spec fn is_wait_for(lines: [Confirmation], index: Int, at: Moment) -> Bool {
   0 <= index < lines.size and at < lines[index].at and (index == 0 or lines[index - 1].at <= at)
 }
 
+// Whether each moment of a pause went to the job whose line ends it. If an answered gap ends during
+// the pause, this is about the time from then on.
+spec fn are_pauses_work(
+  spans: [Span],
+  lines: [Confirmation],
+  said: [Assignment],
+  max_pause: Duration,
+) -> Bool {
+  every index in 1..lines.size {
+    every at: Moment {
+      (previous, line) = (lines[index - 1], lines[index])
+      if previous.at <= at < line.at
+          and line.at - previous.at <= max_pause
+          and not any each in said { at < each.until <= line.at } {
+        is_work_on(spans, at, line.job)
+      }
+    }
+  }
+}
+
+spec fn is_work_on(spans: [Span], at: Moment, job: Text) -> Bool {
+  went_to(spans, at, :translating(job)) or went_to(spans, at, :reworking(job))
+}
+
 // The microseconds in the pauses that end in one of this job's lines. It leaves out a pause during
 // which an answered gap ends, since the user has said what some of that was.
 spec fn pauses_for(

@@ -59,6 +59,7 @@ fn Replay.of(
   claim result.timeline.is_over_by(now)
   claim result.has_counted(jobs, lines, said, max_pause)
   claim is_justified(result.timeline.spans, lines, said, max_pause)
+  claim are_pauses_work(result.timeline.spans, lines, said, max_pause)
   claim if is_queue(said) {
     every each in said { stands(result.timeline.spans, each, each.until) }
   }
@@ -69,11 +70,13 @@ fn Replay.of(
     invariant replay.max_pause == max_pause and every each in replay.pending { said.has(each) }
     invariant replay.has_counted(jobs, lines[..index], said, max_pause)
     invariant is_justified(replay.timeline.spans, lines, said, max_pause)
+    invariant are_pauses_work(replay.timeline.spans, lines[..index], said, max_pause)
     invariant if is_queue(said) { replay.keeps(said) }
 
     replay.apply_answers(line.at)
     prove replay.has_counted(jobs, lines[..index], said, max_pause)
     prove is_justified(replay.timeline.spans, lines, said, max_pause)
+    prove are_pauses_work(replay.timeline.spans, lines[..index], said, max_pause)
     replay.confirm(line)
   }
 
@@ -83,7 +86,7 @@ fn Replay.of(
 
 // Records the answered gaps that are over by this time.
 fn Replay.apply_answers(edit self, time: Moment) {
-  claim only_answered(old self, self, time)
+  claim only_answered(old self, self, time) and keeps_work(old @timeline, @timeline)
   claim every said: List<Assignment> {
     if (old self).keeps(said) { @keeps(said) }
   }
@@ -91,7 +94,7 @@ fn Replay.apply_answers(edit self, time: Moment) {
   claim if @pending.first() is some(next) { time < next.until or @runs_on_past(time) }
 
   while @pending.first() is some(next) and next.until <= time and not @runs_on_past(time) {
-    invariant only_answered(old self, self, time)
+    invariant only_answered(old self, self, time) and keeps_work(old @timeline, @timeline)
     invariant every said: List<Assignment> {
       if (old self).keeps(said) { @keeps(said) }
     }
@@ -132,6 +135,15 @@ fn Replay.confirm(edit self, confirmation: Confirmation) {
 
   claim @pending == old @pending and @max_pause == old @max_pause
   claim only_charged(old self, self, confirmation)
+  claim keeps_work(old @timeline, @timeline)
+  claim every at: Moment {
+    if (old @timeline).end() is some(end)
+        and end <= at < confirmation.at
+        and confirmation.at - end <= @max_pause {
+      is_work_on(@timeline.spans, at, confirmation.job)
+    }
+  }
+
   claim only_ticked_off(old self, self, confirmation)
   claim every said: List<Assignment> {
     if (old self).keeps(said) { @keeps(said) }

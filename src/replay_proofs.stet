@@ -78,6 +78,12 @@ spec fn only_answered(before: Replay, after: Replay, time: Moment) -> Bool {
     }
 }
 
+spec fn keeps_work(before: Timeline, after: Timeline) -> Bool {
+  every at: Moment, job: Text {
+    if is_work_on(before.spans, at, job) { is_work_on(after.spans, at, job) }
+  }
+}
+
 spec fn is_kept_or_said(before: Replay, at: Moment, activity: Activity) -> Bool {
   went_to(before.timeline.spans, at, activity)
     or activity is :gap(none)
@@ -239,4 +245,7 @@ proof fn holds_for_more_answers(
     is_justified(replay.timeline.spans, lines, fewer, max_pause)
   claim replay.has_counted(jobs, lines, more, max_pause)
   claim is_justified(replay.timeline.spans, lines, more, max_pause)
+  claim if are_pauses_work(replay.timeline.spans, lines, fewer, max_pause) {
+    are_pauses_work(replay.timeline.spans, lines, more, max_pause)
+  }
 }
