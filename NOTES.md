@@ -1,6 +1,14 @@
 # Notes
 
 ## Open questions
+- **Does the tool log several sentences at once, as when progress is saved?** It's taken not to,
+  except for repeats that it fills in by itself. So the first line of a batch is timed with the
+  whole wait and only its own words. Someone who does 300 words an hour and saves every five
+  sentences is shown 60, with five times the work left. Sharing the wait among the batch would mend
+  that, but would make filled-in repeats look like fast work.
+- **Is pressing a key a sign of being back at work?** It's taken to be. So if you answer a silence
+  with `b` and leave for 14 more minutes, those go to the next sentence's job. The alternative is to
+  give that sentence only its usual time, as after any other gap.
 - **Where does the log come from?** The spec names no translation tool and no format. The meter
   reads plain files of its own design, so a real tool needs a hook or an export that writes them.
 - **What is revision?** It's taken to be going over a translation that already exists: a 100% match,
@@ -28,6 +36,7 @@ Time
 - An answer during a silence covers it up to that moment. What follows is a new pause or gap.
 - Gaps are asked about for seven days, newest first, nights included. Older ones stay unassigned,
   and can still be answered from the list of sessions.
+- The row that's picked in that list stays at the same time as lines arrive.
 - A line that arrives late inside an answered gap takes its own time out, and the rest stands. So
   does one that's dated just where one answer ends and the next begins.
 - If the clock is set back, the lines and answers that are now ahead of it wait for their time.
@@ -37,7 +46,8 @@ Time
 Money
 - Of a job's discounts, the highest band that a sentence reaches applies. With none, it pays in full.
 - Fees are exact, and are rounded to cents only on the screen. Currencies are never added together.
-- Pay per hour appears once a job has a minute of work.
+- Pay per hour appears once a job has a minute of work. What it "should come to" allows for the
+  sentences that are left, but for no more research or rework.
 - Everything is worked out afresh from the files, so a changed rate applies to the whole job.
 
 Speeds
@@ -60,6 +70,8 @@ Finishing days
 
 Files
 - The files are looked at every second. A bad line or job is reported and left out.
+- A file is read again when its size, time or inode changes. An edit that keeps all three, as a
+  second one within 2 seconds can on a FAT disk, is missed until the next change or start.
 - A line counts once it ends in a line break and its time has come. Lines may be in any order.
 - A line for an unknown job or sentence earns nothing and is reported. Its time goes to the job
   that it names, and to no other. It has no usual time, so as a session's first it gets none.
