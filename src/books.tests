@@ -66,9 +66,9 @@ test "time on a job that isn't known doesn't fall to another" {
   expect books.account("a").worked == 3m
 }
 
-test "sentences that are confirmed together all earn, and take no more time" {
+test "sentences that are confirmed together all earn, and all take time" {
   account = books_of([(0m, "a", "n1"), (0m, "a", "n2"), (0m, "a", "n3")]).account("a")
-  expect account.earned == 1.5 and account.worked == 1m
+  expect account.earned == 1.5 and account.worked == 3m
   expect books_of([(0m, "a", "r1")]).account("a").per_hour() is none
 }
 
@@ -131,6 +131,37 @@ test "batches in a log of whole seconds teach no speed" {
 
   account = Books.of([job], log, [], 15m, monday + 100h).account("a")
   expect account.paces[Int(Kind.revision)].words_per_hour() == 1200
+}
+
+// A translator saves after up to seven sentences, each of up to 30 words.
+type SentenceWords = Int where 1 <= it <= 30
+type Save = List<SentenceWords> where 1 <= it.size <= 7
+type SecondsAWord = Int where 2 <= it <= 30
+
+test "steady work shows its true speed and hours, however it's saved" (
+  saves: List<Save>,
+  seconds_a_word: SecondsAWord,
+) {
+  // Eleven single sentences come first, so that there's a speed to show.
+  var rows = "sentence,words,match\n", log = List<Confirmation>(), at = monday
+  for save in List.filled_by(11, _ => Save([10])) + saves {
+    at += 1s * seconds_a_word * save.sum()
+    for words in save {
+      rows.add("{log.size},{words},0\n")
+      log.push(Confirmation { at, job: "a", sentence: "{log.size}" })
+    }
+  }
+
+  // A day later, three more sentences open a session together.
+  worked = 2m + (at - log[0].at) + 1s * seconds_a_word * 30
+  for id in ["x", "y", "z"] {
+    rows.add("{id},10,0\n")
+    log.push(Confirmation { at: at + 24h, job: "a", sentence: id })
+  }
+
+  account = Books.of([Job.parse("a", `{"rate": 0.1}`, rows)], log, [], 2h, at + 24h).account("a")
+  expect account.paces[Int(Kind.fresh)].per_word == 1s * seconds_a_word
+  expect account.worked == worked
 }
 
 test "only research charges a gap to a job" {
@@ -212,6 +243,22 @@ table modeled_sentence(id: Id) -> (Int, Money) {
   :r1        => (1, 0.2)
 }
 
+// The ticks that the batch which begins at this line would usually take. `lines` are in order of
+// time.
+fn modeled_usual(lines: [Line], first: Int) -> Int {
+  var ticks = 0
+  for index in first..lines.size {
+    line = lines[index]
+    if line.at != lines[first].at or line.job != lines[first].job { break }
+    is_again = lines[..index].any(each => each.job == line.job and each.id == line.id)
+    if index == first or not (is_again or line.id is :r1) {
+      ticks += if is_again { 1 } else { modeled_sentence(line.id).0 }
+    }
+  }
+
+  ticks
+}
+
 // `lines` are in order of time.
 fn modeled_owner(tick: Int, lines: [Line], said: [Said]) -> Client? {
   if lines.find_where(line => line.at > tick) is some(index) {
@@ -219,8 +266,7 @@ fn modeled_owner(tick: Int, lines: [Line], said: [Said]) -> Client? {
     is_inside = said.any(each => each.from == next.at)
     signs_of_life = lines[..index].map(line => Int(line.at))
       + said.map(each => Int(each.until)).filter(until => until != next.at or not is_inside)
-    is_again = lines[..index].any(line => line.job == next.job and line.id == next.id)
-    var began = next.at - if is_again { 1 } else { modeled_sentence(next.id).0 }
+    var began = next.at - modeled_usual(lines, index)
     if signs_of_life.filter(at => at <= next.at).max() is some(last) and next.at - last <= 30 {
       began = last
     }
@@ -246,7 +292,7 @@ test "the books agree with a model" (unsorted: FewLines, attempts: List<Said>) {
   books = Books.of([sample_job("a"), sample_job("b")], log, saved.gaps, 15m, monday + 100h)
   for job in Client.all {
     var worked = 0s
-    for tick in -4..200 {
+    for tick in -30..200 {
       if modeled_owner(tick, lines, said) == job { worked += 30s }
     }
 

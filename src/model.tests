@@ -42,7 +42,9 @@ fn made_up_order(edit rng: Rng, name: Str) -> Order {
 }
 
 // The waits are often on either side of a limit. Job z isn't known, and nor is sentence 99.
-fn made_up_world(seed: u64, line_count: Int) -> World {
+// Of every four lines, `batched` are made to follow the one before in a batch. Others may by
+// chance.
+fn made_up_world(seed: u64, line_count: Int, batched: Int = 0) -> World {
   var rng = random.new(seed)
   orders = ["a", "b", "c"].map(name => made_up_order(edit rng, name))
   max_pause = pick(edit rng, [1s, 3m, 15m, 15m, 2h, 12h])
@@ -51,8 +53,14 @@ fn made_up_world(seed: u64, line_count: Int) -> World {
 
   var log = List<Confirmation>(), said = List<Assignment>(), at = monday
   for _ in 0..line_count {
-    at += if rng.below(7) == 0 { pick(edit rng, silences) } else { pick(edit rng, pauses) }
-    job = pick(edit rng, ["a", "a", "a", "b", "b", "c", "z"])
+    var job: Text = pick(edit rng, ["a", "a", "a", "b", "b", "c", "z"])
+    if rng.below(4) < batched and log.last() is some(previous) {
+      job = previous.job
+      at += pick(edit rng, [0s, 0s, 400ms, 1s])
+    } else {
+      at += if rng.below(7) == 0 { pick(edit rng, silences) } else { pick(edit rng, pauses) }
+    }
+
     size = orders.first_where(order => order.name == job)?.rows.size else 3
     id = if rng.below(20) == 0 { 99 } else { rng.below(size) }
     log.push(Confirmation { at, job, sentence: "{id}" })
@@ -104,17 +112,22 @@ fn Row.fee(self) -> Money {
   Money.units(@words * [100_000, 50_000, 80_000][Int(@kind())])
 }
 
-// The time that one line took. `timed_words` is 0 unless it teaches a speed.
-data Stint { job: Text, from: Moment, until: Moment, is_first: Bool, kind: Kind, timed_words: Int }
+data Timed { kind: Kind, words: Int, took: Duration }
+
+// The wait for one line, and what that teaches.
+data Stint { job: Text, from: Moment, until: Moment, is_first: Bool, timed: List<Timed> }
+
+fn timings(stints: [Stint], kind: Kind) -> List<Timed> {
+  stints.flat_map(stint => stint.timed.filter(each => each.kind == kind))
+}
 
 fn modeled_pace(stints: [Stint], job: Str, kind: Kind) -> Pace {
-  timed = stints.filter(stint => stint.kind == kind and stint.timed_words > 0)
-  own = timed.filter(stint => stint.job == job)
-  for (known, source) in [(own, Source.this_job), (timed, Source.all_jobs)] {
+  own = timings(stints.filter(stint => stint.job == job), kind)
+  for (known, source) in [(own, Source.this_job), (timings(stints, kind), Source.all_jobs)] {
     if known.size < 10 { continue }
     latest = known.last_items(200)
-    took = 1us * latest.sum(stint => (stint.until - stint.from).micros())
-    return Pace { per_word: took / latest.sum(stint => stint.timed_words), source }
+    took = 1us * latest.sum(each => each.took.micros())
+    return Pace { per_word: took / latest.sum(each => each.words), source }
   }
 
   Pace { per_word: [12s, 6s, 3s][Int(kind)], source: :guess }
@@ -129,14 +142,37 @@ fn World.row(self, line: Confirmation) -> Row? {
   order.rows.get(try line.sentence.to_int())
 }
 
+fn is_new(lines: [Confirmation], index: Int) -> Bool {
+  line = lines[index]
+  not lines[..index].any(each => each.job == line.job and each.sentence == line.sentence)
+}
+
+fn is_saved_with(previous: Confirmation?, line: Confirmation) -> Bool {
+  previous is some(other) and other.job == line.job and line.at - other.at <= 1s
+}
+
+// The kind and the words of each worked sentence in the batch that this line begins, if it does.
+fn World.worked(self, lines: [Confirmation], first: Int) -> List<(Kind, Int)> {
+  var worked = List<(Kind, Int)>()
+  for index in first..lines.size {
+    if is_saved_with(lines[..index].last(), lines[index]) != (index > first) { break }
+    row = @row(lines[index]) else continue
+    if index == first or (is_new(lines, index) and row.similarity < 100) {
+      worked.push((if is_new(lines, index) { row.kind() } else { :revision }, row.words))
+    }
+  }
+
+  worked
+}
+
 fn World.stints(self) -> List<Stint> {
   lines = @lines_so_far()
   var stints = List<Stint>()
   for index, line in lines {
-    is_first =
-      not lines[..index].any(each => each.job == line.job and each.sentence == line.sentence)
-    row = @row(line) else Row { words: 0, similarity: 0 }
-    kind = if is_first { row.kind() } else { :revision }
+    worked = @worked(lines, index)
+    usual = worked.map(((kind, words)) => {
+      modeled_pace(stints, line.job, kind).per_word.micros() * words
+    })
 
     previous = lines[..index].last()?.at
     is_inside = @answers_so_far().any(each => each.from == line.at)
@@ -147,11 +183,23 @@ fn World.stints(self) -> List<Stint> {
     from = if signs_of_life.max() is some(last) and line.at - last <= @max_pause {
       last
     } else {
-      line.at - min(modeled_pace(stints, line.job, kind).per_word * row.words, @max_pause)
+      line.at - min(1us * usual.sum(), @max_pause)
     }
 
-    timed_words = if previous == from and line.at - from > 1s { row.words } else { 0 }
-    stints.push(Stint { job: line.job, from, until: line.at, is_first, kind, timed_words })
+    var timed = List<Timed>()
+    for place, (kind, words) in worked {
+      if previous != from or words == 0 { continue }
+      took = 1us * Int(i128((line.at - from).micros()) * usual[place] / usual.sum())
+      if took > 1s { timed.push(Timed { kind, words, took }) }
+    }
+
+    stints.push(Stint {
+      job: line.job,
+      from,
+      until: line.at,
+      is_first: is_new(lines, index),
+      timed,
+    })
   }
 
   stints
@@ -291,12 +339,22 @@ fn expect_agreement(world: World) {
 
 test "the meter agrees with the model" (seed: u64, line_count: u8) {
   run_as_written()  // main.tests covers a failing disk.
-  expect_agreement(made_up_world(seed, Int(line_count)))
+  expect_agreement(made_up_world(seed, Int(line_count), batched: Int(seed % 4)))
+}
+
+test "it agrees on a log in which every line was saved by itself" (seed: u64, line_count: u8) {
+  run_as_written()  // main.tests covers a failing disk.
+  world = made_up_world(seed, Int(line_count))
+  var log = List<Confirmation>()
+  for line in world.log {
+    if not is_saved_with(log.last(), line) { log.push(line) }
+  }
+
+  expect_agreement(World { ..world, log })
 }
 
 test "it still agrees when there are more timings than a speed remembers" {
   world = World { ..made_up_world(each(1, 2, 3), 1500), max_pause: 15m }
-  timed = world.stints().filter(stint => stint.timed_words > 0 and stint.kind is :revision)
-  expect timed.count(stint => stint.job == "a") > 200
+  expect timings(world.stints().filter(stint => stint.job == "a"), :revision).size > 200
   expect_agreement(world)
 }
