@@ -1,11 +1,6 @@
 # Notes
 
 ## Open questions
-- **Does the tool log several sentences at once, as when progress is saved?** It's taken not to,
-  except for repeats that it fills in by itself. So the first line of a batch is timed with the
-  whole wait and only its own words. Someone who does 300 words an hour and saves every five
-  sentences is shown 60, with five times the work left. Sharing the wait among the batch would mend
-  that, but would make filled-in repeats look like fast work.
 - **Is pressing a key a sign of being back at work?** It's taken to be. So if you answer a silence
   with `b` and leave for 14 more minutes, those go to the next sentence's job. The alternative is to
   give that sentence only its usual time, as after any other gap.
@@ -23,15 +18,18 @@
    worth.
 3. Confirming a sentence again still counts as time spent on its job.
 4. A long silence is charged to no job unless I say that it was research, apart from the time that
-   the next sentence must have taken.
+   the next sentence, or the worked sentences of the next batch, must have taken.
 5. A finishing estimate counts only the sentences that are left, each kind at its own speed.
 6. What I said about a gap is never lost, and the meter never changes my log or my job files.
+7. A batch's shares never add up to more than its wait.
 
 ## Other rules that a user would notice
 Time
 - The wait for a sentence goes to that sentence's job, even if the one before was another job's.
-- A session's first sentence is given its usual time at the learned speed, up to the pause limit.
-  That comes off the end of the gap.
+- The usual time that a session's first batch is given comes off the end of the gap. If that gap has
+  been answered already, the answer stands, and the batch has only the wait since.
+- The wait for a batch is rework, all of it, just when its first line is a repeat.
+- The seconds between a batch's own lines are work on its job, but aren't part of the shared wait.
 - `r` charges the job of the sentence that ended the gap, or the last job if the silence goes on.
 - An answer during a silence covers it up to that moment. What follows is a new pause or gap.
 - Gaps are asked about for seven days, newest first, nights included. Older ones stay unassigned,
@@ -53,8 +51,7 @@ Money
 Speeds
 - A speed comes from the job's last 200 timed sentences of that kind. With fewer than 10 it comes
   from all jobs, and failing that it's a guess of 300, 600 or 1,200 words an hour.
-- A session's first sentence, one with no words, and one that's confirmed a second or less after
-  the one before teach no speed. Nor does the first one after an answered gap.
+- A sentence with no words has no share of a wait, and teaches no speed.
 
 Finishing days
 - Jobs are taken to be done one after another: by due date, with undated ones last, and among equals
@@ -74,7 +71,8 @@ Files
   second one within 2 seconds can on a FAT disk, is missed until the next change or start.
 - A line counts once it ends in a line break and its time has come. Lines may be in any order.
 - A line for an unknown job or sentence earns nothing and is reported. Its time goes to the job
-  that it names, and to no other. It has no usual time, so as a session's first it gets none.
+  that it names, and to no other. It has no usual time, so it has no share of a batch's wait,
+  and adds nothing to a batch that opens a session.
 - A damaged gaps.json is reported and never overwritten, so no answer is taken until it's mended.
   One in which two answers overlap counts as damaged.
 - A link that leads out of the folder isn't followed, nor is a job's file that leads out of jobs/.

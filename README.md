@@ -40,6 +40,29 @@ To confirm a sentence while it runs, as a translation tool would:
 A wait of up to 15 minutes for a sentence counts as work on its job. A longer one is a gap. To
 change that limit, add an option such as `--pause 10m`. The meter needn't be running while you work.
 
+## Saving several sentences at once
+
+If your tool logs sentences when you save, they arrive as a batch: a run of lines for one job, next
+to each other in time order, each a second or less after the one before. Lines with equal times keep
+the log's order, and a line by itself is a batch of one. The log can't say which lines you worked on
+and which the tool filled in, so the meter goes by one rule.
+
+- The worked sentences are that of the first line, and each later one that's confirmed for the first
+  time and is under a 100% match. The other lines are taken as filled in, and teach no speed.
+- The wait before the batch is shared among its worked sentences in proportion to their usual times,
+  at the speeds that held before the batch. Each share counts as one timed sentence of its own kind.
+- A share of a second or less teaches nothing. Nor does a batch that opens a session, or is the
+  first after an answered gap.
+- A batch that opens a session is given the usual time of all its worked sentences together, up to
+  the pause limit.
+
+The rule has its limits:
+
+- Exact matches that you check within a batch aren't timed. Their time goes to its worked sentences.
+- Confirming many sentences in bulk can look like fast work.
+- If you save less often than the pause limit, raise it with `--pause`. Otherwise each save follows
+  a gap, and teaches no speed.
+
 ## Your folder
 
 `jobs/NAME.json` has a job's terms. Only the rate per word is required. Here a match of 75% to 99%
@@ -84,6 +107,7 @@ These are proved of single steps. That they're given the right values is only te
 
 - A sentence's fee is the full rate less the highest discount band that it reaches.
 - Pay per hour is the amount divided by the time, from a minute on.
+- A wait is shared in proportion to the usual times, and the shares never add up to more than it.
 - Timing one kind of work never changes the timings of another. A sentence that has no words, or
   took a second or less, adds no timing, and any other does.
 - Answering a gap changes what's said about that time, and about no other.
@@ -96,9 +120,9 @@ a file. That the file is gaps.json is checked at run time.
 The proofs begin once the files have been read, and end before anything is drawn.
 
 A slow model (src/model.tests) is compared with the meter on weeks of made-up work. It covers which
-sentences teach a speed, the speeds themselves, how much time a session's first sentence gets (which
-is how confirming again adds time after a gap), the order of the jobs, the working week and the
-finishing days.
+lines make a batch and which of them were worked, which sentences teach a speed, the speeds
+themselves, how much time a session's first batch gets (which is how confirming again adds time
+after a gap), the order of the jobs, the working week and the finishing days.
 
 Other tests cover reading the files, keeping the books up to date as the files and the clock change,
 grouping sessions, which gap a key answers, undo, whether a job is late, the screen, and saving

@@ -1,7 +1,7 @@
 // Goes through the log a line at a time, keeping the timeline and a tally for each job.
 part of books
 
-// Returns when work began on a sentence that was confirmed `at`. After a long silence nobody can
+// Returns when work began on a batch that was confirmed `at`. After a long silence nobody can
 // know, so it's taken to have needed its `usual` time.
 fn work_began(previous: Moment?, at: Moment, usual: Duration, max_pause: MaxPause) -> Moment {
   require usual >= 0s and (previous else at) <= at
@@ -77,7 +77,7 @@ fn Replay.of(
     prove replay.has_counted(jobs, lines[..index], said, max_pause)
     prove is_justified(replay.timeline.spans, lines, said, max_pause)
     prove are_pauses_work(replay.timeline.spans, lines[..index], said, max_pause)
-    replay.confirm(line)
+    replay.confirm(line, batch.begun_by(lines, index))
   }
 
   replay.apply_answers(now)
@@ -130,7 +130,9 @@ fn Replay.record_work(edit self, began: Moment, at: Moment, job: Str, is_first: 
   @last_confirmed = at
 }
 
-fn Replay.confirm(edit self, confirmation: Confirmation) {
+// `begun` is the batch that this line begins. The later lines of a batch have none, since they're
+// timed along with the first.
+fn Replay.confirm(edit self, confirmation: Confirmation, begun: [Confirmation]) {
   proved require if @pending.first() is some(next) { confirmation.at <= next.until }
 
   claim @pending == old @pending and @max_pause == old @max_pause
@@ -150,31 +152,37 @@ fn Replay.confirm(edit self, confirmation: Confirmation) {
   }
 
   Confirmation { at, job: name, sentence: id } = confirmation
-  edit tally = @tallies.get(name) else return @confirm_unknown(confirmation)
-  sentence = tally.job.sentences.get(id) else return @confirm_unknown(confirmation)
-
-  tally.last_confirmed = at
-  is_first = tally.progress.confirm(id)
-  kind = if is_first { sentence.kind } else { :revision }
-  usual = speeds.pace(kind, tally.speeds, @speeds).time_for(sentence.words)
-  began = work_began(@timeline.end(), at, usual, @max_pause)
-
-  // Only a time that was measured between two confirmations teaches a speed.
-  if @last_confirmed == began {
-    tally.speeds.learn(kind, sentence.words, at - began)
-    @speeds.learn(kind, sentence.words, at - began)
+  began = @time_batch(name, at, begun)
+  is_first = if edit @tallies.get(name) is some(tally) and tally.job.sentences.has(id) {
+    tally.last_confirmed = at
+    tally.progress.confirm(id)
+  } else {
+    // The time still went to the job that's named, so it mustn't fall to the next one in the log.
+    @unknown.get_or_insert(name, Set()).add(id)
   }
 
   @record_work(began, at, name, is_first)
 }
 
-// The time still went to the job that's named, so it mustn't fall to the next one in the log.
-fn Replay.confirm_unknown(edit self, confirmation: Confirmation) {
-  proved require if @pending.first() is some(next) { confirmation.at <= next.until }
+// Learns what the wait for these lines teaches, and returns when work on them began.
+fn Replay.time_batch(edit self, job: Str, at: Moment, lines: [Confirmation]) -> Moment {
+  edit tally = @tallies.get(job) else return work_began(@timeline.end(), at, 0s, @max_pause)
+  worked = batch.worked_sentences(lines, tally.job.sentences, tally.progress.left)
+  usual = worked.map(((kind, words)) => speeds.pace(kind, tally.speeds, @speeds).time_for(words))
+  began = work_began(@timeline.end(), at, usual.sum(), @max_pause)
 
-  Confirmation { at, job: name, sentence: id } = confirmation
-  is_first = @unknown.get_or_insert(name, Set()).add(id)
-  @record_work(work_began(@timeline.end(), at, 0s, @max_pause), at, name, is_first)
+  // Only a time that was measured between two confirmations teaches a speed.
+  if @last_confirmed == began {
+    shares = batch.shares(at - began, usual)
+    learn(edit tally.speeds, worked, shares)
+    learn(edit @speeds, worked, shares)
+  }
+
+  began
+}
+
+fn learn(edit learned: Speeds, worked: [(Kind, Words)], shares: [Duration]) {
+  for index, (kind, words) in worked { learned.learn(kind, words, shares[index]) }
 }
 
 fn Replay.accounts(self) -> List<Account> {

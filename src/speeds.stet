@@ -18,15 +18,15 @@ pub fn Speeds.learn(edit self, kind: Kind, words: Words, took: Duration) {
     other == kind or identical(@timings[Int(other)], (old @timings)[Int(other)])
   }
 
-  // A batch teaches nothing, and nor does a sentence with no words. Any other is remembered.
+  // A second or less teaches nothing, and nor does a sentence with no words. Any other is
+  // remembered.
   claim if words == 0 or took <= 1s {
     identical(self, old self)
   } else {
     @timings[Int(kind)].items().last() == Timing { words, took }
   }
 
-  // Nobody reads a sentence in a second, so the tool must have confirmed a batch. In a log of whole
-  // seconds, some of a batch's lines are exactly one apart.
+  // Nobody reads a sentence in a second, so it must have been confirmed in bulk.
   if words == 0 or took <= 1s { return }
 
   edit timings = @timings[Int(kind)]

@@ -23,7 +23,7 @@ test "a speed follows the latest 200 sentences" {
   expect speeds.per_word(:fresh) == 1100ms
 }
 
-test "batches and sentences with no words teach nothing" {
+test "a second or less teaches nothing, and nor does a sentence with no words" {
   var speeds = Speeds.new()
   speeds.repeat(10, :fresh, 10, each(0s, 999ms, 1s))
   speeds.repeat(10, :fresh, 0, 1m)

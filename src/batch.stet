@@ -1,0 +1,65 @@
+// A tool that logs at each save writes several lines at once. The log can't say which of them were
+// worked on and which the tool filled in, so these rules decide.
+import ./job { Kind, Sentence, Words }
+import ./work_log { Confirmation }
+
+// In a log of whole seconds, some of a batch's lines are exactly one apart.
+fn is_saved_with(previous: Confirmation, line: Confirmation) -> Bool {
+  line.job == previous.job and line.at - previous.at <= 1s
+}
+
+// Returns the batch that begins with this line, or nothing if the line is later in its batch.
+pub fn begun_by(lines: [Confirmation], first: Size) -> [Confirmation] {
+  require first < lines.size
+
+  if first > 0 and is_saved_with(lines[first - 1], lines[first]) { return [] }
+  var end = first + 1
+  while end < lines.size and is_saved_with(lines[end - 1], lines[end]) { end += 1 }
+  lines[first..end]
+}
+
+// Returns the sentences that were worked on, each with the kind of work that it was this time.
+// `left` has those of the job's `sentences` that hadn't been confirmed before the batch.
+pub fn worked_sentences(
+  batch: [Confirmation],
+  sentences: Map<Text, Sentence>,
+  left: Map<Text, Sentence>,
+) -> List<(Kind, Words)> {
+  var worked = List<(Kind, Words)>(), seen = Set<Text>()
+  for index, line in batch {
+    sentence = sentences.get(line.sentence) else continue
+    is_first = left.has(line.sentence) and seen.add(line.sentence)
+    kind = if is_first { sentence.kind } else { :revision }
+    if index == 0 or kind is not :revision { worked.push((kind, sentence.words)) }
+  }
+
+  worked
+}
+
+// Shares out a wait in proportion to these usual times.
+pub fn shares(wait: Duration, usual: [Duration]) -> List<Duration> {
+  require wait >= 0s and every time in usual { time >= 0s }
+
+  // The shares never add up to more than the wait.
+  claim result.sum(share => share.micros()) <= wait.micros()
+
+  // Each is its exact part of the wait, rounded down to a microsecond.
+  spec whole = usual.sum(time => time.micros())
+  claim result.size == usual.size and every index, share in result {
+    share.micros() == if whole == 0 { 0 } else { wait.micros() * usual[index].micros() / whole }
+  }
+
+  // A sum of Durations would stop at 36,000 years, and so make every share too large.
+  total = usual.sum(time => i128(time.micros()))
+  if total == 0 { return usual.map(_ => 0s) }
+
+  var shared = List<Duration>()
+  for done, time in usual {
+    invariant shared.sum(share => share.micros()) * whole
+      <= wait.micros() * usual[..done].sum(each => each.micros())
+
+    shared.push(1us * Int(i128(wait.micros()) * time.micros() / total))
+  }
+
+  shared
+}
