@@ -3,7 +3,9 @@ import clock { FakeClock }
 import io
 import sim
 import system { FakeDisk }
+import unicode
 import zone { Zone }
+import extra/tui
 import ./books { MaxPause }
 import ./samples { monday }
 
@@ -105,4 +107,128 @@ test "at 40 columns the question says which gap it's about, and how to answer" {
   expect shown.contains("r research for office-lease")
     and shown.contains("R research for pump-manual")
   expect shown.contains("c another client") and shown.contains("b break")
+}
+
+type Width = Int where 40 <= it <= 120
+type Letters = Int where 1 <= it <= 30
+type Few = Int where 0 <= it <= 6
+
+data MadeUpJob { letters: Letters, is_japanese: Bool, rate: Few, words: Few, is_late: Bool }
+
+// `rate` and `words` are powers of ten. A job with one word is finished, and any other is half
+// done.
+fn add_made_up(jobs: [MadeUpJob], currency: Str) {
+  for index, job in jobs {
+    letter = if job.is_japanese { "訳" } else { "a" }
+    name = "{index}{letter.repeat(job.letters - 1)}"
+    words = List.filled(if job.words == 0 { 1 } else { 2 }, 10.pow(job.words))
+    due = if job.is_late { "2027-01-01" } else { "2099-01-01" }
+    add_job(name, "{10.pow(job.rate)}", words, currency, due)
+    confirm(thursday - 11h * index, name, 0)
+  }
+}
+
+// Splits a table that has room for everything into its columns, each with its heading first. The
+// names aren't padded, and the other cells are as they're drawn, along with the space before them.
+fn columns_of(table: [Text]) -> List<List<Text>> {
+  var rest = table.map(line => Text(line.trim_prefix("│ ").trim_suffix("  │")))
+  var columns = List<List<Text>>()
+  for title in ["Per hour", "Earned", "Worked", "Done"] {
+    width = rest[0].size - (rest[0].find_bytes(title) else panic("it has no {title}")) - title.size
+    columns.push(rest.map(line => Text(line.last_bytes(width))))
+    rest = rest.map(line => Text(line[..line.size - width]))
+  }
+
+  columns.push(rest.map(line => Text(line.last_bytes(5))))
+  columns.push(rest.map(line => Text(line[..line.size - 5].trim())))
+  columns.reversed()
+}
+
+fn expect_readable(table: [Text], whole: [Text], width: Int) {
+  [names, done, worked, earned, per_hour, finish] = columns_of(whole) else panic("there are six")
+  wanted = min(names.map(name => tui.display_width(name)).max() else panic("it has a heading"), 12)
+
+  // The first of these that leaves the names their room, or else the last.
+  var figures = List<Text>(), room = 0
+  for kept in [[done, worked, earned], [done, worked], [done], List<List<Text>>()] {
+    figures = List.filled_by(
+      whole.size,
+      row => (kept + [per_hour, finish]).map(cells => cells[row]).join(""),
+    )
+    room = width - "│   │".char_count() - figures[0].size
+    if room >= wanted { break }
+  }
+
+  // Now even Per hour and Finish alone are too wide, without the space before them.
+  if room < -1 { return }
+  for row, line in table {
+    name = unicode.truncate(names[row], max(room, 1))
+    expect line.trim_prefix("│")
+        .trim_suffix("│")
+        .trim()
+        .strip_suffix(figures[row].trim_end())
+        ?.trim()
+      == name
+  }
+}
+
+test "at any width the table keeps all the columns that it can, and cuts only names" (
+  first: List<MadeUpJob>,
+  later: List<MadeUpJob>,
+  widths: List<Width>,
+  currency: Few,
+) {
+  run_as_written()  // main.tests covers a failing disk.
+  io.make_folders("desk")
+  var app = meter_on_thursday(12h), session = ui.Session.new((80, 24))
+
+  // One window is resized, and has its jobs replaced, since a table remembers its columns' widths.
+  for jobs in [first.first_items(4), later.first_items(4)] {
+    if jobs.is_empty() { continue }
+    io.remove_tree("desk")
+    add_made_up(jobs, "E".repeat(currency))
+    app = meter_on_thursday(12h)
+    whole = table_in(screen(edit app, 200), jobs.size)
+    for width in widths.first_items(8) {
+      session.resize((width, 24))
+      expect_readable(table_in(render(edit session, edit app), jobs.size), whole, width)
+    }
+  }
+}
+
+test "at any width the question is whole, and the count of other gaps is there if it fits" (
+  minutes: u16,
+  other_gaps: Few,
+  before: Letters,
+  after: Letters,
+  width: Width,
+  is_in_list: Bool,
+) {
+  run_as_written()  // main.tests covers a failing disk.
+  (earlier, later) = ("e".repeat(before), "l".repeat(after))
+  (from, until) = (thursday - 16m - 1m * minutes, thursday)
+  io.make_folders("desk")
+  for hours in 0..=other_gaps { confirm(from - 1h * hours, earlier, 0) }
+  confirm(until, later, 0)
+  var app = meter_on_thursday(15m)
+  if is_in_list {
+    app.page = :sessions
+    app.select_entry(1)
+  }
+
+  // A line may end between any two of these, but inside one only if that's longer than a line.
+  shown = screen(edit app, width)
+  (period, length) = (wording.period(app.zone, from, until), wording.length(until - from))
+  question = "What was {period} ({length})?"
+  keys = ["r research for {later}", "R research for {earlier}", "c another client", "b break"]
+  expect shown.words().list().join(" ").contains("{question} ")
+  asked = shown[shown.find_bytes("What was") else panic("it doesn't ask")..]
+  expect period.split_text(" - ").all(end => asked.contains(end)) and asked.contains(length)
+  expect keys.all(key => key.size > width or asked.contains(key))
+  expect asked.words().list().join(" ").contains(keys.join(" "))
+
+  count = "{app.gaps_to_ask().size - 1} more after this"
+  has_room = "{question}  {count}".size <= width
+  expect shown.contains(count) == (has_room and not is_in_list and app.gaps_to_ask().size > 1)
+  expect question.size > width or shown.contains(question)
 }
