@@ -8,14 +8,21 @@ import ./routine { Routine }
 import ./speeds { Source }
 import ./wording
 
-table Column | title: Str | width: ui.Length | align: ui.Align {
-  job        | "Job"      | :fill            | :left
-  done       | "Done"     | :fit             | :right
-  worked     | "Worked"   | :fit             | :right
-  earned     | "Earned"   | :fit             | :right
-  per_hour   | "Per hour" | :fit             | :right
-  finish     | "Finish"   | :fit             | :left
+table Column | title: Str | align: ui.Align {
+  job        | "Job"      | :left
+  done       | "Done"     | :right
+  worked     | "Worked"   | :right
+  earned     | "Earned"   | :right
+  per_hour   | "Per hour" | :right
+  finish     | "Finish"   | :left
 }
+
+// A narrow window leaves out these columns, in this order, until the names have enough room.
+const optional_columns = [Column.earned, :worked, :done]
+const enough_for_names = 12
+
+// The panel's border and padding take two on each side, and the table's scrollbar takes one.
+const frame_width = 5
 
 // With fewer, the details would leave no room for the table.
 const rows_for_details = 13
@@ -27,32 +34,70 @@ pub fn show(edit app: App) {
     })
   }
 
-  ui.with_size((_, rows) => {
-    ui.panel("Jobs", height: :fill, padding: (1, 0), () => job_table(edit app))
+  ui.with_size((width, rows) => {
+    job_table(edit app, width)
     if rows >= rows_for_details { details(app, app.books.accounts[app.job_row()]) }
   })
 }
 
-fn job_table(edit app: App) {
-  columns = Column.all.map(each => ui.TableColumn {
+fn job_table(edit app: App, width: Size) {
+  widths = Column.all.map(column => widest_cell(app, column))
+  shown = columns_that_fit(widths, width)
+  columns = shown.map(each => ui.TableColumn {
     title: each.title,
-    width: each.width,
+    // With `:fit`, a column would stay as wide as a cell that has gone, at the names' expense.
+    width: if each is :job { :fill } else { :at_most(widths[Int(each)]) },
     align: each.align,
   })
 
-  row = app.job_row()
-  chosen = ui.table_list("jobs", columns, app.books.accounts.size, row, (at, column) => {
-    cell(app, at, Column.all[column])
-  })
+  // The table gives the names at least one column, which mustn't come out of the figures.
+  padding = if room_for_names(shown, widths, width) < 1 { 0 } else { 1 }
+  ui.panel("Jobs", height: :fill, padding: (padding, 0), () => {
+    row = app.job_row()
+    chosen = ui.table_list("jobs", columns, app.books.accounts.size, row, (at, column) => {
+      cell(app, at, shown[column])
+    })
 
-  if chosen != row { app.select_job(chosen) }
+    if chosen != row { app.select_job(chosen) }
+  })
+}
+
+// This goes by all of the jobs, so that columns don't come and go as the table scrolls.
+fn widest_cell(app: App, column: Column) -> Size {
+  var widest = tui.display_width(column.title)
+  for row in 0..app.books.accounts.size {
+    widest = max(widest, tui.display_width(cell_text(app, row, column)))
+  }
+
+  widest
+}
+
+// `widths` has one for each Column.
+fn columns_that_fit(widths: [Size], width: Size) -> List<Column> {
+  wanted = min(widths[Int(Column.job)], enough_for_names)
+  var shown: List<Column> = Column.all
+  for column in optional_columns {
+    if room_for_names(shown, widths, width) < wanted { shown.retain(each => each != column) }
+  }
+
+  shown
+}
+
+// Each of the other columns has a space before it.
+fn room_for_names(shown: [Column], widths: [Size], width: Size) -> Int {
+  width - frame_width - shown.sum(each => if each is :job { 0 } else { 1 + widths[Int(each)] })
 }
 
 fn cell(app: App, row: Size, column: Column) {
+  var style = Style { dim: app.books.accounts[row].is_finished(), bold: column is :per_hour }
+  if column is :finish and is_late(app, row) { style.color = :red }
+  ui.label(cell_text(app, row, column), style: style, align: column.align)
+}
+
+fn cell_text(app: App, row: Size, column: Column) -> Text {
   account = app.books.accounts[row]
   currency = account.terms.currency
-  var style = Style { dim: account.is_finished(), bold: column is :per_hour }
-  text = match column {
+  match column {
     :job => account.name
     :done => "{account.percent_done()}%"
     :worked => wording.length(account.worked)
@@ -61,15 +106,19 @@ fn cell(app: App, row: Size, column: Column) {
     :finish => if account.is_finished() {
       "done"
     } else if app.finishing_days[row] is some(date) {
-      is_late = account.terms.due is some(due) and date > due
-      if is_late { style.color = :red }
-      "{wording.day(date, app.routine.today)}{if is_late { ", late" } else { "" }}"
+      "{wording.day(date, app.routine.today)}{if is_late(app, row) { ", late" } else { "" }}"
     } else {
       "never"
     }
   }
+}
 
-  ui.label(text, style: style, align: column.align)
+fn is_late(app: App, row: Size) -> Bool {
+  account = app.books.accounts[row]
+  not account.is_finished()
+    and account.terms.due is some(due)
+    and app.finishing_days[row] is some(date)
+    and date > due
 }
 
 table provenance(source: Source) -> Str {
