@@ -30,29 +30,56 @@ fn choices(gap: Gap) -> List<(Char, Answer)> {
   keys + [('c', :other_client), ('b', :rest)]
 }
 
+const highlight = Style { color: :yellow, bold: true }
+
+fn highlighted(text: Str) -> List<Run> { [Run { text, style: highlight }] }
+
 fn question(edit app: App, gap: Gap, folder: Path) {
-  highlight = Style { color: :yellow, bold: true }
-  ui.row(gap: 2, () => {
-    period = wording.period(app.zone, gap.from, gap.until)
-    ui.label(
-      "What was {period} ({wording.length(gap.until - gap.from)})?",
-      style: highlight,
-      width: :fill,
-    )
-    waiting = app.gaps_to_ask().size
-    if app.page is not :sessions and waiting > 1 {
-      ui.label("{waiting - 1} more after this", style: Style { dim: true })
-    }
+  ui.with_size(height: :fit, (width, _) => {
+    ask(app, gap, width)
+    keys = choices(gap).map(((key, answer)) => {
+      highlighted("{key}") + [Run { text: " {wording.answer(answer)}" }]
+    })
+
+    for line in lines_of(keys, "   ", width) { ui.styled_text(line) }
   })
 
-  var runs = List<Run>()
   for (key, answer) in choices(gap) {
-    runs.append([
-      Run { text: "{key}", style: highlight },
-      Run { text: " {wording.answer(answer)}   " },
-    ])
     if ui.is_pressed(:char(key)) { app.answer(folder, gap, answer) }
   }
+}
 
-  ui.styled_text(runs)
+fn ask(app: App, gap: Gap, width: Size) {
+  (from, until) = wording.ends(app.zone, gap.from, gap.until)
+  phrases = ["What was {from} -", until, "({wording.length(gap.until - gap.from)})?"]
+  whole = phrases.join(" ")
+
+  others = app.gaps_to_ask().size - 1
+  count = "{others} more after this"
+  if app.page is not :sessions and others > 0 and tui.display_width("{whole}  {count}") <= width {
+    return ui.row(() => {
+      ui.label(whole, style: highlight, width: :fill)
+      ui.label(count, style: Style { dim: true })
+    })
+  }
+
+  for line in lines_of(phrases.map(phrase => highlighted(phrase)), " ", width) {
+    ui.styled_text(line)
+  }
+}
+
+// Puts as many whole phrases on each line as fit. Plain wrapping could part "18h" from "21m", or a
+// key from what it does.
+fn lines_of(phrases: [List<Run>], space: Str, width: Size) -> List<List<Run>> {
+  var lines = List<List<Run>>()
+  for phrase in phrases {
+    if lines.last() is some(line)
+        and tui.row_width(line) + space.size + tui.row_width(phrase) <= width {
+      lines[lines.size - 1].append([Run { text: space }] + phrase)
+    } else {
+      lines.push(phrase)
+    }
+  }
+
+  lines
 }

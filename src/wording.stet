@@ -34,10 +34,16 @@ pub fn stopwatch(time: Duration) -> Text {
 
 expect stopwatch(1h + 2m + 3900ms) == "1:02:03"
 
-pub fn period(local: Zone, from: Moment, until: Moment) -> Text {
+// A period's start, and its end.
+pub fn ends(local: Zone, from: Moment, until: Moment) -> (Text, Text) {
   with_day = "%a %-d %b %H:%M"
   is_one_day = local.to_local(from).date == local.to_local(until).date
-  "{local.format(with_day, from)} - {local.format(if is_one_day { "%H:%M" } else { with_day }, until)}"
+  (local.format(with_day, from), local.format(if is_one_day { "%H:%M" } else { with_day }, until))
+}
+
+pub fn period(local: Zone, from: Moment, until: Moment) -> Text {
+  (start, end) = ends(local, from, until)
+  "{start} - {end}"
 }
 
 test "a period names its second day only if that's another one where the user is" {
