@@ -232,3 +232,19 @@ test "at any width the question is whole, and the count of other gaps is there i
   expect shown.contains(count) == (has_room and not is_in_list and app.gaps_to_ask().size > 1)
   expect question.size > width or shown.contains(question)
 }
+
+test "a table that scrolls has the columns that all of its jobs have room for" {
+  for number in 10..40 { add_job("job-number-{number}", "0.1", [10, 10]) }
+  add_job("well-paid", "5000", [10])
+  confirm(thursday, "well-paid", 0)
+  var app = meter_on_thursday(15m), session = ui.Session.new((50, 24))
+  app.select_job(0)
+  top = table_in(render(edit session, edit app), 1)
+  expect top[0].words().list().join(" ") == "│ Job Done Per hour Finish │"
+  expect top[1].contains("job-number-10")
+
+  session.send_keys("\x1b[F")
+  bottom = render(edit session, edit app)
+  expect table_in(bottom, 0)[0].words().list() == top[0].words().list()
+  expect bottom.contains("│ well-paid        100% 1,500,000.00 EUR done  ┃ │")
+}
