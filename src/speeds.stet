@@ -7,8 +7,27 @@ const enough = 10
 
 type Timing { words: Words, took: Duration } where words > 0 and took > 1s
 
-// `timings` has a queue for each Kind.
-pub type Speeds { timings: [Deque<Timing>; 3] = [Deque(), Deque(), Deque()] }
+// The latest timings of one kind. A speed is needed for every line, so their totals are kept.
+type Timings { latest: Deque<Timing> = Deque(), words: Int = 0, micros: Int = 0 }
+  claim @words == @latest.items().sum(each => each.words)
+  claim @micros == @latest.items().sum(each => each.took.micros())
+
+fn Timings.add(edit self, timing: Timing) {
+  if @latest.size == remembered { @forget_oldest() }
+  @latest.push_back(timing)
+  @words += timing.words
+  @micros += timing.took.micros()
+}
+
+fn Timings.forget_oldest(edit self) {
+  oldest = @latest.pop_front() else return
+  prove (old @latest).items() == [oldest] + @latest.items()
+  @words -= oldest.words
+  @micros -= oldest.took.micros()
+}
+
+// `timings` has an item for each Kind.
+pub type Speeds { timings: [Timings; 3] = [Timings {}, Timings {}, Timings {}] }
 
 pub fn Speeds.new() -> Speeds { Speeds {} }
 
@@ -23,24 +42,18 @@ pub fn Speeds.learn(edit self, kind: Kind, words: Words, took: Duration) {
   claim if words == 0 or took <= 1s {
     identical(self, old self)
   } else {
-    @timings[Int(kind)].items().last() == Timing { words, took }
+    @timings[Int(kind)].latest.items().last() == Timing { words, took }
   }
 
   // Nobody reads a sentence in a second, so it must have been confirmed in bulk.
   if words == 0 or took <= 1s { return }
 
-  edit timings = @timings[Int(kind)]
-  timings.push_back(Timing { words, took })
-  if timings.size > remembered { _ = timings.pop_front() }
+  @timings[Int(kind)].add(Timing { words, took })
 }
 
 fn Speeds.per_word(self, kind: Kind) -> Duration? {
   timings = @timings[Int(kind)]
-  if timings.size < enough { return none }
-
-  var words = 0, took = 0s
-  for timing in timings { (words, took) = (words + timing.words, took + timing.took) }
-  took / words
+  if timings.latest.size < enough { none } else { 1us * (timings.micros / timings.words) }
 }
 
 // Where a pace comes from.
