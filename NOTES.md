@@ -65,6 +65,14 @@ Finishing days
   minutes.
 - A job is done when every sentence has been confirmed, and late if its day is after its due date.
 
+Narrow windows
+- The table's columns are chosen by all of the jobs, even those that are scrolled out of sight. The
+  names are given room for at least the heading "Job" before another column is kept.
+- Job, Per hour and Finish always stay. Only names are cut, unless those last two alone don't fit.
+- The count of other gaps is shown only if it fits on one line with the whole question. Lines end
+  between the question's times and its length, and between keys, so none of those is split.
+- The details, the status line, notices and the other pages may be cut.
+
 Files
 - The files are looked at every second. A bad line or job is reported and left out.
 - A file is read again when its size, time or inode changes. An edit that keeps all three, as a

@@ -40,6 +40,9 @@ To confirm a sentence while it runs, as a translation tool would:
 A wait of up to 15 minutes for a sentence counts as work on its job. A longer one is a gap. To
 change that limit, add an option such as `--pause 10m`. The meter needn't be running while you work.
 
+The window can be as narrow as 40 columns. The table then leaves out Earned, Worked and Done, in
+that order, until the names have 12 columns or fit whole, and the question takes more lines.
+
 ## Saving several sentences at once
 
 If your tool logs sentences when you save, they arrive as a batch: a run of lines for one job, next
