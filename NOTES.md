@@ -1,15 +1,7 @@
 # Notes
 
 ## Open questions
-- **Is pressing a key a sign of being back at work?** It's taken to be. So if you answer a silence
-  with `b` and leave for 14 more minutes, those go to the next sentence's job. The alternative is to
-  give that sentence only its usual time, as after any other gap.
-- **Where does the log come from?** The spec names no translation tool and no format. The meter
-  reads plain files of its own design, so a real tool needs a hook or an export that writes them.
-- **What is revision?** It's taken to be going over a translation that already exists: a 100% match,
-  or a sentence that's confirmed again. A match of 75% to 99% is near, and a lower one is fresh.
-- **Does research lower a job's pay per hour?** It's taken to, since the job needed that time.
-  Another client's time and breaks don't.
+None.
 
 ## Rules that must always hold
 1. No minute is charged to two jobs, and the jobs' hours never add up to more than the time that
@@ -32,6 +24,8 @@ Time
 - The seconds between a batch's own lines are work on its job, but aren't part of the shared wait.
 - `r` charges the job of the sentence that ended the gap, or the last job if the silence goes on.
 - An answer during a silence covers it up to that moment. What follows is a new pause or gap.
+  Answering is a sign of being back at work, so a wait from then of up to the pause limit goes to
+  the next sentence's job.
 - Gaps are asked about for seven days, newest first, nights included. Older ones stay unassigned,
   and can still be answered from the list of sessions.
 - The row that's picked in that list stays at the same time as lines arrive.
@@ -44,11 +38,14 @@ Time
 Money
 - Of a job's discounts, the highest band that a sentence reaches applies. With none, it pays in full.
 - Fees are exact, and are rounded to cents only on the screen. Currencies are never added together.
+- Research lowers a job's pay per hour. Another client's time and breaks don't.
 - Pay per hour appears once a job has a minute of work. What it "should come to" allows for the
   sentences that are left, but for no more research or rework.
 - Everything is worked out afresh from the files, so a changed rate applies to the whole job.
 
 Speeds
+- Revision is a 100% match, or a sentence that's confirmed again. A match of 75% to 99% is near, and
+  a lower one is fresh.
 - A speed comes from the job's last 200 timed sentences of that kind. With fewer than 10 it comes
   from all jobs, and failing that it's a guess of 300, 600 or 1,200 words an hour.
 - A sentence with no words has no share of a wait, and teaches no speed.
@@ -74,6 +71,7 @@ Narrow windows
 - The details, the status line, notices and the other pages may be cut.
 
 Files
+- The formats are the meter's own, so a translation tool needs a hook or an export that writes them.
 - The files are looked at every second. A bad line or job is reported and left out.
 - A file is read again when its size, time or inode changes. An edit that keeps all three, as a
   second one within 2 seconds can on a FAT disk, is missed until the next change or start.
