@@ -133,5 +133,6 @@ answers through crashes, a full disk and a second meter.
 
 ## Speed
 
-With ten years of work (1,000 jobs and 600,000 lines) it starts in about a second, takes about half a
-second over each new line, and uses 190 MB.
+With ten years of work (1,000 jobs and 600,000 lines) it starts in under a second, and takes under
+half a second over each new line. Its memory peaks at about 270 MB after one new line and one answer.
+That rises to 290 MB if a line comes every second, and to 345 MB if a job's files change as well.
