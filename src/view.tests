@@ -159,17 +159,26 @@ fn expect_readable(table: [Text], whole: [Text], width: Int) {
     if room >= wanted { break }
   }
 
-  // Now even Per hour and Finish alone are too wide, without the space before them.
+  // Below this, even Per hour and Finish alone are too wide.
   if room < -1 { return }
+  if room < 1 { room += 2 }  // The names get the panel's padding.
   for row, line in table {
-    name = unicode.truncate(names[row], max(room, 1))
-    expect line.trim_prefix("│")
-        .trim_suffix("│")
-        .trim()
-        .strip_suffix(figures[row].trim_end())
-        ?.trim()
-      == name
+    cells = line.trim_prefix("│").trim_suffix("│").trim()
+    name = cells.strip_suffix(figures[row].trim_end())?.trim()
+    expect name == unicode.truncate(names[row], room)
   }
+}
+
+test "pay and days that only just fit are whole" {
+  (currency, row) = each(
+    ("Swiss franc", "│l… 30,000,000.00 Swiss franc tomorrow │"),
+    ("Swiss francs", "│… 30,000,000.00 Swiss francs tomorrow │"),
+  )
+
+  add_job("lease", "100000", [10, 1600], currency)
+  confirm(thursday, "lease", 0)
+  var app = meter_on_thursday(15m)
+  expect table_in(screen(edit app, 40), 1)[1] == row
 }
 
 test "at any width the table keeps all the columns that it can, and cuts only names" (
