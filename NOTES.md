@@ -1,7 +1,9 @@
 # Notes
 
 ## Open questions
-None.
+- Does "a later line" in rule 9 mean later in time? I took it so. A line that arrives late, dated
+  before others, is replayed in its place. If it's a step, the next one's reach is counted from it,
+  so what had been a step can become a correction, and words can be unread again.
 
 ## Rules that must always hold
 1. No minute is charged to two jobs, and the jobs' hours never add up to more than the time that
@@ -10,18 +12,25 @@ None.
    worth.
 3. Confirming a sentence again still counts as time spent on its job.
 4. A long silence is charged to no job unless I say that it was research, apart from the time that
-   the next sentence, or the worked sentences of the next batch, must have taken.
-5. A finishing estimate counts only the sentences that are left, each kind at its own speed.
+   the next sentence, the worked sentences of the next batch, or the words that it newly marks as
+   read, must have taken.
+5. A finishing estimate counts only the sentences that are left to confirm or to read, each kind of
+   work at its own speed.
 6. What I said about a gap is never lost, and the meter never changes my log or my job files.
 7. A batch's shares never add up to more than its wait.
+8. Revising never changes what a job has earned.
+9. Each word is read once: with the jobs unchanged, a later line never adds to the unread words.
+10. A job with a pass is never done while a sentence is unconfirmed or unread.
 
 ## Other rules that a user would notice
 Time
 - The wait for a sentence goes to that sentence's job, even if the one before was another job's.
 - The usual time that a session's first batch is given comes off the end of the gap. If that gap has
   been answered already, the answer stands, and the batch has only the wait since.
-- The wait for a batch is rework, all of it, just when its first line is a repeat.
+- The wait for a batch is rework, all of it, unless the batch is a step or has a first confirmation.
+  The first line for an unknown job's or sentence's id counts as one.
 - The seconds between a batch's own lines are work on its job, but aren't part of the shared wait.
+  They're rework if they end in a repeat, even in a step.
 - `r` charges the job of the sentence that ended the gap, or the last job if the silence goes on.
 - An answer during a silence covers it up to that moment. What follows is a new pause or gap.
   Answering is a sign of being back at work, so a wait from then of up to the pause limit goes to
@@ -40,27 +49,39 @@ Money
 - Fees are exact, and are rounded to cents only on the screen. Currencies are never added together.
 - Research lowers a job's pay per hour. Another client's time and breaks don't.
 - Pay per hour appears once a job has a minute of work. What it "should come to" allows for the
-  sentences that are left, but for no more research or rework.
+  sentences that are left and the unread words, but for no more research or rework.
 - Everything is worked out afresh from the files, so a changed rate applies to the whole job.
 
 Speeds
-- Revision is a 100% match, or a sentence that's confirmed again. A match of 75% to 99% is near, and
-  a lower one is fresh.
+- A 100% match is exact, one of 75% to 99% is near, and a lower one is fresh. Those speeds learn
+  only from first confirmations. Revision is the pass, and learns only from its steps.
+- A correction teaches no speed. It has the usual time of an exact match, and so its share of a
+  batch that it begins.
 - A speed comes from the job's last 200 timed sentences of that kind. With fewer than 10 it comes
-  from all jobs, and failing that it's a guess of 300, 600 or 1,200 words an hour.
+  from all jobs, and failing that it's a guess of 300 words an hour for fresh text, 600 for near
+  matches, 1,200 for exact ones and 1,500 for revision.
 - A sentence with no words has no share of a wait, and teaches no speed.
+
+The pass
+- Reach is counted by the clock, so breaks, nights and other jobs' time all add to it. A correction
+  doesn't start the count again.
+- The first step may have the job's first sentence on any of its lines.
+- A sentence with no words has to be read like any other. A job with no sentences is done, even if
+  it has a pass.
+- "rev 46%" is rounded down, is at most 99, and is 0 if the job has no words.
 
 Finishing days
 - Jobs are taken to be done one after another: by due date, with undated ones last, and among equals
   the one that was touched last. Each one's day includes the work of those above it.
 - The usual day is the median of the last 20 working days before today, or 5 hours until there are
-  three. It counts only time on first confirmations, so it allows for the usual research and rework.
-  A day with under 15 minutes of that isn't a working day.
+  three. It counts only time on first confirmations and steps, so it allows for the usual research
+  and rework. A day with under 15 minutes of that isn't a working day.
 - A weekday is a working day if it's worked at least half as often as the busiest. Until those days
   span more than a week, Monday to Friday count as well.
 - Today has what's left of a usual day, up to midnight. A day off has none until it has had its 15
   minutes.
-- A job is done when every sentence has been confirmed, and late if its day is after its due date.
+- A job is done when every sentence has been confirmed, and read too if it has a pass. It's late if
+  its day is after its due date.
 
 Narrow windows
 - The table's columns are chosen by all of the jobs, even those that are scrolled out of sight. The
