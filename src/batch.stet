@@ -18,19 +18,25 @@ pub fn begun_by(lines: [Confirmation], first: Size) -> [Confirmation] {
   lines[first..end]
 }
 
-// Returns the sentences that were worked on, each with the kind of work that it was this time.
-// `left` has those of the job's `sentences` that hadn't been confirmed before the batch.
+// Work that has a share of a batch's wait, by its usual time at the speed of `kind`. A correction's
+// share teaches no speed.
+pub data Worked { kind: Kind, words: Words, is_correction: Bool = false }
+
+// Returns the sentences that were worked on. `left` has those of the job's `sentences` that hadn't
+// been confirmed before the batch.
 pub fn worked_sentences(
   batch: [Confirmation],
   sentences: Map<Text, Sentence>,
   left: Map<Text, Sentence>,
-) -> List<(Kind, Words)> {
-  var worked = List<(Kind, Words)>(), seen = Set<Text>()
+) -> List<Worked> {
+  var worked = List<Worked>(), seen = Set<Text>()
   for index, line in batch {
     sentence = sentences.get(line.sentence) else continue
     is_first = left.has(line.sentence) and seen.add(line.sentence)
-    kind = if is_first { sentence.kind } else { :revision }
-    if index == 0 or kind is not :revision { worked.push((kind, sentence.words)) }
+    kind = if is_first { sentence.kind } else { :exact }
+    if index == 0 or kind is not :exact {
+      worked.push(Worked { kind, words: sentence.words, is_correction: not is_first })
+    }
   }
 
   worked

@@ -3,9 +3,9 @@
 part books_terms, replay, replay_proofs
 
 import ./answers { Assignment, are_apart, says }
-import ./batch
+import ./batch { Worked }
 import ./diary { Entry }
-import ./job { Job, Kind, Money, Sentence, Terms, Words, for_each_kind }
+import ./job { Job, Kind, Money, Sentence, Terms, for_each_kind }
 import ./progress { Progress }
 import ./speeds { Pace, Speeds }
 import ./timeline { Activity, Span, Timeline, charged, elapsed, went_to }

@@ -43,7 +43,7 @@ test "a line from the future waits for its time" {
 }
 
 // Until speeds are learned, a sample job's fresh sentence is taken to need 2 minutes, a near match
-// 1 minute, and a revision 30 seconds.
+// 1 minute, and an exact match or a correction 30 seconds.
 test "the time between two sentences goes to the job of the second" {
   books = books_of([(0m, "a", "f1"), (3m, "a", "f2"), (8m, "b", "f1"), (9m, "a", "f3")])
   expect books.account("a").worked == 2m + 3m + 1m and books.account("a").per_hour() == 30
@@ -72,16 +72,16 @@ test "sentences that are confirmed together all earn, and all take time" {
   expect books_of([(0m, "a", "r1")]).account("a").per_hour() is none
 }
 
-test "a second confirmation teaches the speed of revision, and a session's first teaches nothing" {
+test "a correction teaches no speed, and nor does a session's first sentence" {
   var log = List<Confirmation>()
   for number in 1..=11 {
     log.append(log_of([(2m * number, "a", "f{number}"), (2m * number + 20s, "a", "f{number}")]))
   }
 
   books = Books.of([sample_job("a"), sample_job("b")], log, [], 15m, monday + 1h)
-  expect books.account("a").paces.map(pace => pace.per_word) == [10s, 6s, 2s]
-  expect books.account("a").paces.map(pace => pace.source) == [:this_job, :guess, :this_job]
-  expect books.account("b").paces.map(pace => pace.source) == [:all_jobs, :guess, :all_jobs]
+  expect books.account("a").paces.map(pace => pace.per_word) == [10s, 6s, 3s]
+  expect books.account("a").paces.map(pace => pace.source) == [:this_job, :guess, :guess]
+  expect books.account("b").paces.map(pace => pace.source) == [:all_jobs, :guess, :guess]
 }
 
 test "the first sentence after an answered gap teaches no speed" {
@@ -130,7 +130,7 @@ test "batches in a log of whole seconds teach no speed" {
   })
 
   account = Books.of([job], log, [], 15m, monday + 100h).account("a")
-  expect account.paces[Int(Kind.revision)].words_per_hour() == 1200
+  expect account.paces[Int(Kind.exact)].words_per_hour() == 1200
 }
 
 // A translator saves after up to seven sentences, each of up to 30 words.

@@ -17,14 +17,14 @@ pub type Words = Int where 0 <= it <= 1_000_000
 pub table Kind | title: Str {
   fresh        | "Fresh text"
   near         | "Near matches"
-  revision     | "Revision"
+  exact        | "Exact matches"
 }
 
 // Returns an array that's indexed by `Int(kind)`.
-pub fn for_each_kind<T: Owned>(f: fn(Kind) -> T) -> [T; 3] { [f(:fresh), f(:near), f(:revision)] }
+pub fn for_each_kind<T: Owned>(f: fn(Kind) -> T) -> [T; 3] { [f(:fresh), f(:near), f(:exact)] }
 
 table kind_of(similarity: Percent) -> Kind {
-  100     => :revision
+  100     => :exact
   75..=99 => :near
   else    => :fresh
 }

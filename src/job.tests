@@ -9,7 +9,7 @@ fn complaint(terms_file: Str, rows: Str) -> Text {
 
 test "a sentence's match decides its kind and its discount" {
   job = job_with("a,10,0\nb,10,74\nc,10,75\nd,10,99\ne,10,100\n")
-  expect job.sentences.values().map(each => each.kind) == [:fresh, :fresh, :near, :near, :revision]
+  expect job.sentences.values().map(each => each.kind) == [:fresh, :fresh, :near, :near, :exact]
   expect job.sentences.values().map(each => each.fee) == [1.25, 1.25, 0.75, 0.75, 0.125]
   expect job.fee == 4.125
 }

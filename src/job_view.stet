@@ -154,7 +154,7 @@ fn details(app: App, account: Account) {
 fn speed_row(cells: [Str; 5], style: Style) {
   [kind, words, time, speed, source] = cells
   ui.label(
-    "{kind.pad_end(12)}{words.pad_start(12)}{time.pad_start(12)}{speed.pad_start(16)}  {source}",
+    "{kind.pad_end(13)}{words.pad_start(12)}{time.pad_start(12)}{speed.pad_start(16)}  {source}",
     style: style,
   )
 }

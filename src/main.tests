@@ -298,7 +298,7 @@ test "a job shows what's left of each kind, and whether it will be late" with sc
     expect screen(meter).count(", late") == 1
 
     press(meter, "\x1b[A", "menu, due 31 Dec 1999")
-    expect_shown(meter, "Revision 600 30m 1,200 a guess")
+    expect_shown(meter, "Exact matches 600 30m 1,200 a guess")
     confirm("menu 1")
     expect_shown(meter, "menu 100%")
     expect not screen(meter).contains(", late")
@@ -343,12 +343,13 @@ test "the strip begins at midnight when that was worked, and tells the answers a
 
 test "a job's details say where a speed comes from, and how long is left" with scenarios {
   at_desk(() => {
-    for minutes in 0..=10 { confirm("lease 1", ago: 1m * minutes) }
+    add_job("lease", 1, exact: 11)
+    for minutes in 0..=10 { confirm("lease r{minutes + 1}", ago: 1m * minutes) }
     write_file("desk/jobs/menu.json", `{"rate": 0.2}`)
     write_file("desk/jobs/menu.csv", "sentence,words,match\n1,900,100\n")
     meter = start_meter()
-    expect_shown(meter, "Revision 0 0m 600 this job")
-    press(meter, "\x1b[B", "Revision 900 1h 30m 600 all jobs")
+    expect_shown(meter, "Exact matches 0 0m 600 this job")
+    press(meter, "\x1b[B", "Exact matches 900 1h 30m 600 all jobs")
     expect_shown(meter, "1h 30m to go after jobs above, at 5h 00m a day (a guess), 5 days a week.")
   })
 }
@@ -402,7 +403,7 @@ test "exact matches that follow a sentence in its batch were filled in" with sce
     save_every(3m, List.filled_by(12, batch => ids("f", batch + 1, 1) + ids("r", 3 * batch + 1, 3)))
     meter = start_meter()
     expect_shown(meter, "Fresh text 0 0m 200 this job")
-    expect_shown(meter, "Revision 0 0m 1,200 a guess")
+    expect_shown(meter, "Exact matches 0 0m 1,200 a guess")
     expect_shown(meter, "lease 100% 35m")
   })
 }
@@ -425,7 +426,7 @@ test "a repeat has a share only as its batch's first line" with scenarios {
     first = ids("f", 1, 1)
     save_every(5m, [first] + List.filled_by(10, batch => first + ids("f", batch + 2, 1) + first))
     meter = start_meter()
-    expect_shown(meter, "Revision 0 0m 600 this job")
+    expect_shown(meter, "Exact matches 0 0m 1,200 a guess")
     expect_shown(meter, "Fresh text 0 0m 150 this job")
     expect_shown(meter, "lease 100% 52m 13.20 EUR")
   })
@@ -451,5 +452,16 @@ test "two jobs' lines are two batches, even at the same time" with scenarios {
     meter = start_meter()
     expect_shown(meter, "manual 100% 2m")
     expect_shown(meter, "lease 100% 0m 3.60 EUR")
+  })
+}
+
+test "reading exact matches through again doesn't spoil their speed" with scenarios {
+  at_desk(() => {
+    add_job("lease", 0, exact: 100)
+    start = clock() - 10m
+    for id in 1..=22 { add_to_log("{start + 20s * id} lease r{id}\n") }
+    for id in 1..=10 { add_to_log("{start + 20s * 22 + 3s * id} lease r{id}\n") }
+    meter = start_meter()
+    expect_shown(meter, "Exact matches 780 26m 1,800 this job")
   })
 }

@@ -31,9 +31,9 @@ data World {
 
 fn pick<T: Copy>(edit rng: Rng, choices: [T]) -> T { choices[rng.below(choices.size)] }
 
-fn made_up_order(edit rng: Rng, name: Str) -> Order {
+fn made_up_order(edit rng: Rng, name: Str, sizes: [Size]) -> Order {
   due = pick(edit rng, [none, time.date(monday + 24h * 9), time.date(monday + 24h * 30)])
-  rows = List.filled_by(pick(edit rng, [2, 20, 60]), _ => Row {
+  rows = List.filled_by(pick(edit rng, sizes), _ => Row {
     words: pick(edit rng, [0, 1, 7, 7, 40, 2000]),
     similarity: pick(edit rng, [0, 74, 75, 99, 100]),
   })
@@ -43,10 +43,15 @@ fn made_up_order(edit rng: Rng, name: Str) -> Order {
 
 // The waits are often on either side of a limit. Job z isn't known, and nor is sentence 99.
 // Of every four lines, `batched` are made to follow the one before in a batch. Others may by
-// chance.
-fn made_up_world(seed: u64, line_count: Int, batched: Int = 0) -> World {
+// chance. Each job has one of these `sizes`.
+fn made_up_world(
+  seed: u64,
+  line_count: Int,
+  batched: Int = 0,
+  sizes: [Size] = [2, 20, 60],
+) -> World {
   var rng = random.new(seed)
-  orders = ["a", "b", "c"].map(name => made_up_order(edit rng, name))
+  orders = ["a", "b", "c"].map(name => made_up_order(edit rng, name, sizes))
   max_pause = pick(edit rng, [1s, 3m, 15m, 15m, 2h, 12h])
   pauses = [0s, 1s, 1001ms, 20s, 3m, 10m, max_pause]
   silences = [max_pause + 1ms, 1h, 20h, 24h, 24h, 72h]
@@ -105,7 +110,7 @@ fn World.meter(self) -> App {
 }
 
 fn Row.kind(self) -> Kind {
-  if @similarity == 100 { :revision } else if @similarity >= 75 { :near } else { :fresh }
+  if @similarity == 100 { :exact } else if @similarity >= 75 { :near } else { :fresh }
 }
 
 fn Row.fee(self) -> Money {
@@ -152,13 +157,14 @@ fn is_saved_with(previous: Confirmation?, line: Confirmation) -> Bool {
 }
 
 // The kind and the words of each worked sentence in the batch that this line begins, if it does.
-fn World.worked(self, lines: [Confirmation], first: Int) -> List<(Kind, Int)> {
-  var worked = List<(Kind, Int)>()
+// A correction has no kind.
+fn World.worked(self, lines: [Confirmation], first: Int) -> List<(Kind?, Int)> {
+  var worked = List<(Kind?, Int)>()
   for index in first..lines.size {
     if is_saved_with(lines[..index].last(), lines[index]) != (index > first) { break }
     row = @row(lines[index]) else continue
     if index == first or (is_new(lines, index) and row.similarity < 100) {
-      worked.push((if is_new(lines, index) { row.kind() } else { :revision }, row.words))
+      worked.push((if is_new(lines, index) { row.kind() } else { none }, row.words))
     }
   }
 
@@ -171,7 +177,7 @@ fn World.stints(self) -> List<Stint> {
   for index, line in lines {
     worked = @worked(lines, index)
     usual = worked.map(((kind, words)) => {
-      modeled_pace(stints, line.job, kind).per_word.micros() * words
+      modeled_pace(stints, line.job, kind else :exact).per_word.micros() * words
     })
 
     previous = lines[..index].last()?.at
@@ -190,7 +196,7 @@ fn World.stints(self) -> List<Stint> {
     for place, (kind, words) in worked {
       if previous != from or words == 0 { continue }
       took = 1us * Int(i128((line.at - from).micros()) * usual[place] / usual.sum())
-      if took > 1s { timed.push(Timed { kind, words, took }) }
+      if took > 1s and kind is some(taught) { timed.push(Timed { kind: taught, words, took }) }
     }
 
     stints.push(Stint {
@@ -354,7 +360,7 @@ test "it agrees on a log in which every line was saved by itself" (seed: u64, li
 }
 
 test "it still agrees when there are more timings than a speed remembers" {
-  world = World { ..made_up_world(each(1, 2, 3), 1500), max_pause: 15m }
-  expect timings(world.stints().filter(stint => stint.job == "a"), :revision).size > 200
+  world = World { ..made_up_world(each(1, 2, 3), 3500, sizes: [8000]), max_pause: 15m }
+  expect timings(world.stints().filter(stint => stint.job == "a"), :fresh).size > 200
   expect_agreement(world)
 }

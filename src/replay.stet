@@ -168,7 +168,7 @@ fn Replay.confirm(edit self, confirmation: Confirmation, begun: [Confirmation]) 
 fn Replay.time_batch(edit self, job: Str, at: Moment, lines: [Confirmation]) -> Moment {
   edit tally = @tallies.get(job) else return work_began(@timeline.end(), at, 0s, @max_pause)
   worked = batch.worked_sentences(lines, tally.job.sentences, tally.progress.left)
-  usual = worked.map(((kind, words)) => speeds.pace(kind, tally.speeds, @speeds).time_for(words))
+  usual = worked.map(each => speeds.pace(each.kind, tally.speeds, @speeds).time_for(each.words))
   began = work_began(@timeline.end(), at, usual.sum(), @max_pause)
 
   // Only a time that was measured between two confirmations teaches a speed.
@@ -181,8 +181,10 @@ fn Replay.time_batch(edit self, job: Str, at: Moment, lines: [Confirmation]) -> 
   began
 }
 
-fn learn(edit learned: Speeds, worked: [(Kind, Words)], shares: [Duration]) {
-  for index, (kind, words) in worked { learned.learn(kind, words, shares[index]) }
+fn learn(edit learned: Speeds, worked: [Worked], shares: [Duration]) {
+  for index, each in worked {
+    if not each.is_correction { learned.learn(each.kind, each.words, shares[index]) }
+  }
 }
 
 fn Replay.accounts(self) -> List<Account> {

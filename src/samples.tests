@@ -6,7 +6,7 @@ import ./work_log { Confirmation }
 pub const monday = Moment.from_seconds(1_799_053_200)
 
 // Pays 0.10 a word, and half of that for a near match. Every sentence has 10 words. Their ids are
-// f1 to f30 for fresh text, n1 to n30 for near matches and r1 to r30 for revision.
+// f1 to f30 for fresh text, n1 to n30 for near matches and r1 to r30 for exact ones.
 pub fn sample_job(name: Str, due: Str? = none) -> Job {
   var rows = "sentence,words,match\n"
   for number in 1..=30 {

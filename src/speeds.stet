@@ -62,9 +62,9 @@ pub type Source = this_job | all_jobs | guess
 pub data Pace { per_word: Duration, source: Source } where per_word > 0s
 
 table guessed_words_per_hour(kind: Kind) -> Int {
-  :fresh    => 300
-  :near     => 600
-  :revision => 1200
+  :fresh => 300
+  :near  => 600
+  :exact => 1200
 }
 
 // A contract is slower than a menu, so a job's own speed comes first.

@@ -5,7 +5,7 @@ fn Speeds.repeat(edit self, times: Int, kind: Kind, words: Words, took: Duration
 test "each kind has its own speed" {
   var speeds = Speeds.new()
   speeds.repeat(10, :fresh, 10, 90s)
-  speeds.repeat(10, :revision, 10, 10s)
+  speeds.repeat(10, :exact, 10, 10s)
   expect Kind.all.map(kind => speeds.per_word(kind)) == [9s, none, 1s]
 }
 
