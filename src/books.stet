@@ -6,6 +6,7 @@ import ./answers { Assignment, are_apart, says }
 import ./batch { Worked }
 import ./diary { Entry }
 import ./job { Job, Kind, Money, Sentence, Terms, for_each_kind }
+import ./pass { Pass }
 import ./progress { Progress }
 import ./speeds { Pace, Speeds }
 import ./timeline { Activity, Span, Timeline, charged, elapsed, went_to }
@@ -23,19 +24,25 @@ pub data Account {
   worked: Duration,
   last_confirmed: Moment?,
   words: Int,
-  sentences_left: Int,
+  sentences_left: Int,  // to confirm
+  sentences_unread: Int,
   time_left: Duration,
   // These have an item for each Kind.
-  words_left: [Int; 3],
-  paces: [Pace; 3],
+  words_left: [Int; 4],
+  paces: [Pace; 4],
 }
 
-pub fn Account.is_finished(self) -> Bool { @sentences_left == 0 }
+pub fn Account.is_finished(self) -> Bool { @sentences_left == 0 and @sentences_unread == 0 }
 
-// This goes by words, and says 100 only when every sentence is done.
+pub fn Account.is_being_revised(self) -> Bool { @sentences_left == 0 and @sentences_unread > 0 }
+
+// The share of the words that are confirmed, or once the draft has ended, of those that are read.
+// It's 100 only when the job is finished.
 pub fn Account.percent_done(self) -> Int {
   if @is_finished() { return 100 }
-  if @words == 0 { 0 } else { min((@words - @words_left.sum()) * 100 / @words, 99) }
+  unread = @words_left[Int(Kind.revision)]
+  left = if @is_being_revised() { unread } else { @words_left.sum() - unread }
+  if @words == 0 { 0 } else { min((@words - left) * 100 / @words, 99) }
 }
 
 // What the job will have paid per hour, if the rest goes as expected.

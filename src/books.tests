@@ -79,9 +79,9 @@ test "a correction teaches no speed, and nor does a session's first sentence" {
   }
 
   books = Books.of([sample_job("a"), sample_job("b")], log, [], 15m, monday + 1h)
-  expect books.account("a").paces.map(pace => pace.per_word) == [10s, 6s, 3s]
-  expect books.account("a").paces.map(pace => pace.source) == [:this_job, :guess, :guess]
-  expect books.account("b").paces.map(pace => pace.source) == [:all_jobs, :guess, :guess]
+  expect books.account("a").paces.map(pace => pace.per_word) == [10s, 6s, 3s, 2400ms]
+  expect books.account("a").paces.map(pace => pace.source) == [:this_job, :guess, :guess, :guess]
+  expect books.account("b").paces.map(pace => pace.source) == [:all_jobs, :guess, :guess, :guess]
 }
 
 test "the first sentence after an answered gap teaches no speed" {
@@ -211,7 +211,7 @@ test "an answer from the future waits for its time" {
 
 test "what's left is estimated by kind, and confirming again doesn't shrink it" {
   account = books_of([(0m, "a", "f1"), (1m, "a", "f1"), (2m, "a", "r1")]).account("a")
-  expect account.words_left == [290, 300, 290] and account.percent_done() == 2
+  expect account.words_left == [290, 300, 290, 0] and account.percent_done() == 2
   expect account.time_left == 29 * 2m + 30 * 1m + 29 * 30s
 }
 

@@ -120,6 +120,6 @@ spec fn words_of(kind: Kind, sentence: Sentence) -> Int {
   if sentence.kind == kind { sentence.words } else { 0 }
 }
 
-spec fn time_for(sentence: Sentence, paces: [Pace; 3]) -> Int {
+spec fn time_for(sentence: Sentence, paces: [Pace; 4]) -> Int {
   paces[Int(sentence.kind)].per_word.micros() * sentence.words
 }

@@ -13,15 +13,18 @@ pub type Money = Decimal(6)
 pub type Percent = Int where 0 <= it <= 100
 pub type Words = Int where 0 <= it <= 1_000_000
 
-// The kinds of work, each of which has its own speed.
+// The kinds of work, each of which has its own speed. Revision is the pass over a finished draft.
 pub table Kind | title: Str {
   fresh        | "Fresh text"
   near         | "Near matches"
   exact        | "Exact matches"
+  revision     | "Revision"
 }
 
 // Returns an array that's indexed by `Int(kind)`.
-pub fn for_each_kind<T: Owned>(f: fn(Kind) -> T) -> [T; 3] { [f(:fresh), f(:near), f(:exact)] }
+pub fn for_each_kind<T: Owned>(f: fn(Kind) -> T) -> [T; 4] {
+  [f(:fresh), f(:near), f(:exact), f(:revision)]
+}
 
 table kind_of(similarity: Percent) -> Kind {
   100     => :exact
@@ -37,9 +40,10 @@ pub data Terms is Json {
   currency: Text = "",
   due: time.Date? = none,
   discounts: List<Discount> = [],
+  revise: Bool = false,  // whether the job gets a pass
 }
 
-pub data Sentence { kind: Kind, words: Words, fee: Money }
+pub data Sentence { kind: Kind, words: Words, fee: Money } where kind is not :revision
 
 // `sentences` are keyed by the ids that the log uses, and `fee` is what they pay together.
 pub type Job {

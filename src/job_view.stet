@@ -25,7 +25,7 @@ const enough_for_names = 12
 const frame_width = 5
 
 // With fewer, the details would leave no room for the table.
-const rows_for_details = 13
+const rows_for_details = 14
 
 pub fn show(edit app: App) {
   if app.books.accounts.is_empty() {
@@ -99,7 +99,7 @@ fn cell_text(app: App, row: Size, column: Column) -> Text {
   currency = account.terms.currency
   match column {
     :job => account.name
-    :done => "{account.percent_done()}%"
+    :done => "{if account.is_being_revised() { "rev " } else { "" }}{account.percent_done()}%"
     :worked => wording.length(account.worked)
     :earned => wording.money(account.earned, currency)
     :per_hour => wording.hourly(account.per_hour(), currency)

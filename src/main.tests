@@ -463,5 +463,6 @@ test "reading exact matches through again doesn't spoil their speed" with scenar
     for id in 1..=10 { add_to_log("{start + 20s * 22 + 3s * id} lease r{id}\n") }
     meter = start_meter()
     expect_shown(meter, "Exact matches 780 26m 1,800 this job")
+    expect_shown(meter, "Revision 0 0m 1,500 a guess")
   })
 }

@@ -135,7 +135,7 @@ fn modeled_pace(stints: [Stint], job: Str, kind: Kind) -> Pace {
     return Pace { per_word: took / latest.sum(each => each.words), source }
   }
 
-  Pace { per_word: [12s, 6s, 3s][Int(kind)], source: :guess }
+  Pace { per_word: [12s, 6s, 3s, 2400ms][Int(kind)], source: :guess }
 }
 
 fn World.lines_so_far(self) -> List<Confirmation> { @log.filter(line => line.at <= @now) }

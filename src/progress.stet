@@ -37,7 +37,7 @@ pub fn Progress.words_left(self, kind: Kind) -> Int {
 }
 
 // `paces` has one for each Kind.
-pub fn Progress.time_left(self, paces: [Pace; 3]) -> Duration {
+pub fn Progress.time_left(self, paces: [Pace; 4]) -> Duration {
   // Each sentence that's left counts at the speed of its own kind. A Duration ends at 36,000 years.
   spec exact = @left.values().sum(each => paces[Int(each.kind)].per_word.micros() * each.words)
   claim result.micros() == min(exact, 1 << 60)

@@ -16,6 +16,7 @@ fn work_began(previous: Moment?, at: Moment, usual: Duration, max_pause: MaxPaus
 type Tally {
   job: read Job,
   progress: Progress,
+  pass: Pass,
   speeds: Speeds = Speeds.new(),
   last_confirmed: Moment? = none,
 }
@@ -39,7 +40,7 @@ fn Replay.new(jobs: [Job], pending: [Assignment], max_pause: MaxPause) -> Replay
   for index, job in jobs {
     invariant are_tallies_of(tallies, jobs[..index], [])
 
-    tallies[job.name] = Tally { job, progress: Progress.new(job) }
+    tallies[job.name] = Tally { job, progress: Progress.new(job), pass: Pass.new(job) }
   }
 
   Replay { max_pause, tallies, pending }
@@ -198,6 +199,7 @@ fn Tally.account(self, worked: Duration, all_jobs: Speeds) -> Account {
   claim @is_shown_by(result) and result.worked == worked
 
   paces = for_each_kind(kind => speeds.pace(kind, @speeds, all_jobs))
+  unread = @pass.words_unread()
   Account {
     name: @job.name,
     terms: @job.terms,
@@ -207,8 +209,13 @@ fn Tally.account(self, worked: Duration, all_jobs: Speeds) -> Account {
     last_confirmed: @last_confirmed,
     words: @job.words,
     sentences_left: @progress.left.size,
-    time_left: @progress.time_left(paces),
-    words_left: for_each_kind(kind => @progress.words_left(kind)),
+    sentences_unread: @pass.sentences_unread(),
+    time_left: @progress.time_left(paces) + paces[Int(Kind.revision)].time_for(unread),
+    words_left: for_each_kind(kind => if kind is :revision {
+      unread
+    } else {
+      @progress.words_left(kind)
+    }),
     paces,
   }
 }

@@ -27,7 +27,7 @@ fn Timings.forget_oldest(edit self) {
 }
 
 // `timings` has an item for each Kind.
-pub type Speeds { timings: [Timings; 3] = [Timings {}, Timings {}, Timings {}] }
+pub type Speeds { timings: [Timings; 4] = [Timings {}, Timings {}, Timings {}, Timings {}] }
 
 pub fn Speeds.new() -> Speeds { Speeds {} }
 
@@ -62,9 +62,10 @@ pub type Source = this_job | all_jobs | guess
 pub data Pace { per_word: Duration, source: Source } where per_word > 0s
 
 table guessed_words_per_hour(kind: Kind) -> Int {
-  :fresh => 300
-  :near  => 600
-  :exact => 1200
+  :fresh    => 300
+  :near     => 600
+  :exact    => 1200
+  :revision => 1500
 }
 
 // A contract is slower than a menu, so a job's own speed comes first.

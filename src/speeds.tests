@@ -6,7 +6,7 @@ test "each kind has its own speed" {
   var speeds = Speeds.new()
   speeds.repeat(10, :fresh, 10, 90s)
   speeds.repeat(10, :exact, 10, 10s)
-  expect Kind.all.map(kind => speeds.per_word(kind)) == [9s, none, 1s]
+  expect Kind.all.map(kind => speeds.per_word(kind)) == [9s, none, 1s, none]
 }
 
 test "a speed is the time for all of the words, so a short sentence counts for little" {

@@ -1,0 +1,112 @@
+// What the screen shows of a revision pass, from the files on.
+import clock { FakeClock }
+import io
+import sim
+import system { FakeDisk }
+import zone { Zone }
+import extra/term_ui as ui
+import ./app { App }
+import ./samples { monday }
+import ./view
+
+with Fs, Disk, FileInfo, FileControl = FakeDisk.new(), Clock = FakeClock.new()
+
+const with_pass = `, "revise": true`
+
+// Adds a job that pays 0.12 EUR a word. Its sentences are fresh text, and are listed from 1.
+fn add_job(name: Str, more_terms: Str = "", sentences: Size = 100, words: Int = 10) {
+  io.make_folders("desk/jobs")
+  io.save("desk/jobs/{name}.json", "\{\"rate\": 0.12, \"currency\": \"EUR\"{more_terms}}")
+  rows = List.filled_by(sentences, index => "{index + 1},{words},0\n").join("")
+  io.save("desk/jobs/{name}.csv", "sentence,words,match\n{rows}")
+}
+
+// `now` is the time of the translator's last line.
+type Translator { now: Moment = monday }
+
+// Logs these sentences as one batch.
+fn Translator.confirm(edit self, after: Duration, ids: [Int], job: Str = "lease") {
+  @now += after
+  io.append_lines("desk/confirmed.log", ids.map(id => "{@now} {job} {id}\n").join(""))
+}
+
+// Confirms the lease's first sentences in order, 2 minutes apart.
+fn draft(sentences: Int = 100) -> Translator {
+  var translator = Translator {}
+  for id in 1..=sentences { translator.confirm(2m, [id]) }
+  translator
+}
+
+// Returns what a meter that started now would show, with each run of spaces as one.
+fn Translator.screen(self, columns: Int = 80) -> Text {
+  sim.set_max_delay(0ms)
+  Clock.jump_after(0s, @now - Clock.now())
+  var app = App.new(15m, Zone.new_utc(), @now), session = ui.Session.new((columns, 24))
+  app.refresh("desk")
+  frame =
+    session.render((edit provider) => with ui.View = edit provider { view.show(edit app, "desk") })
+  frame.text().lines().map(line => line.words().list().join(" ")).join("\n")
+}
+
+fn Translator.expect_shown(self, texts: [Str]) {
+  shown = @screen()
+  for text in texts { expect shown.contains(text) }
+}
+
+test "halfway through the draft, all of the pass is still to go" {
+  add_job("lease", with_pass)
+  draft(50).expect_shown(["lease 50%", "Revision 1,000 40m 1,500 a guess", "2h 20m to go"])
+}
+
+test "a job with a pass isn't done when its draft ends" {
+  add_job("lease", with_pass)
+  draft()
+    .expect_shown(["lease rev 0% 3h 20m 120.00 EUR 36.00 EUR today", "should come to 30.00 EUR"])
+}
+
+test "a job with no pass is" {
+  add_job("lease", each("", `, "revise": false`))
+  draft().expect_shown([
+    "lease 100% 3h 20m 120.00 EUR 36.00 EUR done",
+    "came to 36.00 EUR",
+    "Revision 0 0m 1,500 a guess",
+  ])
+}
+
+test "a job is reported and left out if revise is neither true nor false" {
+  add_job("lease", ", \"revise\": {each(`"yes"`, `"true"`, "1", "null")}")
+  Translator {}.expect_shown([`! lease.json: "revise"`, "No jobs yet"])
+}
+
+test "a pass delays its own job, and those below it" {
+  due = `, "due": "2027-01-04"`
+  add_job("lease", due, 140)
+  add_job("manual", sentences: 140)
+  Translator {}.expect_shown([
+    "lease 0% 0m 0.00 EUR - today │",
+    "manual 0% 0m 0.00 EUR - tomorrow │",
+  ])
+
+  add_job("lease", due + with_pass, 140)
+  Translator {}.expect_shown([
+    "5h 36m to go",
+    "lease 0% 0m 0.00 EUR - tomorrow, late │",
+    "manual 0% 0m 0.00 EUR - Wed 6 Jan │",
+  ])
+}
+
+test "a job that's waiting to be read keeps its place, and can be late" {
+  add_job("lease", `, "due": "2027-01-01"` + with_pass)
+  add_job("manual")
+  draft().expect_shown(["36.00 EUR today, late │\n│ manual 0%"])
+}
+
+test "a narrow table has room for the share that's read, or leaves all of it out" {
+  add_job("lease", with_pass)
+  translator = draft()
+  expect translator.screen(40).contains("│ lease rev 0% 36.00 EUR today │")
+  add_job("lease", `, "due": "2027-01-01"` + with_pass)
+  expect translator.screen(40).contains("│ lease rev 0% 36.00 EUR today, late │")
+  add_job("pump-manual")
+  expect translator.screen(40).contains("│ lease 36.00 EUR today, late │")
+}
