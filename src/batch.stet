@@ -1,6 +1,6 @@
 // A tool that logs at each save writes several lines at once. The log can't say which of them were
 // worked on and which the tool filled in, so these rules decide.
-import ./job { Kind, Sentence, Words }
+import ./job { Kind, Sentence }
 import ./work_log { Confirmation }
 
 // In a log of whole seconds, some of a batch's lines are exactly one apart.
@@ -20,7 +20,7 @@ pub fn begun_by(lines: [Confirmation], first: Size) -> [Confirmation] {
 
 // Work that has a share of a batch's wait, by its usual time at the speed of `kind`. A correction's
 // share teaches no speed.
-pub data Worked { kind: Kind, words: Words, is_correction: Bool = false }
+pub data Worked { kind: Kind, words: Size, is_correction: Bool = false }
 
 // Returns the sentences that were worked on. `left` has those of the job's `sentences` that hadn't
 // been confirmed before the batch.

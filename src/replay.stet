@@ -153,7 +153,8 @@ fn Replay.confirm(edit self, confirmation: Confirmation, begun: [Confirmation]) 
   }
 
   Confirmation { at, job: name, sentence: id } = confirmation
-  began = @time_batch(name, at, begun)
+  newly_read = @follow_pass(name, begun)
+  began = @time_batch(name, at, begun, newly_read)
   is_first = if edit @tallies.get(name) is some(tally) and tally.job.sentences.has(id) {
     tally.last_confirmed = at
     tally.progress.confirm(id)
@@ -165,10 +166,27 @@ fn Replay.confirm(edit self, confirmation: Confirmation, begun: [Confirmation]) 
   @record_work(began, at, name, is_first)
 }
 
+// If these lines are a step of their job's pass, this returns the words that it newly marks.
+fn Replay.follow_pass(edit self, job: Str, lines: [Confirmation]) -> Int? {
+  edit tally = @tallies.get(job) else return none
+  tally.pass.follow(lines, tally.job.sentences, is_drafted: tally.progress.left.is_empty())
+}
+
 // Learns what the wait for these lines teaches, and returns when work on them began.
-fn Replay.time_batch(edit self, job: Str, at: Moment, lines: [Confirmation]) -> Moment {
+fn Replay.time_batch(
+  edit self,
+  job: Str,
+  at: Moment,
+  lines: [Confirmation],
+  newly_read: Int?,
+) -> Moment {
   edit tally = @tallies.get(job) else return work_began(@timeline.end(), at, 0s, @max_pause)
-  worked = batch.worked_sentences(lines, tally.job.sentences, tally.progress.left)
+  worked: List<Worked> = if newly_read is some(words) {
+    [Worked { kind: :revision, words }]
+  } else {
+    batch.worked_sentences(lines, tally.job.sentences, tally.progress.left)
+  }
+
   usual = worked.map(each => speeds.pace(each.kind, tally.speeds, @speeds).time_for(each.words))
   began = work_began(@timeline.end(), at, usual.sum(), @max_pause)
 

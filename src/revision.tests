@@ -110,3 +110,115 @@ test "a narrow table has room for the share that's read, or leaves all of it out
   add_job("pump-manual")
   expect translator.screen(40).contains("│ lease 36.00 EUR today, late │")
 }
+
+test "the pass is followed to its end, and has its own speed" {
+  add_job("lease", with_pass)
+  var translator = draft()
+  translator.confirm(1m, [1])
+  for id in 6..=46 by 5 { translator.confirm(5m, [id]) }
+  translator.expect_shown([
+    "lease rev 46% 4h 06m 120.00 EUR 29.27 EUR",
+    "should come to 24.00 EUR",
+    "Revision 540 54m 600 this job",
+    "Exact matches 0 0m 1,200 a guess",
+  ])
+
+  for id in 51..=96 by 5 { translator.confirm(5m, [id]) }
+  translator.confirm(4m, [100])
+  translator.expect_shown(["lease 100% 5h 00m 120.00 EUR 24.00 EUR done", "came to 24.00 EUR"])
+}
+
+test "the pass begins with the first sentence, and reaches 200 words a minute" {
+  add_job("lease", with_pass)
+  var translator = draft()
+  translator.confirm(3s, [100])
+  translator.confirm(5m, [40])
+  translator.expect_shown(["lease rev 0% 3h 25m"])
+  translator.confirm(1m, [1])
+  translator.expect_shown(["rev 1%"])
+
+  if each(true, false) {
+    translator.confirm(1m, [21])
+    translator.expect_shown(["rev 21%"])
+  } else {
+    translator.confirm(1m, [22])
+    translator.expect_shown(["rev 1%"])
+    translator.confirm(30s, [30])
+    translator.expect_shown(["rev 30%"])
+  }
+}
+
+test "a batch reads up to its furthest sentence that's within reach" {
+  add_job("lease", with_pass)
+  var translator = draft()
+  translator.confirm(5m, [4, 1, 9])
+  translator.expect_shown(["rev 9%"])
+  translator.confirm(2m, [3, 15, 90])
+  translator.expect_shown(["rev 15%"])
+}
+
+test "one batch can be the whole pass, if there was time to read it" {
+  (wait, row) = each((5m, "lease 100% 3h 25m 120.00 EUR 35.12 EUR done"), (4m, "lease rev 80%"))
+  add_job("lease", with_pass)
+  var translator = draft()
+  translator.confirm(wait, List.filled_by(100, index => index + 1))
+  translator.expect_shown([row])
+}
+
+test "a step that opens a session gets the usual time of its words, up to the pause limit" {
+  (id, row, gap) = each(
+    (26, "lease rev 26% 3h 31m", "(1h 50m)?"),
+    (100, "lease 100% 3h 36m 120.00 EUR 33.33 EUR done", "(1h 45m)?"),
+  )
+
+  add_job("lease", with_pass)
+  var translator = draft()
+  translator.confirm(1m, [1])
+  translator.confirm(2h, [id])
+  translator.expect_shown([row, gap])
+}
+
+test "the batch that ends the draft is no step, and reach is counted from its first line" {
+  add_job("lease", with_pass)
+  var translator = draft(99)
+  translator.confirm(2m, [99])
+  translator.confirm(1s, [100, 1])
+  translator.expect_shown(["rev 0%"])
+  translator.confirm(59s, [20])
+  for id in [1, 21, 21] { translator.confirm(1s, [id]) }
+  translator.expect_shown(["rev 20%"])
+}
+
+test "a sentence that's added later reopens the draft, and the pass starts over" {
+  add_job("lease", with_pass)
+  var translator = draft()
+  translator.confirm(5m, [1, 100])
+  add_job("lease", with_pass, 101)
+  translator.expect_shown(["lease 99%", "Revision 1,010"])
+  translator.confirm(2m, [101])
+  translator.expect_shown(["lease rev 0%", "Revision 1,010"])
+}
+
+test "sentences with no words have to be read too, but a job with no sentences is done" {
+  add_job("empty", with_pass, 0)
+  add_job("lease", with_pass, 2, words: 0)
+  var translator = draft(2)
+  translator.confirm(1m, [1])
+  translator.expect_shown(["lease rev 0%", "empty 100%"])
+  io.save("desk/jobs/lease.csv", "sentence,words,match\n1,10,0\n2,0,0\n")
+  translator.expect_shown(["lease rev 99%"])
+  translator.confirm(1m, [2])
+  translator.expect_shown(["lease 100%"])
+}
+
+test "steps of millions of words, each just after a correction, still have a speed" {
+  add_job("lease", with_pass, words: 1_000_000)
+  var translator = draft()
+  translator.confirm(1h, [1])
+  for id in 6..=51 by 5 {
+    translator.confirm(24h * 20, [1])
+    translator.confirm(2s, [id])
+  }
+
+  translator.expect_shown(["lease rev 51%", "3,600,000,000 this job"])
+}

@@ -1,11 +1,11 @@
 // Learns how long a word takes, for each kind of work by itself.
-import ./job { Kind, Words }
+import ./job { Kind }
 
 // A speed follows this many of the latest sentences, and is trusted once it has `enough`.
 const remembered = 200
 const enough = 10
 
-type Timing { words: Words, took: Duration } where words > 0 and took > 1s
+type Timing { words: Size, took: Duration } where words > 0 and took > 1s
 
 // The latest timings of one kind. A speed is needed for every line, so their totals are kept.
 type Timings { latest: Deque<Timing> = Deque(), words: Int = 0, micros: Int = 0 }
@@ -31,7 +31,7 @@ pub type Speeds { timings: [Timings; 4] = [Timings {}, Timings {}, Timings {}, T
 
 pub fn Speeds.new() -> Speeds { Speeds {} }
 
-pub fn Speeds.learn(edit self, kind: Kind, words: Words, took: Duration) {
+pub fn Speeds.learn(edit self, kind: Kind, words: Size, took: Duration) {
   // One kind of work never changes the speed of another.
   claim every other: Kind {
     other == kind or identical(@timings[Int(other)], (old @timings)[Int(other)])
@@ -53,7 +53,10 @@ pub fn Speeds.learn(edit self, kind: Kind, words: Words, took: Duration) {
 
 fn Speeds.per_word(self, kind: Kind) -> Duration? {
   timings = @timings[Int(kind)]
-  if timings.latest.size < enough { none } else { 1us * (timings.micros / timings.words) }
+  if timings.latest.size < enough { return none }
+
+  // A step can mark more words than its wait has microseconds, and no Duration is shorter than one.
+  1us * max(timings.micros / timings.words, 1)
 }
 
 // Where a pace comes from.

@@ -1,4 +1,4 @@
-fn Speeds.repeat(edit self, times: Int, kind: Kind, words: Words, took: Duration) {
+fn Speeds.repeat(edit self, times: Int, kind: Kind, words: Size, took: Duration) {
   for _ in 0..times { @learn(kind, words, took) }
 }
 
