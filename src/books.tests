@@ -118,6 +118,14 @@ test "it's rework even if the job or the sentence isn't known" {
     == [(:translating(job), 1m), (:reworking(job), 9m)]
 }
 
+test "the wait for a batch isn't rework if any of its lines is a first confirmation" {
+  (job, id) = each(("a", "f2"), ("a", "r1"), ("a", "x"), ("archived", "f2"))
+  books =
+    books_of([(0m, job, "f1"), (5m, job, "f1"), (5m, job, id), (7m, job, id), (7m, job, "f1")])
+  expect books.timeline.spans.map(span => (span.activity, span.until - monday))
+    == [(:translating(job), 5m), (:reworking(job), 7m)]
+}
+
 test "batches in a log of whole seconds teach no speed" {
   rows = List.filled_by(2000, id => "{id},15,100\n").join("")
   job = Job.parse("a", `{"rate": 0.1}`, "sentence,words,match\n{rows}")

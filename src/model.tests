@@ -120,7 +120,7 @@ fn Row.fee(self) -> Money {
 data Timed { kind: Kind, words: Int, took: Duration }
 
 // The wait for one line, and what that teaches.
-data Stint { job: Text, from: Moment, until: Moment, is_first: Bool, timed: List<Timed> }
+data Stint { job: Text, from: Moment, until: Moment, is_progress: Bool, timed: List<Timed> }
 
 fn timings(stints: [Stint], kind: Kind) -> List<Timed> {
   stints.flat_map(stint => stint.timed.filter(each => each.kind == kind))
@@ -156,12 +156,22 @@ fn is_saved_with(previous: Confirmation?, line: Confirmation) -> Bool {
   previous is some(other) and other.job == line.job and line.at - other.at <= 1s
 }
 
+// The index of each line in the batch that this line begins, if it does.
+fn batch_from(lines: [Confirmation], first: Int) -> List<Int> {
+  var batch = List<Int>()
+  for index in first..lines.size {
+    if is_saved_with(lines[..index].last(), lines[index]) != (index > first) { break }
+    batch.push(index)
+  }
+
+  batch
+}
+
 // The kind and the words of each worked sentence in the batch that this line begins, if it does.
 // A correction has no kind.
 fn World.worked(self, lines: [Confirmation], first: Int) -> List<(Kind?, Int)> {
   var worked = List<(Kind?, Int)>()
-  for index in first..lines.size {
-    if is_saved_with(lines[..index].last(), lines[index]) != (index > first) { break }
+  for index in batch_from(lines, first) {
     row = @row(lines[index]) else continue
     if index == first or (is_new(lines, index) and row.similarity < 100) {
       worked.push((if is_new(lines, index) { row.kind() } else { none }, row.words))
@@ -203,7 +213,8 @@ fn World.stints(self) -> List<Stint> {
       job: line.job,
       from,
       until: line.at,
-      is_first: is_new(lines, index),
+      is_progress: is_new(lines, index)
+        or batch_from(lines, index).any(each => is_new(lines, each)),
       timed,
     })
   }
@@ -258,11 +269,11 @@ fn day_after(date: Date) -> Date { time.date(date.start_of_day() + 24h) }
 data Week { day: Duration, weekdays: List<Bool>, left_today: Duration }
 
 fn World.week(self, stints: [Stint]) -> Week {
-  firsts = stints.filter(stint => stint.is_first)
+  counted = stints.filter(stint => stint.is_progress)
   today = local_date(@now)
   var days = List<(Date, Duration)>(), date = local_date(monday - 24h)
   while date < today {
-    worked = time_within(firsts, midnight_before(date), midnight_before(day_after(date)))
+    worked = time_within(counted, midnight_before(date), midnight_before(day_after(date)))
     if worked >= 15m { days.push((date, worked)) }
     date = day_after(date)
   }
@@ -277,7 +288,7 @@ fn World.week(self, stints: [Stint]) -> Week {
   })
 
   weekdays = counts.map(count => counts.all(other => count * 2 >= other))
-  done = time_within(firsts, midnight_before(today), @now)
+  done = time_within(counted, midnight_before(today), @now)
   left = min(day - done, midnight_before(day_after(today)) - @now)
   is_day_off = not weekdays[today.weekday() - 1] and done < 15m
   Week { day, weekdays, left_today: if is_day_off { 0s } else { max(left, 0s) } }

@@ -118,7 +118,7 @@ fn Replay.record_gap(edit self, assignment: Assignment, until: Moment) {
   }
 }
 
-fn Replay.record_work(edit self, began: Moment, at: Moment, job: Str, is_first: Bool) {
+fn Replay.record_work(edit self, began: Moment, at: Moment, job: Str, is_rework: Bool) {
   proved require if @pending.first() is some(next) { at <= next.until }
 
   claim every said: List<Assignment> {
@@ -127,7 +127,7 @@ fn Replay.record_work(edit self, began: Moment, at: Moment, job: Str, is_first: 
 
   // A line that arrived late can fall inside an answered gap, which keeps the time before it.
   if @pending.first() is some(next) { @record_gap(next, began) }
-  @timeline.record(began, at, if is_first { :translating(job) } else { :reworking(job) })
+  @timeline.record(began, at, if is_rework { :reworking(job) } else { :translating(job) })
   @last_confirmed = at
 }
 
@@ -163,7 +163,17 @@ fn Replay.confirm(edit self, confirmation: Confirmation, begun: [Confirmation]) 
     @unknown.get_or_insert(name, Set()).add(id)
   }
 
-  @record_work(began, at, name, is_first)
+  is_rework = not is_first and newly_read is none and not begun.any(line => @is_new(line))
+  @record_work(began, at, name, is_rework)
+}
+
+// Whether no line so far has confirmed this one's sentence.
+fn Replay.is_new(self, line: Confirmation) -> Bool {
+  if @tallies.get(line.job) is some(tally) and tally.job.sentences.has(line.sentence) {
+    tally.progress.left.has(line.sentence)
+  } else {
+    not (@unknown.get(line.job) is some(ids) and ids.has(line.sentence))
+  }
 }
 
 // If these lines are a step of their job's pass, this returns the words that it newly marks.

@@ -222,3 +222,20 @@ test "steps of millions of words, each just after a correction, still have a spe
 
   translator.expect_shown(["lease rev 51%", "3,600,000,000 this job"])
 }
+
+test "the usual day counts steps, and batches that begin with a fix" {
+  add_job("lease", with_pass)
+  add_job("manual")
+  var translator = draft()
+
+  translator.now = monday + 24h
+  translator.confirm(0s, [1])
+  for id in 6..=46 by 5 { translator.confirm(5m, [id]) }
+
+  translator.now = monday + 48h
+  translator.confirm(0s, [1], "manual")
+  for id in 2..=13 { translator.confirm(5m, [1, id], "manual") }
+
+  translator.now = monday + 72h
+  translator.expect_shown(["at 1h 02m a day, 5 days a week"])
+}

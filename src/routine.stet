@@ -1,7 +1,7 @@
 // Learns how long the translator works in a day, and on which days, to turn hours into a date.
 //
-// Only the time that gets new sentences confirmed is counted. So a finishing day allows for the
-// usual amount of research and second thoughts.
+// Only the time that gets new sentences confirmed or read is counted. So a finishing day allows for
+// the usual amount of research and second thoughts.
 import time { Date }
 import zone { Zone }
 import ./timeline { Span }

@@ -3,8 +3,8 @@
 import ./answers { Answer }
 
 pub type Activity =
-  | translating(job: Text)  // towards a sentence's first confirmation
-  | reworking(job: Text)    // towards a later one
+  | translating(job: Text)  // towards a first confirmation, or a step of the pass
+  | reworking(job: Text)    // towards nothing but corrections
   | gap(Answer?)
 
 pub fn Activity.job(self) -> Str? {
