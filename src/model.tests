@@ -19,7 +19,7 @@ with Fs, Disk, FileInfo, FileControl = FakeDisk.new(), Clock = FakeClock.new()
 
 // A sentence's id is its position.
 data Row { words: Int, similarity: Int }
-data Order { name: Text, due: Date?, rows: List<Row> }
+data Order { name: Text, due: Date?, rows: List<Row>, has_pass: Bool = false }
 
 data World {
   orders: List<Order>,
@@ -84,13 +84,40 @@ fn made_up_world(
   World { orders, log, said, max_pause, now }
 }
 
+// Gives jobs a and b a pass. Each job's lines go through its list in order, and then through it
+// again a few sentences at a time. One line in five is a fix. A fix further on looks like reading
+// and soon ends a pass, so job a's are all of earlier sentences.
+fn World.read_through(self, seed: u64) -> World {
+  var rng = random.new(seed), log = @log
+  for order in @orders {
+    var next = 0
+    for edit line in log {
+      if line.job != order.name { continue }
+      if rng.below(5) == 0 {
+        if order.name == "a" { line.sentence = "{rng.below(next % order.rows.size + 1)}" }
+        continue
+      }
+
+      line.sentence = "{next % order.rows.size}"
+      next += if next < order.rows.size { 1 } else { pick(edit rng, [1, 1, 2, 5]) }
+    }
+  }
+
+  orders = @orders.map(order => Order { ..order, has_pass: order.name != "c" })
+  World { ..self, log, orders }
+}
+
 fn World.meter(self) -> App {
   sim.set_max_delay(0ms)  // The clock has to stand still while the files are read.
   io.make_folders("desk/jobs")
   for order in @orders {
     due = if order.due is some(date) { ", \"due\": \"{date}\"" } else { "" }
     discounts = `[{"from": 100, "off": 20}, {"from": 75, "off": 50}]`
-    io.save("desk/jobs/{order.name}.json", "\{\"rate\": 0.1, \"discounts\": {discounts}{due}}")
+    revise = if order.has_pass { `, "revise": true` } else { "" }
+    io.save(
+      "desk/jobs/{order.name}.json",
+      "\{\"rate\": 0.1, \"discounts\": {discounts}{due}{revise}}",
+    )
     var rows = "sentence,words,match\n"
     for id, row in order.rows { rows.add("{id},{row.words},{row.similarity}\n") }
     io.save("desk/jobs/{order.name}.csv", rows)
@@ -119,8 +146,15 @@ fn Row.fee(self) -> Money {
 
 data Timed { kind: Kind, words: Int, took: Duration }
 
-// The wait for one line, and what that teaches.
-data Stint { job: Text, from: Moment, until: Moment, is_progress: Bool, timed: List<Timed> }
+// The wait for one line, and what that teaches. `marked` has the ids that it newly marks as read.
+data Stint {
+  job: Text,
+  from: Moment,
+  until: Moment,
+  is_progress: Bool,
+  timed: List<Timed>,
+  marked: List<Int>,
+}
 
 fn timings(stints: [Stint], kind: Kind) -> List<Timed> {
   stints.flat_map(stint => stint.timed.filter(each => each.kind == kind))
@@ -181,11 +215,51 @@ fn World.worked(self, lines: [Confirmation], first: Int) -> List<(Kind?, Int)> {
   worked
 }
 
+// The time of the first line of the batch that left none of the job's sentences unconfirmed.
+fn draft_end(order: Order, lines: [Confirmation]) -> Moment? {
+  var last = 0
+  for id in 0..order.rows.size {
+    sentence = "{id}"
+    last =
+      max(last, try lines.find_where(line => line.job == order.name and line.sentence == sentence))
+  }
+
+  while is_saved_with(lines[..last].last(), lines[last]) { last -= 1 }
+  lines[last].at
+}
+
+// The ids that are newly marked as read by the batch that this line begins, and their words.
+fn World.step(self, lines: [Confirmation], first: Int, earlier: [Stint]) -> (List<Int>, Int)? {
+  order = try @orders.first_where(each => each.name == lines[first].job and each.has_pass)
+  drafted = try draft_end(order, lines[..first])
+  steps = earlier.filter(stint => stint.job == order.name and not stint.marked.is_empty())
+  confirmed = batch_from(lines, first).map(index => lines[index].sentence)
+  if steps.is_empty() and not confirmed.has("0") { return none }
+
+  elapsed = lines[first].at - (steps.last()?.until else drafted)
+  var unread = List.filled_by(order.rows.size, id => Int(id))
+  unread.retain(id => not steps.any(step => step.marked.has(id)))
+  while unread.last() is some(furthest) {
+    words = unread.sum(id => order.rows[id].words)
+    is_within_reach = unread.size == 1 or words * 1m.micros() <= 200 * elapsed.micros()
+    if is_within_reach and confirmed.has("{furthest}") { return (unread, words) }
+    _ = unread.pop()
+  }
+
+  none
+}
+
 fn World.stints(self) -> List<Stint> {
   lines = @lines_so_far()
   var stints = List<Stint>()
   for index, line in lines {
-    worked = @worked(lines, index)
+    step = @step(lines, index, stints)
+    worked: List<(Kind?, Int)> = if step is some((_, words)) {
+      [(:revision, words)]
+    } else {
+      @worked(lines, index)
+    }
+
     usual = worked.map(((kind, words)) => {
       modeled_pace(stints, line.job, kind else :exact).per_word.micros() * words
     })
@@ -213,9 +287,11 @@ fn World.stints(self) -> List<Stint> {
       job: line.job,
       from,
       until: line.at,
-      is_progress: is_new(lines, index)
+      is_progress: step is not none
+        or is_new(lines, index)
         or batch_from(lines, index).any(each => is_new(lines, each)),
       timed,
+      marked: if step is some((ids, _)) { ids } else { [] },
     })
   }
 
@@ -251,10 +327,25 @@ fn World.rows_left(self, order: Order) -> List<Row> {
   left
 }
 
+fn rows_unread(stints: [Stint], order: Order) -> List<Row> {
+  marked = stints.filter(stint => stint.job == order.name).flat_map(stint => stint.marked)
+  var unread = List<Row>()
+  for id, row in order.rows {
+    if order.has_pass and not marked.has(id) { unread.push(row) }
+  }
+
+  unread
+}
+
+fn World.is_done(self, stints: [Stint], order: Order) -> Bool {
+  @rows_left(order).is_empty() and rows_unread(stints, order).is_empty()
+}
+
 fn World.time_left(self, stints: [Stint], order: Order) -> Duration {
   paces = Kind.all.map(kind => modeled_pace(stints, order.name, kind))
   var total = 0s
   for row in @rows_left(order) { total += paces[Int(row.kind())].per_word * row.words }
+  for row in rows_unread(stints, order) { total += paces[Int(Kind.revision)].per_word * row.words }
   total
 }
 
@@ -295,8 +386,8 @@ fn World.week(self, stints: [Stint]) -> Week {
 }
 
 // The unfinished jobs, in the order that they'll be done.
-fn World.queue(self) -> List<Order> {
-  @orders.filter(order => not @rows_left(order).is_empty()).sorted_by(order => {
+fn World.queue(self, stints: [Stint]) -> List<Order> {
+  @orders.filter(order => not @is_done(stints, order)).sorted_by(order => {
     touched = @lines_so_far().last_where(line => line.job == order.name and @row(line) is not none)
     (order.due is none, order.due?.day_number() else 0, -(touched?.at.micros() else 0))
   })
@@ -307,7 +398,7 @@ fn expect_finishing_days(world: World, stints: [Stint], app: App) {
   expect app.routine.left_today == week.left_today
 
   var date = local_date(world.now), spare = week.left_today
-  for place, order in world.queue() {
+  for place, order in world.queue(stints) {
     spare -= world.time_left(stints, order)
     while spare < 0s {
       date = day_after(date)
@@ -331,12 +422,17 @@ fn expect_agreement(world: World) {
 
     expect account.worked == worked
     expect account.earned == order.rows.sum(row => row.fee()) - left.sum(row => row.fee())
-    expect account.is_finished() == left.is_empty()
+    expect account.is_finished() == world.is_done(stints, order)
     expect account.time_left == world.time_left(stints, order)
     for kind in Kind.all {
       expect account.paces[Int(kind)] == modeled_pace(stints, order.name, kind)
-      expect account.words_left[Int(kind)]
-        == left.filter(row => row.kind() == kind).sum(row => row.words)
+      rows = if kind is :revision {
+        rows_unread(stints, order)
+      } else {
+        left.filter(row => row.kind() == kind)
+      }
+
+      expect account.words_left[Int(kind)] == rows.sum(row => row.words)
     }
   }
 
@@ -373,5 +469,17 @@ test "it agrees on a log in which every line was saved by itself" (seed: u64, li
 test "it still agrees when there are more timings than a speed remembers" {
   world = World { ..made_up_world(each(1, 2, 3), 3500, sizes: [8000]), max_pause: 15m }
   expect timings(world.stints().filter(stint => stint.job == "a"), :fresh).size > 200
+  expect_agreement(world)
+}
+
+test "it agrees when jobs are read through" (seed: u64, line_count: u8) {
+  run_as_written()  // main.tests covers a failing disk.
+  expect_agreement(made_up_world(seed, Int(line_count), batched: Int(seed % 4)).read_through(seed))
+}
+
+test "it agrees on passes that are long enough to teach a speed" {
+  made_up = made_up_world(each(1, 2, 3), 1200, batched: 1, sizes: [150])
+  world = World { ..made_up.read_through(1), max_pause: 15m }
+  expect timings(world.stints(), :revision).size > 10
   expect_agreement(world)
 }
