@@ -14,14 +14,19 @@ desk = Path(sys.argv[1])
 rng = random.Random(7)
 
 
-def make_job(name, rate, days_until_due, sentences, matches, seconds_a_word):
-    """Returns each sentence's job and id, and the seconds that it will take."""
+def make_job(name, rate, days_until_due, sentences, matches, seconds_a_word, revised=None):
+    """Returns each line's job and sentence, and the seconds that it will take.
+
+    If the job has a pass, `revised` is how many sentences of that have been read.
+    """
     terms = {
         "rate": rate,
         "currency": "EUR",
         "due": str(date.today() + timedelta(days_until_due)),
         "discounts": [{"from": 75, "off": 40}, {"from": 95, "off": 70}, {"from": 100, "off": 90}],
     }
+    if revised is not None:
+        terms["revise"] = True
     rows = [(n, rng.randint(4, 24), rng.choice(matches)) for n in range(1, sentences + 1)]
     (desk / f"jobs/{name}.json").write_text(json.dumps(terms) + "\n")
     lines = [f"{n},{words},{match}\n" for n, words, match in rows]
@@ -30,13 +35,22 @@ def make_job(name, rate, days_until_due, sentences, matches, seconds_a_word):
     def effort(match):
         return seconds_a_word * (0.3 if match == 100 else 0.6 if match >= 75 else 1)
 
-    return [(name, n, words * effort(match) * rng.uniform(0.6, 1.5)) for n, words, match in rows]
+    work = [(name, n, words * effort(match) * rng.uniform(0.6, 1.5)) for n, words, match in rows]
+
+    # The pass confirms the first sentence, and then every fifth.
+    reading = 0
+    for n, words, _ in rows[: revised or 0]:
+        reading += words * rng.uniform(2, 4)
+        if n % 5 == 1:
+            work.append((name, n, reading))
+            reading = 0
+    return work
 
 
-brochure = make_job("hotel-brochure", 0.11, -2, 180, [0], 8)
+brochure = make_job("hotel-brochure", 0.11, 1, 180, [0], 8, revised=86)
 manual = make_job("pump-manual", 0.14, 6, 900, [0, 0, 80, 96, 100], 10)
 lease = make_job("office-lease", 0.16, 3, 260, [0, 0, 0, 85], 15)
-work = brochure + manual[:380] + lease[:50]
+work = brochure[:180] + manual[:380] + lease[:50] + brochure[180:]
 
 # The log is written backward from now, in three sessions a day.
 log, at, worked, sessions = [], datetime.now(timezone.utc) - timedelta(minutes=2), 0, 0
