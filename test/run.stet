@@ -84,8 +84,37 @@ fn ten_years() {
   })
 }
 
+// One job of 200,000 sentences, in 600,000 lines. Its pass reads half of them one by one, each
+// after two corrections that are out of reach, and then the rest in one batch.
+fn long_pass() {
+  count = 200_000
+  io.make_folders("desk/jobs")
+  io.save("desk/jobs/book.json", `{"rate": 0.1, "revise": true}`, durable: false)
+  rows = List.filled_by(count, id => "{id},10,0\n").join("")
+  io.save("desk/jobs/book.csv", "sentence,words,match\n{rows}", durable: false)
+
+  var at = Clock.now() - 24h * 365
+  var log = List.filled_by(count, id => "{at} book {id}\n").join("")
+  for next in 0..count / 2 {
+    for id in [count - 1, count - 2, next] {
+      at += 10s
+      log.add("{at} book {id}\n")
+    }
+  }
+
+  io.save("desk/confirmed.log", log, durable: false)
+  with_meter((edit meter) => {
+    meter.wait_for("rev 50%")
+    now = Clock.now()
+    io.append_lines("desk/confirmed.log", List.filled_by(count, id => "{now} book {id}\n").join(""))
+    meter.wait_for("100%")
+  })
+}
+
 fn main() {
   first_day()
   io.remove_tree("desk")
   ten_years()
+  io.remove_tree("desk")
+  long_pass()
 }
