@@ -8,9 +8,28 @@ fn is_saved_with(previous: Confirmation, line: Confirmation) -> Bool {
   line.job == previous.job and line.at - previous.at <= 1s
 }
 
+// Whether the line at `index` carries on the batch of the one before.
+spec fn carries_on(lines: [Confirmation], index: Int) -> Bool {
+  0 < index < lines.size
+    and lines[index].job == lines[index - 1].job
+    and lines[index].at - lines[index - 1].at <= 1s
+}
+
+// Whether a batch begins at `first`, and has the line at `index`.
+pub spec fn has_line(lines: [Confirmation], first: Int, index: Int) -> Bool {
+  0 <= first <= index < lines.size
+    and not carries_on(lines, first)
+    and every later in first + 1..index + 1 { carries_on(lines, later) }
+}
+
 // Returns the batch that begins with this line, or nothing if the line is later in its batch.
 pub fn begun_by(lines: [Confirmation], first: Size) -> [Confirmation] {
   require first < lines.size
+
+  claim first + result.size <= lines.size and result == lines[first..first + result.size]
+  claim every index in 0..lines.size {
+    has_line(lines, first, index) == (first <= index < first + result.size)
+  }
 
   if first > 0 and is_saved_with(lines[first - 1], lines[first]) { return [] }
   var end = first + 1

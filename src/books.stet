@@ -32,7 +32,12 @@ pub data Account {
   paces: [Pace; 4],
 }
 
-pub fn Account.is_finished(self) -> Bool { @sentences_left == 0 and @sentences_unread == 0 }
+pub fn Account.is_finished(self) -> Bool {
+  // A job is never done while a sentence is unconfirmed or unread.
+  claim if @sentences_left > 0 or @sentences_unread > 0 { not result }
+
+  @sentences_left == 0 and @sentences_unread == 0
+}
 
 pub fn Account.is_being_revised(self) -> Bool { @sentences_left == 0 and @sentences_unread > 0 }
 
@@ -102,9 +107,9 @@ pub fn Books.of(
   claim result.timeline.is_over_by(now)
 
   // A job is charged only for the wait for one of its own lines, up to the pause limit, or for what
-  // the user said was its research. The wait is rework just if its line is a repeat. No gap has an
-  // answer that the user didn't give.
-  claim is_justified(result.timeline.spans, lines, assignments, max_pause)
+  // the user said was its research. The wait is rework just if it brings no first
+  // confirmation, except perhaps during a pass. No gap has an answer that the user didn't give.
+  claim is_justified(result.timeline.spans, jobs, lines, assignments, max_pause)
 
   // An answer that's over stands for all of its time, except what a line of the log took.
   claim every each in assignments {
@@ -131,7 +136,7 @@ pub fn Books.of(
   }
 
   // Each job has an account. That has earned the fee of each sentence that has been confirmed,
-  // once, and has the others left, each at the speed of its kind.
+  // once, and has the others left, each at the speed of its kind, along with its unread words.
   claim every job in jobs {
     any account in result.accounts { account.name == job.name }
   }

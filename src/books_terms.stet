@@ -5,6 +5,7 @@ part of books
 // Whether a line or an answer accounts for each moment that these spans give to anything.
 spec fn is_justified(
   spans: [Span],
+  jobs: [Job],
   lines: [Confirmation],
   said: [Assignment],
   max_pause: Duration,
@@ -16,13 +17,31 @@ spec fn is_justified(
           line.job == job
             and is_wait_for(lines, index, at)
             and line.at - at <= max_pause
-            and (activity is :reworking(_)) == is_confirmed(lines[..index], job, line.sentence)
+            and fits_line(activity is :reworking(_), jobs, lines, index)
         }
         :gap(some(answer)) => says(said, at, answer)
         :gap(none) => true
       }
     }
   }
+}
+
+// The wait for a first confirmation, or for a batch that has one, isn't rework. Any other wait is,
+// unless it could be for a step.
+spec fn fits_line(is_rework: Bool, jobs: [Job], lines: [Confirmation], index: Int) -> Bool {
+  opaque
+  has_first = any other, line in lines {
+    (other == index or batch.has_line(lines, index, other))
+      and not is_confirmed(lines[..index], line.job, line.sentence)
+  }
+
+  could_be_step = batch.has_line(lines, index, index) and any job in jobs {
+    job.name == lines[index].job
+      and job.terms.revise
+      and every id, _ in job.sentences { is_confirmed(lines[..index], job.name, id) }
+  }
+
+  if is_rework { not has_first } else { has_first or could_be_step }
 }
 
 // Whether each moment of an answered gap, up to `end`, went to that answer or to work.
@@ -109,11 +128,32 @@ spec fn is_account_of(account: Account, job: Job, lines: [Confirmation]) -> Bool
     and account.earned.units == job.fee.units - sum_left(job, lines, each => each.fee.units)
     and account.sentences_left == sum_left(job, lines, _ => 1)
     and (every kind: Kind {
-      account.words_left[Int(kind)] == sum_left(job, lines, each => words_of(kind, each))
+      kind is :revision
+        or account.words_left[Int(kind)] == sum_left(job, lines, each => words_of(kind, each))
     })
+    and has_unread_of(account, job)
     // A Duration ends at 36,000 years.
-    and account.time_left.micros()
-      == min(sum_left(job, lines, each => time_for(each, account.paces)), 1 << 60)
+    and account.time_left.micros() == min(
+      sum_left(job, lines, each => time_for(each, account.paces)) + time_to_read(account),
+      1 << 60,
+    )
+}
+
+// The unread sentences are the last in the job's list: all of them while any is unconfirmed, and
+// none if it has no pass. Revision's words left are theirs.
+spec fn has_unread_of(account: Account, job: Job) -> Bool {
+  (all, unread) = (job.sentences.values(), account.sentences_unread)
+  0 <= unread <= all.size
+    and (if job.terms.revise {
+      account.sentences_left == 0 or unread == all.size
+    } else {
+      unread == 0
+    })
+    and account.words_left[Int(Kind.revision)] == all[all.size - unread..].sum(each => each.words)
+}
+
+spec fn time_to_read(account: Account) -> Int {
+  account.paces[Int(Kind.revision)].per_word.micros() * account.words_left[Int(Kind.revision)]
 }
 
 spec fn words_of(kind: Kind, sentence: Sentence) -> Int {

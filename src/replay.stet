@@ -59,7 +59,7 @@ fn Replay.of(
 
   claim result.timeline.is_over_by(now)
   claim result.has_counted(jobs, lines, said, max_pause)
-  claim is_justified(result.timeline.spans, lines, said, max_pause)
+  claim is_justified(result.timeline.spans, jobs, lines, said, max_pause)
   claim are_pauses_work(result.timeline.spans, lines, said, max_pause)
   claim if is_queue(said) {
     every each in said { stands(result.timeline.spans, each, each.until) }
@@ -70,15 +70,17 @@ fn Replay.of(
     invariant replay.timeline.end() == lines[..index].last()?.at
     invariant replay.max_pause == max_pause and every each in replay.pending { said.has(each) }
     invariant replay.has_counted(jobs, lines[..index], said, max_pause)
-    invariant is_justified(replay.timeline.spans, lines, said, max_pause)
+    invariant is_justified(replay.timeline.spans, jobs, lines, said, max_pause)
     invariant are_pauses_work(replay.timeline.spans, lines[..index], said, max_pause)
     invariant if is_queue(said) { replay.keeps(said) }
 
     replay.apply_answers(line.at)
     prove replay.has_counted(jobs, lines[..index], said, max_pause)
-    prove is_justified(replay.timeline.spans, lines, said, max_pause)
+    prove is_justified(replay.timeline.spans, jobs, lines, said, max_pause)
     prove are_pauses_work(replay.timeline.spans, lines[..index], said, max_pause)
-    replay.confirm(line, batch.begun_by(lines, index))
+    begun = batch.begun_by(lines, index)
+    proof batch_fits_line(replay, jobs, lines, index, begun)
+    replay.confirm(line, begun)
   }
 
   replay.apply_answers(now)
@@ -137,7 +139,7 @@ fn Replay.confirm(edit self, confirmation: Confirmation, begun: [Confirmation]) 
   proved require if @pending.first() is some(next) { confirmation.at <= next.until }
 
   claim @pending == old @pending and @max_pause == old @max_pause
-  claim only_charged(old self, self, confirmation)
+  claim only_charged(old self, self, confirmation, begun)
   claim keeps_work(old @timeline, @timeline)
   claim every at: Moment {
     if (old @timeline).end() is some(end)
@@ -169,6 +171,8 @@ fn Replay.confirm(edit self, confirmation: Confirmation, begun: [Confirmation]) 
 
 // Whether no line so far has confirmed this one's sentence.
 fn Replay.is_new(self, line: Confirmation) -> Bool {
+  claim result == not @has_seen(line.job, line.sentence)
+
   if @tallies.get(line.job) is some(tally) and tally.job.sentences.has(line.sentence) {
     tally.progress.left.has(line.sentence)
   } else {

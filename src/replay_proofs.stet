@@ -21,10 +21,15 @@ spec fn Replay.has_counted(
 
 // Whether the tally has left just those of its job's sentences that these lines don't confirm.
 spec fn Tally.follows(self, lines: [Confirmation]) -> Bool {
-  @progress.fee == @job.fee and every id: Text {
+  @has_sound_pass() and @progress.fee == @job.fee and every id: Text {
     @progress.left.get(id)
       == if is_confirmed(lines, @job.name, id) { none } else { @job.sentences.get(id) }
   }
+}
+
+// Whether the pass is the job's own, and hasn't begun before the draft's end.
+spec fn Tally.has_sound_pass(self) -> Bool {
+  @pass.is_for(@job) and (@pass.sentences_read == 0 or @progress.left.is_empty())
 }
 
 spec fn are_tallies_of(tallies: Map<Text, Tally>, jobs: [Job], lines: [Confirmation]) -> Bool {
@@ -90,14 +95,54 @@ spec fn is_kept_or_said(before: Replay, at: Moment, activity: Activity) -> Bool 
     or (activity is :gap(some(answer)) and says(before.pending, at, answer))
 }
 
+// This is `fits_line`, in terms of what the replay has seen before the line.
+spec fn Replay.fits_batch(
+  self,
+  is_rework: Bool,
+  line: Confirmation,
+  begun: [Confirmation],
+) -> Bool {
+  has_first = not @has_seen(line.job, line.sentence)
+    or any each in begun { not @has_seen(each.job, each.sentence) }
+  could_be_step = begun.size > 0
+    and @tallies.get(line.job) is some(tally)
+    and (tally.job.terms.revise or not tally.has_sound_pass())
+    and tally.progress.left.is_empty()
+  if is_rework { not has_first } else { has_first or could_be_step }
+}
+
+proof fn batch_fits_line(
+  replay: Replay,
+  jobs: [Job],
+  lines: [Confirmation],
+  index: Int,
+  begun: [Confirmation],
+) {
+  require 0 <= index < lines.size, are_tallies_of(replay.tallies, jobs, lines[..index])
+  require every job: Text, id: Text {
+    replay.has_seen(job, id) == is_confirmed(lines[..index], job, id)
+  }
+
+  require index + begun.size <= lines.size and begun == lines[index..index + begun.size]
+  require every other in 0..lines.size {
+    batch.has_line(lines, index, other) == (index <= other < index + begun.size)
+  }
+
+  claim if replay.fits_batch(true, lines[index], begun) { fits_line(true, jobs, lines, index) }
+  claim if replay.fits_batch(false, lines[index], begun) { fits_line(false, jobs, lines, index) }
+}
+
 // Whether the timeline gained the wait for this line, and otherwise only part of an answered gap.
 // A pause goes whole to the line's job, whether or not its sentence has been confirmed before.
-spec fn only_charged(before: Replay, after: Replay, line: Confirmation) -> Bool {
+spec fn only_charged(
+  before: Replay,
+  after: Replay,
+  line: Confirmation,
+  begun: [Confirmation],
+) -> Bool {
   (was, timeline) = (before.timeline, after.timeline)
   wait = line.at - (was.end() else line.at)
   pause = if wait <= before.max_pause { wait.micros() } else { 0 }
-  is_repeat = before.has_seen(line.job, line.sentence)
-  work: Activity = if is_repeat { :reworking(line.job) } else { :translating(line.job) }
 
   timeline.end() == line.at
     and timeline.start() is some(start)
@@ -110,8 +155,10 @@ spec fn only_charged(before: Replay, after: Replay, line: Confirmation) -> Bool 
     })
     and every at: Moment, activity: Activity {
       is_wait = (was.end() else at) <= at < line.at and line.at - at <= before.max_pause
+      is_work = (activity == :reworking(line.job) and before.fits_batch(true, line, begun))
+        or (activity == :translating(line.job) and before.fits_batch(false, line, begun))
       if went_to(timeline.spans, at, activity) {
-        is_kept_or_said(before, at, activity) or (activity == work and is_wait)
+        is_kept_or_said(before, at, activity) or (is_work and is_wait)
       }
     }
 }
@@ -126,6 +173,7 @@ spec fn only_ticked_off(before: Replay, after: Replay, line: Confirmation) -> Bo
     and every name, tally in after.tallies {
       before.tallies.get(name) is some(was)
         and identical(tally.job, was.job)
+        and (if was.has_sound_pass() { tally.has_sound_pass() })
         and tally.progress.fee == was.progress.fee
         and every id: Text {
           is_ticked = name == line.job and id == line.sentence and was.job.sentences.has(id)
@@ -141,9 +189,11 @@ spec fn Tally.is_shown_by(self, account: Account) -> Bool {
     and account.earned == @progress.earned
     and account.sentences_left == left.size
     and (every kind: Kind {
-      account.words_left[Int(kind)] == left.sum(each => words_of(kind, each))
+      kind is :revision or account.words_left[Int(kind)] == left.sum(each => words_of(kind, each))
     })
-    and account.time_left.micros() == min(left.sum(each => time_for(each, account.paces)), 1 << 60)
+    and (if @has_sound_pass() { has_unread_of(account, @job) })
+    and account.time_left.micros()
+      == min(left.sum(each => time_for(each, account.paces)) + time_to_read(account), 1 << 60)
 }
 
 spec fn Replay.is_shown_by(self, accounts: [Account]) -> Bool {
@@ -191,7 +241,8 @@ proof fn account_is_right(account: Account, tally: Tally, lines: [Confirmation])
   sum_of_left(tally, lines, each => each.fee.units)
   sum_of_left(tally, lines, _ => 1)
   prove every kind: Kind {
-    account.words_left[Int(kind)] == sum_left(tally.job, lines, each => words_of(kind, each))
+    kind is :revision
+      or account.words_left[Int(kind)] == sum_left(tally.job, lines, each => words_of(kind, each))
   } by {
     sum_of_left(tally, lines, each => words_of(kind, each))
   }
@@ -242,9 +293,9 @@ proof fn holds_for_more_answers(
 ) {
   require is_in_order(lines), every each in fewer { more.has(each) }
   require replay.has_counted(jobs, lines, fewer, max_pause),
-    is_justified(replay.timeline.spans, lines, fewer, max_pause)
+    is_justified(replay.timeline.spans, jobs, lines, fewer, max_pause)
   claim replay.has_counted(jobs, lines, more, max_pause)
-  claim is_justified(replay.timeline.spans, lines, more, max_pause)
+  claim is_justified(replay.timeline.spans, jobs, lines, more, max_pause)
   claim if are_pauses_work(replay.timeline.spans, lines, fewer, max_pause) {
     are_pauses_work(replay.timeline.spans, lines, more, max_pause)
   }
