@@ -146,10 +146,10 @@ pub fn Books.of(
   }
 
   past = confirmations.partition_point(confirmation => confirmation.at <= now)
+  prove lines == confirmations[..past] by { past_comes_first(confirmations, past, now) }
   answered = assignments.filter(each => each.until <= now).sorted_by(each => each.until)
   replay = Replay.of(jobs, confirmations[..past], answered, max_pause, now)
   accounts = replay.accounts()
-  prove lines == confirmations[..past]
   proof accounts_are_right(accounts, replay, jobs, lines)
   proof holds_for_more_answers(replay, jobs, lines, answered, assignments, max_pause)
 
