@@ -146,7 +146,7 @@ pub fn Books.of(
   }
 
   past = confirmations.partition_point(confirmation => confirmation.at <= now)
-  prove lines == confirmations[..past] by { past_comes_first(confirmations, past, now) }
+  prove lines == confirmations[..past]
   answered = assignments.filter(each => each.until <= now).sorted_by(each => each.until)
   replay = Replay.of(jobs, confirmations[..past], answered, max_pause, now)
   accounts = replay.accounts()

@@ -300,8 +300,3 @@ proof fn holds_for_more_answers(
     are_pauses_work(replay.timeline.spans, lines, more, max_pause)
   }
 }
-
-proof fn past_comes_first(lines: [Confirmation], past: Int, now: Moment) {
-  require 0 <= past <= lines.size, every index, line in lines { (line.at <= now) == (index < past) }
-  claim lines.filter(line => line.at <= now) == lines[..past]
-}
