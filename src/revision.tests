@@ -64,7 +64,7 @@ test "a job with a pass isn't done when its draft ends" {
     .expect_shown(["lease rev 0% 3h 20m 120.00 EUR 36.00 EUR today", "should come to 30.00 EUR"])
 }
 
-test "a job with no pass is" {
+test "a job with no pass is done when its draft ends" {
   add_job("lease", each("", `, "revise": false`))
   draft().expect_shown([
     "lease 100% 3h 20m 120.00 EUR 36.00 EUR done",
@@ -197,6 +197,16 @@ test "a sentence that's added later reopens the draft, and the pass starts over"
   translator.expect_shown(["lease 99%", "Revision 1,010"])
   translator.confirm(2m, [101])
   translator.expect_shown(["lease rev 0%", "Revision 1,010"])
+}
+
+test "a step that arrives late is replayed in its place, and the next one's reach follows it" {
+  add_job("lease", with_pass)
+  var translator = draft()
+  translator.confirm(1m, [1])
+  translator.confirm(5m, [50])
+  translator.expect_shown(["rev 50%"])
+  io.append_lines("desk/confirmed.log", "{translator.now - 1m} lease 5\n")
+  translator.expect_shown(["rev 5%"])
 }
 
 test "sentences with no words have to be read too, but a job with no sentences is done" {
