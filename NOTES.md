@@ -28,7 +28,7 @@ Time
 - The usual time that a session's first batch is given comes off the end of the gap. If that gap has
   been answered already, the answer stands, and the batch has only the wait since.
 - The wait for a batch is rework, all of it, unless the batch is a step or has a first confirmation.
-  The first line for an unknown job's or sentence's id counts as one.
+  The first line for a sentence counts as one even if the sentence or its job isn't known.
 - The seconds between a batch's own lines are work on its job, but aren't part of the shared wait.
   They're rework if they end in a repeat, even in a step.
 - `r` charges the job of the sentence that ended the gap, or the last job if the silence goes on.

@@ -1,27 +1,27 @@
 # Translator's Working Meter
 
 A full-screen work clock that runs by itself. It follows a log of confirmed sentences, groups them
-into sessions, learns your speeds for fresh text, near matches and revision, and shows what each job
-is really paying per hour and when it's likely to be finished.
+into sessions, learns your speeds for fresh text, near matches, exact matches and revision, and shows
+what each job is really paying per hour and when it's likely to be finished.
 
 ```
-● 1:27:43 in this session, on office-lease                       Thu 7 Jan 17:09
-11:23 █████████████████????????????████████████████▓▓▓▓▓▓▓██████████████████ now
-█ work 4h 10m  ▓ research 34m  ? unassigned 1h 01m
+● 1:24:15 in this session, on hotel-brochure                     Thu 7 Jan 21:22
+15:27 ████████████████????????████████████████?????????????█████████████████ now
+█ work 4h 04m  ? unassigned 1h 50m
 ╭ Jobs ────────────────────────────────────────────────────────────────────────╮
 │ Job                      Done  Worked     Earned  Per hour Finish            │
-│ office-lease              18%  3h 08m  95.58 EUR 30.45 EUR Mon 11 Jan, late  │
-│ pump-manual               41% 11h 11m 464.38 EUR 41.54 EUR Fri 15 Jan, late  │
-│ hotel-brochure           100%  6h 09m 277.75 EUR 45.18 EUR done              │
+│ hotel-brochure        rev 46%  7h 09m 277.75 EUR 38.87 EUR tomorrow          │
+│ office-lease              16%  2h 12m  84.42 EUR 38.36 EUR Tue 12 Jan, late  │
+│ pump-manual               41% 11h 03m 444.08 EUR 40.19 EUR Fri 15 Jan, late  │
 ╰──────────────────────────────────────────────────────────────────────────────╯
-What was Thu 7 Jan 12:45 - 13:46 (1h 01m)?                    12 more after this
-r research for pump-manual   c another client   b break
+What was Thu 7 Jan 18:51 - 19:58 (1h 07m)?                    14 more after this
+r research for office-lease   c another client   b break
 ```
 
 ## Running it
 
     stet build
-    demo/sample_desk.py tmp/desk    # makes three jobs and a week of work, with Python 3
+    demo/sample_desk.py tmp/desk    # makes three jobs, one being revised, with Python 3
     tmp/main tmp/desk
 
 To confirm a sentence while it runs, as a translation tool would:
@@ -54,6 +54,8 @@ and which the tool filled in, so the meter goes by one rule.
   time and is under a 100% match. The other lines are taken as filled in, and teach no speed.
 - The wait before the batch is shared among its worked sentences in proportion to their usual times,
   at the speeds that held before the batch. Each share counts as one timed sentence of its own kind.
+- A repeat is a correction, unless its batch is a step of a pass (see below). As a batch's first
+  line it has a share, by the speed of exact matches, but it never teaches a speed.
 - A share of a second or less teaches nothing. Nor does a batch that opens a session, or is the
   first after an answered gap.
 - A batch that opens a session is given the usual time of all its worked sentences together, up to
@@ -66,12 +68,41 @@ The rule has its limits:
 - If you save less often than the pause limit, raise it with `--pause`. Otherwise each save follows
   a gap, and teaches no speed.
 
+## The revision pass
+
+If you read a job through before delivery, put `"revise": true` in its terms. It then gets one pass,
+whose unread words count in the time to go, what the job should come to and the finishing days.
+
+1. Finish the draft. That ends with the batch that leaves no sentence unconfirmed, and Done then
+   shows the share of the words that you've read, from "rev 0%".
+2. **To begin the pass,** confirm the job's first sentence again, in a later batch.
+3. Read in the order of the job's list, and confirm again whatever you change.
+4. **To end the pass,** confirm the job's last sentence, even if it needs no change. The job is then
+   done.
+
+A batch that confirms an unread sentence within reach is a step. It marks the furthest such
+sentence, and all before it, as read. The next unread sentence is always within reach. A later one
+is if the words newly read come to 200 a minute or less, by the clock, since the previous step or
+else the draft's end. Any other repeat is a correction, which adds time and marks nothing.
+
+A step teaches the speed of Revision, as one timed sentence that has all the words that it marks and
+its batch's whole wait. One that opens a session is given the usual time of those words, up to the
+pause limit. The usual day counts the wait for each batch that's a step or has a first confirmation.
+
+The limits are:
+
+- A fix further on, but within reach, looks like reading up to there. After a night, that can be
+  anywhere in the job.
+- Reading past the pause limit without confirming anything is a gap. So confirm the sentence that
+  you've reached now and then.
+- A sentence that's added later reopens the draft, and the pass starts over.
+
 ## Your folder
 
 `jobs/NAME.json` has a job's terms. Only the rate per word is required. Here a match of 75% to 99%
-pays 40% less, and an exact match pays 90% less.
+pays 40% less, and an exact match pays 90% less. `revise` is true or false, and false by default.
 
-    {"rate": 0.12, "currency": "EUR", "due": "2027-01-15",
+    {"rate": 0.12, "currency": "EUR", "due": "2027-01-15", "revise": true,
      "discounts": [{"from": 75, "off": 40}, {"from": 100, "off": 90}]}
 
 `jobs/NAME.csv` has each sentence's id, its words, and its match with earlier work as a percentage.
@@ -96,13 +127,17 @@ limit and the time. Most are claims on `Books.of`, in src/books.stet.
   the clock, even if that has been set back, and all the jobs' hours fit in the time since work
   could have begun.
 - A job is charged only for the wait for one of its own lines, up to the pause limit, or for a gap
-  that you said was its research. The wait counts as rework just when the line is a repeat.
+  that you said was its research.
+- The wait for a first confirmation, or for a batch that has one, is never rework. Any other wait is
+  rework, except that this isn't proved of the batches after the draft of a job with a pass.
 - A pause between two lines goes whole to the second one's job, even if it confirms a sentence
   again. If an answered gap ends during the pause, that's proved only of the time from then on.
 - A job has earned the fee of each sentence that's been confirmed, once, and never more than it's
-  worth.
+  worth. So revising never changes what it has earned.
 - The words and the time left are those of the unconfirmed sentences, each at the speed that the job
-  shows for its kind.
+  shows for its kind, and those of the unread sentences, at the speed of Revision.
+- The unread sentences are the last ones in the job's list. A job with a pass has all of them unread
+  while any is unconfirmed, and any other job has none. How far a pass has got is only tested.
 - Once its time is over, an answer stands for all of that time, except what a line of the log took.
   Answers that overlap, which the meter never makes, are refused when gaps.json is read.
 
@@ -111,6 +146,10 @@ These are proved of single steps. That they're given the right values is only te
 - A sentence's fee is the full rate less the highest discount band that it reaches.
 - Pay per hour is the amount divided by the time, from a minute on.
 - A wait is shared in proportion to the usual times, and the shares never add up to more than it.
+- A batch is a step just if it comes after the draft and confirms an unread sentence within reach,
+  and the job's first sentence if nothing has been read. It reads up to the furthest such sentence.
+- A step takes the words that it's timed for off the unread words, and no batch adds to those.
+- A job isn't done while its count of unconfirmed or of unread sentences is above zero.
 - Timing one kind of work never changes the timings of another. A sentence that has no words, or
   took a second or less, adds no timing, and any other does.
 - Answering a gap changes what's said about that time, and about no other.
@@ -123,9 +162,10 @@ a file. That the file is gaps.json is checked at run time.
 The proofs begin once the files have been read, and end before anything is drawn.
 
 A slow model (src/model.tests) is compared with the meter on weeks of made-up work. It covers which
-lines make a batch and which of them were worked, which sentences teach a speed, the speeds
-themselves, how much time a session's first batch gets (which is how confirming again adds time
-after a gap), the order of the jobs, the working week and the finishing days.
+lines of a batch were worked, how far a pass has got, which sentences and steps teach a speed, the
+speeds themselves, how much time a session's first batch gets (which is how confirming again adds
+time after a gap), the order of the jobs, the usual day, the working week and the finishing days.
+Generated logs also test, a line at a time, that a later line never adds to the unread words.
 
 Other tests cover reading the files, keeping the books up to date as the files and the clock change,
 grouping sessions, which gap a key answers, undo, whether a job is late, the screen, and saving
