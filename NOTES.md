@@ -45,7 +45,8 @@ Time
   where another meter has given a different answer since.
 
 Money
-- Of a job's discounts, the highest band that a sentence reaches applies. With none, it pays in full.
+- Of a job's discounts, the highest band that a sentence reaches applies. With none, it pays in
+  full.
 - Fees are exact, and are rounded to cents only on the screen. Currencies are never added together.
 - Research lowers a job's pay per hour. Another client's time and breaks don't.
 - Pay per hour appears once a job has a minute of work. What it "should come to" allows for the

@@ -1,8 +1,8 @@
 # Translator's Working Meter
 
 A full-screen work clock that runs by itself. It follows a log of confirmed sentences, groups them
-into sessions, learns your speeds for fresh text, near matches, exact matches and revision, and shows
-what each job is really paying per hour and when it's likely to be finished.
+into sessions, learns your speeds for fresh text, near matches, exact matches and revision, and
+shows what each job is really paying per hour and when it's likely to be finished.
 
 ```
 ● 1:24:15 in this session, on hotel-brochure                     Thu 7 Jan 21:22
@@ -112,7 +112,8 @@ Other columns are ignored.
     1,14,0
     2,9,85
 
-`confirmed.log` gets a line from your tool for each confirmation: the time, the job and the sentence.
+`confirmed.log` gets a line from your tool for each confirmation: the time, the job and the
+sentence.
 
     2027-01-07T09:14:03Z NAME 1
 
@@ -148,7 +149,7 @@ These are proved of single steps. That they're given the right values is only te
 - A wait is shared in proportion to the usual times, and the shares never add up to more than it.
 - A batch is a step just if it comes after the draft and confirms an unread sentence within reach,
   and the job's first sentence if nothing has been read. It reads up to the furthest such sentence.
-- A step takes the words that it's timed for off the unread words, and no batch adds to those.
+- A step takes the words that it newly marks off the unread words, and no batch adds to those.
 - A job isn't done while its count of unconfirmed or of unread sentences is above zero.
 - Timing one kind of work never changes the timings of another. A sentence that has no words, or
   took a second or less, adds no timing, and any other does.
@@ -174,5 +175,6 @@ answers through crashes, a full disk and a second meter.
 ## Speed
 
 With ten years of work (1,000 jobs and 600,000 lines) it starts in under a second, and takes under
-half a second over each new line. Its memory peaks at about 270 MB after one new line and one answer.
-That rises to 290 MB if a line comes every second, and to 345 MB if a job's files change as well.
+half a second over each new line. Its memory peaks at about 270 MB after one new line and one
+answer. That rises to 290 MB if a line comes every second, and to 345 MB if a job's files change as
+well.
