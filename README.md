@@ -142,7 +142,7 @@ limit and the time. Most are claims on `Books.of`, in src/books.stet.
 - Once its time is over, an answer stands for all of that time, except what a line of the log took.
   Answers that overlap, which the meter never makes, are refused when gaps.json is read.
 
-These are proved of single steps. That they're given the right values is only tested.
+These are proved of single functions. That they're given the right values is only tested.
 
 - A sentence's fee is the full rate less the highest discount band that it reaches.
 - Pay per hour is the amount divided by the time, from a minute on.
