@@ -1,9 +1,8 @@
 # Notes
 
 ## Open questions
-- Does "a later line" in rule 9 mean later in time? I took it so. A line that arrives late, dated
-  before others, is replayed in its place. If it's a step, the next one's reach is counted from it,
-  so what had been a step can become a correction, and words can be unread again.
+- Should `h` replace an earlier answer of research for another job? I took it so, since it
+  "replaces the earlier answer". That job then loses those hours, which is why rule 12 allows it.
 
 ## Rules that must always hold
 1. No minute is charged to two jobs, and the jobs' hours never add up to more than the time that
@@ -19,8 +18,11 @@
 6. What I said about a gap is never lost, and the meter never changes my log or my job files.
 7. A batch's shares never add up to more than its wait.
 8. Revising never changes what a job has earned.
-9. Each word is read once: with the jobs unchanged, a later line never adds to the unread words.
+9. Each word is read once: with the jobs unchanged, a line that's later in time never adds to the
+   unread words.
 10. A job with a pass is never done while a sentence is unconfirmed or unread.
+11. One press is one answer: all of it is saved or none of it, and one `u` takes all of it back.
+12. `h` changes no job's earnings and no other job's hours, apart from research that it replaces.
 
 ## Other rules that a user would notice
 Time
@@ -44,6 +46,15 @@ Time
 - Undo goes back through this run's answers only. It puts back what gaps.json held before, except
   where another meter has given a different answer since.
 
+Half an hour of research
+- `h` charges the first 30 minutes of the gap, whatever the pause limit, to the job of the last
+  sentence before it. The rest is a break. With no sentence before the gap, there's no `h`.
+- A gap of 30 minutes or less is all research, and so is a silence that has lasted no longer yet.
+- If research for the same job ends where the gap begins, `h` lengthens that row of the list.
+- The end of the research is like the end of any answer, so a line that arrives late, dated up to
+  the pause limit after it, has the wait from then.
+- Its notices name both parts, on two lines if they don't fit on one.
+
 Money
 - Of a job's discounts, the highest band that a sentence reaches applies. With none, it pays in
   full.
@@ -66,6 +77,8 @@ Speeds
 The pass
 - Reach is counted by the clock, so breaks, nights and other jobs' time all add to it. A correction
   doesn't start the count again.
+- A line that arrives late is replayed in its place. If it's a step, the next one's reach is counted
+  from it, so what had been a step can become a correction, and words can be unread again.
 - The first step may have the job's first sentence on any of its lines.
 - A sentence with no words has to be read like any other. A job with no sentences is done, even if
   it has a pass.
