@@ -72,19 +72,61 @@ pub fn during(gaps: [Assignment], from: Moment, until: Moment) -> List<Assignmen
     .map(gap => Assignment { ..gap, from: max(gap.from, from), until: min(gap.until, until) })
 }
 
-// An answer, and what had been said about its time until it was given.
-pub data Replacement { given: Assignment, replaced: List<Assignment> }
+pub const research_time = 30m
+
+// What one key says about a gap: an answer for all of it, or research and then a break.
+pub type Reply = whole(Answer) | half_hour(job: Text)
+
+// The answers that this reply gives to a gap, in order.
+pub fn Reply.parts(self, from: Moment, until: Moment) -> List<Assignment> {
+  require from < until
+
+  match self {
+    :whole(answer) => [Assignment { from, until, answer }]
+    :half_hour(job) => {
+      end = min(from + research_time, until)
+      research = Assignment { from, until: end, answer: :research(job) }
+      if end == until { return [research] }
+      [research, Assignment { from: end, until, answer: :rest }]
+    }
+  }
+}
+
+pub fn Answers.give(edit self, from: Moment, until: Moment, reply: Reply) {
+  require from < until
+
+  for part in reply.parts(from, until) { @set(part.from, part.until, part.answer) }
+}
+
+// The parts of a reply, and what had been said about their time until it was given.
+pub data Replacement { given: List<Assignment>, replaced: List<Assignment> }
 
 // Any time that has been given another answer since, as in a second meter, keeps that one.
 pub fn Answers.take_back(edit self, replacement: Replacement) {
   claim if are_apart(old @gaps) { are_apart(@gaps) }
 
-  given = replacement.given
-  for part in during(@gaps, given.from, given.until) {
-    if part.answer != given.answer { continue }
-    @set(part.from, part.until, none)
-    for earlier in during(replacement.replaced, part.from, part.until) {
+  for (from, until) in @still_standing(replacement.given) {
+    @set(from, until, none)
+    for earlier in during(replacement.replaced, from, until) {
       @set(earlier.from, earlier.until, earlier.answer)
     }
   }
+}
+
+// The periods that still have these answers. Those that meet are joined, so that an answer which
+// was replaced by two parts comes back as one row.
+fn Answers.still_standing(self, given: [Assignment]) -> List<(Moment, Moment)> {
+  var periods = List<(Moment, Moment)>()
+  for each in given {
+    for part in during(@gaps, each.from, each.until) {
+      if part.answer != each.answer { continue }
+      if periods.last() is some((from, until)) and until == part.from {
+        periods[periods.size - 1] = (from, part.until)
+      } else {
+        periods.push((part.from, part.until))
+      }
+    }
+  }
+
+  periods
 }

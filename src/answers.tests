@@ -25,3 +25,31 @@ test "a gap that ends before it begins is refused" {
   expect json.decode_saved<Answers>(saved).in_minutes() == [(60, 120, :rest)]
   expect json.try_decode<Answers>(saved.replace("T11", "T09")) is none
 }
+
+test "half an hour of research leaves the rest of its gap as a break, and never outlasts it" {
+  research = Answer.research("a")
+  var answers = Answers.new()
+  answers.give(monday, monday + 31m, :half_hour("a"))
+  answers.give(monday + 1h, monday + 90m, :half_hour("a"))
+  answers.give(monday + 2h, monday + 140m, :half_hour("a"))
+  expect answers.in_minutes()
+    == [(0, 30, research), (30, 31, :rest), (60, 90, research), (120, 140, research)]
+}
+
+test "an answer that was replaced by two parts comes back whole" {
+  var answers = Answers.new()
+  answers.set(monday, monday + 60m, :other_client)
+  given = Reply.half_hour("a").parts(monday, monday + 60m)
+  replacement = Replacement { given, replaced: answers.gaps }
+  answers.give(monday, monday + 60m, :half_hour("a"))
+
+  // Another meter may have answered some of it since.
+  var changed = copy answers
+  changed.set(monday + 40m, monday + 50m, :research("b"))
+  changed.take_back(replacement)
+  expect changed.in_minutes()
+    == [(0, 40, :other_client), (40, 50, :research("b")), (50, 60, :other_client)]
+
+  answers.take_back(replacement)
+  expect answers.in_minutes() == [(0, 60, :other_client)]
+}

@@ -1,7 +1,7 @@
 // What the screen works from, and what the keys do to it.
 import time { Date }
 import zone { Zone }
-import ./answers { Answer, Assignment, Replacement }
+import ./answers { Assignment, Replacement, Reply }
 import ./books { Books, MaxPause }
 import ./desk { Desk }
 import ./diary { Entry, Gap }
@@ -97,8 +97,8 @@ pub fn App.gap_in_question(self) -> Gap? {
   if @entry_count() > 0 and @entry(@entry_row()) is :gap(gap) { gap } else { none }
 }
 
-pub fn App.answer(edit self, folder: Path, gap: Gap, answer: Answer) {
-  replacement = @desk.save_answer(folder, gap.from, gap.until, answer) catch e {
+pub fn App.answer(edit self, folder: Path, gap: Gap, reply: Reply) {
+  replacement = @desk.save_answer(folder, gap.from, gap.until, reply) catch e {
     @notice = "Not saved: {e.message}"
     return
   }
@@ -122,6 +122,12 @@ pub fn App.undo(edit self, folder: Path) {
   _ = @undo_history.pop()
 }
 
-fn App.describe(self, said: Assignment) -> Text {
-  "{wording.period(@zone, said.from, said.until)}, {wording.answer(said.answer)}"
+fn App.describe(self, parts: [Assignment]) -> Text {
+  start = parts[0].from
+  if parts is [whole] {
+    return "{wording.period(@zone, start, whole.until)}, {wording.answer(whole.answer)}"
+  }
+
+  told = parts.map(part => "{wording.length(part.until - part.from)} {wording.answer(part.answer)}")
+  "{told.join(" and ")}, from {wording.moment(@zone, start)}"
 }

@@ -5,6 +5,7 @@ import sim
 import system { FakeDisk }
 import tasks
 import extra/term_ui as ui
+import ./answers { Answer }
 import ./view
 
 with Fs, Disk, FileInfo, FileControl = FakeDisk.new(), Clock = FakeClock.new()
@@ -131,11 +132,11 @@ test "undo goes back an answer at a time, and only past what was saved" {
   var app = sample_app()
   [going_on, ended] = app.gaps_to_ask() else panic("there are two gaps")
   expect going_on.until == app.now
-  app.answer("desk", ended, :rest)
-  app.answer("desk", going_on, :other_client)
+  app.answer("desk", ended, :whole(:rest))
+  app.answer("desk", going_on, :whole(:other_client))
 
   Fs.denied = ["desk/gaps.json"]
-  app.answer("desk", ended, :research("lease"))
+  app.answer("desk", ended, :whole(:research("lease")))
   app.undo("desk")
   expect app.notice.starts_with("Not saved") and app.answers_listed() == [:rest, :other_client]
 
@@ -152,12 +153,12 @@ fn App.worked_on(self, job: Str) -> Duration {
 
 test "late lines keep their time when the rest of their gap gets a new answer" {
   var app = sample_app()
-  app.answer("desk", app.gaps_to_ask()[1], :rest)
+  app.answer("desk", app.gaps_to_ask()[1], :whole(:rest))
   app.confirm_late([100, 90])
   expect app.worked_on("lease") == 2m + 10m
 
   :gap(after_them) = app.entry(2) else panic("the break goes on")
-  app.answer("desk", after_them, :other_client)
+  app.answer("desk", after_them, :whole(:other_client))
   expect app.worked_on("lease") == 2m + 10m
   app.undo("desk")
   expect app.worked_on("lease") == 2m + 10m
@@ -174,12 +175,12 @@ fn saved_answers(moments: [Moment]) -> List<Answer?> {
 test "undo brings back an answer that was waiting for the clock" {
   var app = sample_app()
   silence = app.open_gap() else panic("there's a silence")
-  app.answer("desk", silence, :research("menu"))
+  app.answer("desk", silence, :whole(:research("menu")))
 
   // Now the answer ends in the future, so the same silence is asked about again.
   Clock.jump_after(0s, -2m)
   app.refresh("desk")
-  app.answer("desk", app.open_gap() else panic("there's a silence"), :rest)
+  app.answer("desk", app.open_gap() else panic("there's a silence"), :whole(:rest))
   app.undo("desk")
   expect saved_answers([silence.from]) == [:research("menu")]
 }
@@ -187,8 +188,8 @@ test "undo brings back an answer that was waiting for the clock" {
 test "undo leaves what has been said since in another meter" {
   var first = sample_app(), second = sample_app()
   gap = first.gaps_to_ask()[1]
-  first.answer("desk", gap, :rest)
-  second.answer("desk", gap, :research("menu"))
+  first.answer("desk", gap, :whole(:rest))
+  second.answer("desk", gap, :whole(:research("menu")))
   first.undo("desk")
   expect saved_answers([gap.from]) == [:research("menu")]
 }
@@ -231,7 +232,7 @@ test "answering a gap takes no time from a session, whatever has arrived late" (
 
     answer: Answer = if round.is_break { :rest } else { :research("menu") }
     (gap, worked) = (gaps[round.pick % gaps.size], app.time_in_sessions())
-    app.answer("desk", gap, answer)
+    app.answer("desk", gap, :whole(answer))
 
     // A line that was given no time may now be between two answers, and take its time out.
     if sessions.any(session => session.from() == gap.from) {
@@ -256,7 +257,7 @@ test "in two meters, undo takes back its own answer and loses no other" (turns: 
         if gaps.is_empty() { continue }
         gap = gaps[pick % gaps.size]
         answer: Answer = if is_break { :rest } else { :research(meter.name) }
-        meters[Int(meter)].answer("desk", gap, answer)
+        meters[Int(meter)].answer("desk", gap, :whole(answer))
         given[Int(meter)].push(Given { gap, answer, before: said })
         for index, at in moments {
           if gap.from <= at < gap.until { said[index] = answer }

@@ -3,7 +3,7 @@ import file_details
 import io
 import json
 import system { Stat }
-import ./answers { Answer, Answers, Assignment, Replacement, are_apart, during }
+import ./answers { Answers, Replacement, Reply, are_apart, during }
 import ./job { Invalid, Job }
 import ./work_log { WorkLog }
 
@@ -150,15 +150,12 @@ pub fn Desk.save_answer(
   folder: Path,
   from: Moment,
   until: Moment,
-  answer: Answer,
+  reply: Reply,
 ) -> Replacement {
   claim never uses files except [io.update]
 
-  before = @update_answers(folder, (edit answers) => answers.set(from, until, answer))
-  Replacement {
-    given: Assignment { from, until, answer },
-    replaced: during(before.gaps, from, until),
-  }
+  before = @update_answers(folder, (edit answers) => answers.give(from, until, reply))
+  Replacement { given: reply.parts(from, until), replaced: during(before.gaps, from, until) }
 }
 
 pub fn Desk.take_back_answer(edit self, folder: Path, replacement: Replacement) {

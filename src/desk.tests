@@ -2,6 +2,7 @@ import file_details
 import sim
 import system { FakeDisk, FakeLog }
 import tasks
+import ./answers { Answer }
 import ./samples { monday }
 
 fn disk_with_a_log() -> FakeDisk {
@@ -21,16 +22,38 @@ fn saved_answers() -> List<Answer> {
 
 test "no crash, failing disk or power cut loses an answer that was saved" {
   var first = Desk.new()
-  _ = first.save_answer("desk", monday, monday + 1h, :rest)
+  _ = first.save_answer("desk", monday, monday + 1h, :whole(:rest))
   simulate(() => sim.with_crashes(() => {
     var desk = Desk.new()
-    _ = desk.save_answer("desk", monday + 2h, monday + 3h, :other_client) catch _ { return }
+    _ = desk.save_answer("desk", monday + 2h, monday + 3h, :whole(:other_client)) catch _ { return }
     Log.line("saved")
   }))
 
   Disk.restart(Sim.below(9))
   found = saved_answers()
   expect found == [:rest, :other_client] or (found == [:rest] and not Log.lines.has("saved"))
+}
+
+test "through any crash, research and its break are saved together, and taken back together" {
+  var first = Desk.new()
+  earlier = first.save_answer("desk", monday, monday + 1h, :half_hour("a"))
+  is_undo = each(false, true)
+  simulate(() => sim.with_crashes(() => {
+    var desk = Desk.new()
+    if is_undo {
+      desk.take_back_answer("desk", earlier) catch _ { return }
+    } else {
+      _ = desk.save_answer("desk", monday + 2h, monday + 3h, :half_hour("b")) catch _ { return }
+    }
+
+    Log.line("saved")
+  }))
+
+  Disk.restart(Sim.below(9))
+  before: List<Answer> = [:research("a"), :rest]
+  after: List<Answer> = if is_undo { [] } else { before + [:research("b"), :rest] }
+  found = saved_answers()
+  expect found == after or (found == before and not Log.lines.has("saved"))
 }
 
 test "a log that can't be read is reported, and its earlier lines stay in use" {
@@ -71,7 +94,7 @@ test "a job that still can't be read doesn't have everything worked out again" {
 
 test "answers stay in use while gaps.json can't be read, and go when it's removed" {
   var desk = Desk.new()
-  _ = desk.save_answer("desk", monday, monday + 1h, :rest)
+  _ = desk.save_answer("desk", monday, monday + 1h, :whole(:rest))
   _ = desk.refresh("desk")
 
   Fs.denied = ["desk/gaps.json"]
@@ -87,7 +110,7 @@ test "whichever call of a refresh fails, the next one catches up" {
   io.save("desk/jobs/lease.json", `{"rate": 0.1}`)
   io.save("desk/jobs/lease.csv", "sentence,words,match\n1,10,0\n")
   var desk = Desk.new()
-  _ = desk.save_answer("desk", monday, monday + 1h, :rest)
+  _ = desk.save_answer("desk", monday, monday + 1h, :whole(:rest))
 
   Fs.failing_calls = [each(0..40)]
   _ = desk.refresh("desk")
@@ -116,7 +139,7 @@ test "a named pipe in place of any file is reported, and isn't waited for" {
 test "nor is an answer saved to a named pipe" {
   file_details.make_pipe("desk/gaps.json", 0x180)
   var desk = Desk.new()
-  expect desk.save_answer("desk", monday, monday + 1h, :rest) fails Unusable { .. }
+  expect desk.save_answer("desk", monday, monday + 1h, :whole(:rest)) fails Unusable { .. }
   expect io.stat("desk/gaps.json")?.kind == :pipe
 }
 
@@ -215,13 +238,13 @@ test "however the files change, a desk that was open has what a new one reads" (
 
 test "a saved answer is read back, even if gaps.json looks just as it did" {
   var desk = Desk.new()
-  _ = desk.save_answer("desk", monday, monday + 1h, :research("a"))
+  _ = desk.save_answer("desk", monday, monday + 1h, :whole(:research("a")))
   _ = desk.refresh("desk")
   before = io.stat("desk/gaps.json") else panic("it was saved")
 
   // The new contents get the old inode and time, as they can after two quick saves.
   file_details.make_hard_link("desk/gaps.json", "desk/old")
-  _ = desk.save_answer("desk", monday, monday + 1h, :research("b"))
+  _ = desk.save_answer("desk", monday, monday + 1h, :whole(:research("b")))
   io.open_to_write("desk/old").write_at(0, io.read("desk/gaps.json"))
   file_details.set_times("desk/old", before.modified, before.modified)
   io.rename("desk/old", "desk/gaps.json")

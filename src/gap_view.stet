@@ -45,7 +45,7 @@ fn question(edit app: App, gap: Gap, folder: Path) {
   })
 
   for (key, answer) in choices(gap) {
-    if ui.is_pressed(:char(key)) { app.answer(folder, gap, answer) }
+    if ui.is_pressed(:char(key)) { app.answer(folder, gap, :whole(answer)) }
   }
 }
 

@@ -126,7 +126,7 @@ fn World.meter(self) -> App {
   io.save("desk/confirmed.log", @log.map(line => "{line.at} {line.job} {line.sentence}\n").join(""))
   var desk = Desk.new()
   for each in @said {
-    _ = desk.save_answer("desk", each.from, each.until, each.answer)
+    _ = desk.save_answer("desk", each.from, each.until, :whole(each.answer))
   }
 
   Clock.jump_after(0s, @now - Clock.now())

@@ -34,11 +34,15 @@ pub fn stopwatch(time: Duration) -> Text {
 
 expect stopwatch(1h + 2m + 3900ms) == "1:02:03"
 
+pub fn moment(local: Zone, at: Moment) -> Text { local.format("%a %-d %b %H:%M", at) }
+
 // A period's start, and its end.
 pub fn ends(local: Zone, from: Moment, until: Moment) -> (Text, Text) {
-  with_day = "%a %-d %b %H:%M"
   is_one_day = local.to_local(from).date == local.to_local(until).date
-  (local.format(with_day, from), local.format(if is_one_day { "%H:%M" } else { with_day }, until))
+  (
+    moment(local, from),
+    if is_one_day { local.format("%H:%M", until) } else { moment(local, until) },
+  )
 }
 
 pub fn period(local: Zone, from: Moment, until: Moment) -> Text {
