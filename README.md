@@ -16,6 +16,7 @@ shows what each job is really paying per hour and when it's likely to be finishe
 ╰──────────────────────────────────────────────────────────────────────────────╯
 What was Thu 7 Jan 18:51 - 19:58 (1h 07m)?                    14 more after this
 r research for office-lease   c another client   b break
+h 30m research for office-lease
 ```
 
 ## Running it
@@ -32,6 +33,7 @@ To confirm a sentence while it runs, as a translation tool would:
 |-|-|
 | `r` `c` `b` | Assigns the gap in question to research, another client or a break |
 | `R` | Assigns a gap between two jobs to research for the earlier one |
+| `h` | Assigns the gap's first 30 minutes to research for the job before it, and the rest to a break |
 | `u` | Takes back the last answer |
 | `j` `s` `p` | Shows the jobs, the sessions and gaps, or any problems with the files |
 | Up, Down | Picks a job for its details, or any gap to answer or change it |

@@ -20,6 +20,7 @@ table Key         | bytes: Str {
   research        | "r"
   research_before | "R"
   rest            | "b"
+  half_hour       | "h"
   undo            | "u"
   down_the_list   | "s\x1b[B"
 }

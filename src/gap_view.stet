@@ -1,7 +1,7 @@
 // The question about a gap, and the keys that answer it.
 import extra/term_ui as ui
 import extra/tui { Run, Style }
-import ./answers { Answer }
+import ./answers { Reply }
 import ./app { App }
 import ./diary { Gap }
 import ./wording
@@ -20,14 +20,16 @@ pub fn show(edit app: App, folder: Path) {
 }
 
 // Research is most often for the sentence that ended the silence, so that job gets the plain key.
-fn choices(gap: Gap) -> List<(Char, Answer)> {
-  var keys = List<(Char, Answer)>()
-  if (gap.job_after else gap.job_before) is some(job) { keys.push(('r', :research(job))) }
+fn choices(gap: Gap) -> List<(Char, Reply)> {
+  var keys = List<(Char, Reply)>()
+  if (gap.job_after else gap.job_before) is some(job) { keys.push(('r', :whole(:research(job)))) }
   if gap.job_after is some(after) and gap.job_before is some(before) and before != after {
-    keys.push(('R', :research(before)))
+    keys.push(('R', :whole(:research(before))))
   }
 
-  keys + [('c', :other_client), ('b', :rest)]
+  keys.append([('c', :whole(:other_client)), ('b', :whole(:rest))])
+  if gap.job_before is some(before) { keys.push(('h', :half_hour(before))) }
+  keys
 }
 
 const highlight = Style { color: :yellow, bold: true }
@@ -37,15 +39,15 @@ fn highlighted(text: Str) -> List<Run> { [Run { text, style: highlight }] }
 fn question(edit app: App, gap: Gap, folder: Path) {
   ui.with_size(height: :fit, (width, _) => {
     ask(app, gap, width)
-    keys = choices(gap).map(((key, answer)) => {
-      highlighted("{key}") + [Run { text: " {wording.answer(answer)}" }]
+    keys = choices(gap).map(((key, reply)) => {
+      highlighted("{key}") + [Run { text: " {wording.reply(reply)}" }]
     })
 
     for line in lines_of(keys, "   ", width) { ui.styled_text(line) }
   })
 
-  for (key, answer) in choices(gap) {
-    if ui.is_pressed(:char(key)) { app.answer(folder, gap, :whole(answer)) }
+  for (key, reply) in choices(gap) {
+    if ui.is_pressed(:char(key)) { app.answer(folder, gap, reply) }
   }
 }
 

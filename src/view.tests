@@ -229,7 +229,13 @@ test "at any width the question is whole, and the count of other gaps is there i
   shown = screen(edit app, width)
   (period, length) = (wording.period(app.zone, from, until), wording.length(until - from))
   question = "What was {period} ({length})?"
-  keys = ["r research for {later}", "R research for {earlier}", "c another client", "b break"]
+  keys = [
+    "r research for {later}",
+    "R research for {earlier}",
+    "c another client",
+    "b break",
+    "h 30m research for {earlier}",
+  ]
   expect shown.words().list().join(" ").contains("{question} ")
   asked = shown[shown.find_bytes("What was") else panic("it doesn't ask")..]
   expect period.split_text(" - ").all(end => asked.contains(end)) and asked.contains(length)

@@ -1,7 +1,7 @@
 // How amounts and times are written on the screen.
 import time { Date }
 import zone { Zone }
-import ./answers { Answer }
+import ./answers { Answer, Reply, research_time }
 import ./job { Money }
 
 type Cents = Decimal(2)
@@ -63,6 +63,13 @@ pub fn answer(said: Answer?) -> Text {
     some(:other_client) => "another client"
     some(:rest) => "break"
     none => "unassigned"
+  }
+}
+
+pub fn reply(said: Reply) -> Text {
+  match said {
+    :whole(given) => answer(given)
+    :half_hour(job) => "{length(research_time)} {answer(:research(job))}"
   }
 }
 
