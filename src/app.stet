@@ -129,5 +129,5 @@ fn App.describe(self, parts: [Assignment]) -> Text {
   }
 
   told = parts.map(part => "{wording.length(part.until - part.from)} {wording.answer(part.answer)}")
-  "{told.join(" and ")}, from {wording.moment(@zone, start)}"
+  "{told.join("\nand ")}, from {wording.moment(@zone, start)}"
 }

@@ -10,13 +10,22 @@ pub fn show(edit app: App, folder: Path) {
   if app.gap_in_question() is some(gap) { question(edit app, gap, folder) }
 
   if not app.notice.is_empty() {
-    ui.label(app.notice, style: Style { bold: true })
+    show_notice(app.notice)
 
     // The timer is named after the notice, so a new notice gets its full time.
     if ui.after(app.notice, 8s) { app.notice.clear() }
   }
 
   if app.can_undo() and ui.is_pressed(:char('u'), help: "undo") { app.undo(folder) }
+}
+
+// A notice about two parts has a line for each, unless there's room for both on one.
+fn show_notice(notice: Str) {
+  ui.with_size(height: :fit, (width, _) => {
+    whole = notice.replace("\n", " ")
+    lines = if tui.display_width(whole) <= width { whole.lines() } else { notice.lines() }
+    for line in lines { ui.label(line, style: Style { bold: true }) }
+  })
 }
 
 // Research is most often for the sentence that ended the silence, so that job gets the plain key.

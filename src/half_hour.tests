@@ -213,3 +213,13 @@ test "the half hour doesn't depend on the pause limit" {
   meter.press("h")
   meter.expect_night_split()
 }
+
+test "at 40 columns the notices still name both parts" {
+  _ = after_the_morning()
+  var meter = meter_at(morning + 65m, 40)
+  parts = "30m research for lease\nand 15h 30m break, from Mon 4 Jan 17:00\n"
+  meter.press("h")
+  meter.expect_shown(["\nSaved: {parts}"])
+  meter.press("u")
+  meter.expect_shown(["\nTaken back: {parts}"])
+}
