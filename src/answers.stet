@@ -95,7 +95,16 @@ pub fn Reply.parts(self, from: Moment, until: Moment) -> List<Assignment> {
 pub fn Answers.give(edit self, from: Moment, until: Moment, reply: Reply) {
   require from < until
 
-  for part in reply.parts(from, until) { @set(part.from, part.until, part.answer) }
+  var parts = reply.parts(from, until)
+
+  // One more half hour lengthens the research that it follows, so that the list has one row for it.
+  if reply is :half_hour(job)
+      and @gaps.first_where(gap => gap.until == from and gap.answer == :research(job))
+        is some(earlier) {
+    parts[0].from = earlier.from
+  }
+
+  for part in parts { @set(part.from, part.until, part.answer) }
 }
 
 // The parts of a reply, and what had been said about their time until it was given.

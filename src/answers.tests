@@ -36,6 +36,14 @@ test "half an hour of research leaves the rest of its gap as a break, and never 
     == [(0, 30, research), (30, 31, :rest), (60, 90, research), (120, 140, research)]
 }
 
+test "half an hour is joined only to its own job's research, and only if that ends where it begins" {
+  (said, minutes) = each((Answer.research("b"), 60), (Answer.rest, 60), (Answer.research("a"), 59))
+  var answers = Answers.new()
+  answers.set(monday, monday + 1m * minutes, said)
+  answers.give(monday + 1h, monday + 90m, :half_hour("a"))
+  expect answers.in_minutes() == [(0, minutes, said), (60, 90, :research("a"))]
+}
+
 test "an answer that was replaced by two parts comes back whole" {
   var answers = Answers.new()
   answers.set(monday, monday + 60m, :other_client)

@@ -147,6 +147,19 @@ test "h answers a silence up to now, and the wait from then is the next sentence
   meter.expect_lease("1h 35m 37.20 EUR 23.49 EUR", rows)
 }
 
+test "h on the break lengthens the research, and one u shortens it again" {
+  var meter = after_the_morning()
+  meter.press("hs{down}h")
+  meter.expect_lease("3h 00m 72.00 EUR 24.00 EUR", [
+    "Mon 4 Jan 18:00 - Tue 5 Jan 09:00 15h 00m break",
+    "Mon 4 Jan 17:00 - 18:00 1h 00m research for lease",
+  ])
+  meter.press("u")
+  meter.expect_night_split()
+  meter.press("u")
+  meter.expect_shown(["2h 00m 72.00 EUR 36.00 EUR", whole_night])
+}
+
 test "h replaces an earlier answer, and one u brings that back as one row" {
   var meter = after_the_morning()
   meter.press("cs{down}h")
