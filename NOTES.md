@@ -3,6 +3,11 @@
 ## Open questions
 - Should `h` replace an earlier answer of research for another job? I took it so, since it
   "replaces the earlier answer". That job then loses those hours, which is why rule 12 allows it.
+- Should rule 12 outrank the rule on a line that's dated just where one answer ends and the next
+  begins? I kept that rule for `h`, as for every key. If a lone line ends an answered gap and has no
+  time of its own, answering the gap after it can let it take its wait, up to the pause limit, out
+  of the earlier answer, which may be another job's research. That needs a late line just before
+  it, a change to its job's files or the pause limit, or an answer given at that very instant.
 
 ## Rules that must always hold
 1. No minute is charged to two jobs, and the jobs' hours never add up to more than the time that
@@ -53,6 +58,8 @@ Half an hour of research
 - If research for the same job ends where the gap begins, `h` lengthens that row of the list.
 - The end of the research is like the end of any answer, so a line that arrives late, dated up to
   the pause limit after it, has the wait from then.
+- But after a long silence, a line with no usual time doesn't have the wait from an answer's end if
+  another answer goes on from there. Otherwise it could take the break that `h` left.
 - Its notices name both parts, on two lines if they don't fit on one.
 
 Money

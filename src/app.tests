@@ -6,6 +6,7 @@ import system { FakeDisk }
 import tasks
 import extra/term_ui as ui
 import ./answers { Answer }
+import ./books { Account }
 import ./view
 
 with Fs, Disk, FileInfo, FileControl = FakeDisk.new(), Clock = FakeClock.new()
@@ -241,6 +242,54 @@ test "answering a gap takes no time from a session, whatever has arrived late" (
     } else {
       expect app.sessions() == sessions
     }
+  }
+}
+
+data Visit { is_menu: Bool, has_words: Bool, minutes_ago: u8, pick: u8, key: Key }
+
+test "h gives its job half an hour, changes no other figure, and is all taken back by one u" (
+  visits: List<Visit>,
+) {
+  run_as_written()  // main.tests covers a failing disk.
+  sim.set_max_delay(0ms)
+  var app = sample_app()
+  for visit in visits {
+    _ = tasks.sleep(40m)
+    at = Clock.now() - 1m * (visit.minutes_ago % 80)
+    job = if visit.is_menu { "menu" } else { "lease" }
+    io.append_lines("desk/confirmed.log", "{at} {job} {if visit.has_words { 1 } else { 2 }}\n")
+    app.refresh("desk")
+
+    gaps = app.listed_gaps()
+    gap = gaps[visit.pick % gaps.size]
+    before = gap.job_before else panic("the log begins before any gap")
+    (books, sessions, length) = (app.books, app.sessions(), gap.until - gap.from)
+    app.answer("desk", gap, :whole(:rest))
+    as_break = app.books
+    app.undo("desk")
+
+    app.answer("desk", gap, :half_hour(before))
+    for was in as_break.accounts {
+      gained = if was.name == before { min(length, 30m) } else { 0s }
+      expect app.books.accounts.has(Account { ..was, worked: was.worked + gained })
+    }
+
+    // As with any key, a line that was given no time takes its time out if it's now between two
+    // answers. Nothing else moves.
+    if app.sessions() != sessions {
+      expect sessions.any(session => session.from() == gap.from)
+    } else {
+      for was in books.accounts {
+        lost = if gap.answer == :research(was.name) { length } else { 0s }
+        expect as_break.accounts.has(Account { ..was, worked: was.worked - lost })
+      }
+    }
+
+    if visit.key is :half_hour { continue }
+    app.undo("desk")
+    expect app.books.accounts == books.accounts and app.books.diary == books.diary
+    if visit.key is :rest { app.answer("desk", gap, :whole(:rest)) }
+    if visit.key is :research { app.answer("desk", gap, :whole(:research(job))) }
   }
 }
 

@@ -236,3 +236,17 @@ test "at 40 columns the notices still name both parts" {
   meter.press("u")
   meter.expect_shown(["\nTaken back: {parts}"])
 }
+
+// There's no sentence 999, so its line has no usual time.
+test "a short break doesn't go to another job's line that has no time of its own" {
+  work_on_monday()
+  confirm(evening + 40m, "manual", 999)
+  var meter = meter_at(evening + 2h)
+  meter.press(each("bh", "bs{down}{down}hj", "s{down}{down}hjb"))
+  meter.expect_shown(["manual 0% 0m"])
+  meter.expect_lease("1h 30m 36.00 EUR", [
+    "Mon 4 Jan 17:40 - 19:00 1h 20m break",
+    "Mon 4 Jan 17:30 - 17:40 10m break",
+    "Mon 4 Jan 17:00 - 17:30 30m research for lease",
+  ])
+}

@@ -107,6 +107,25 @@ fn World.read_through(self, seed: u64) -> World {
   World { ..self, log, orders }
 }
 
+// Makes each long answer what h would give: 30 minutes of research for job a, and then a break. A
+// late line is dated near the start of each such break.
+fn World.with_half_hours(self, seed: u64) -> World {
+  var rng = random.new(seed), said = List<Assignment>(), log = @log
+  for each in @said {
+    split = each.from + 30m
+    if each.until > split {
+      said.push(Assignment { from: each.from, until: split, answer: :research("a") })
+      said.push(Assignment { from: split, until: each.until, answer: :rest })
+      at = split + pick(edit rng, [0s, 1m, 10m, 20m])
+      log.push(Confirmation { at, job: pick(edit rng, ["b", "z"]), sentence: "{rng.below(3)}" })
+    } else {
+      said.push(each)
+    }
+  }
+
+  World { ..self, said, log: log.sorted_by(line => line.at) }
+}
+
 fn World.meter(self) -> App {
   sim.set_max_delay(0ms)  // The clock has to stand still while the files are read.
   io.make_folders("desk/jobs")
@@ -270,7 +289,10 @@ fn World.stints(self) -> List<Stint> {
         .map(each => each.until)
         .filter(until => until < line.at or (until == line.at and not is_inside))
       + lines[..index].last_items(1).map(each => each.at)
-    from = if signs_of_life.max() is some(last) and line.at - last <= @max_pause {
+    is_instant = usual.sum() == 0 and line.at - (previous else line.at) > @max_pause
+    from = if signs_of_life.max() is some(last)
+        and line.at - last <= @max_pause
+        and not (is_instant and @answers_so_far().any(each => each.from == last)) {
       last
     } else {
       line.at - min(1us * usual.sum(), @max_pause)
@@ -464,6 +486,11 @@ test "it agrees on a log in which every line was saved by itself" (seed: u64, li
   }
 
   expect_agreement(World { ..world, log })
+}
+
+test "it agrees when lines fall in and around half hours of research" (seed: u64, line_count: u8) {
+  run_as_written()  // main.tests covers a failing disk.
+  expect_agreement(made_up_world(seed, Int(line_count)).with_half_hours(seed))
 }
 
 test "it still agrees when there are more timings than a speed remembers" {

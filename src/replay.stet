@@ -3,12 +3,27 @@ part of books
 
 // Returns when work began on a batch that was confirmed `at`. After a long silence nobody can
 // know, so it's taken to have needed its `usual` time.
-fn work_began(previous: Moment?, at: Moment, usual: Duration, max_pause: MaxPause) -> Moment {
+fn work_began(
+  previous: Moment?,
+  at: Moment,
+  usual: Duration,
+  max_pause: MaxPause,
+  is_mid_silence: Bool,
+) -> Moment {
   require usual >= 0s and (previous else at) <= at
 
   // A pause is work, and however long a silence is, it never charges a job more than a pause would.
-  claim if previous is some(end) and at - end <= max_pause { result == end }
+  claim if previous is some(end)
+      and at - end <= max_pause
+      and not (is_mid_silence and usual == 0s) {
+    result == end
+  }
+
   claim 0s <= at - result <= max_pause
+
+  // Otherwise a line that took no time could take the short break that follows half an hour of
+  // research.
+  if is_mid_silence and usual == 0s { return at }
 
   if previous is some(end) and at - end <= max_pause { end } else { at - min(usual, max_pause) }
 }
@@ -194,7 +209,9 @@ fn Replay.time_batch(
   lines: [Confirmation],
   newly_read: Int?,
 ) -> Moment {
-  edit tally = @tallies.get(job) else return work_began(@timeline.end(), at, 0s, @max_pause)
+  is_mid_silence = @is_mid_silence(at)
+  edit tally =
+    @tallies.get(job) else return work_began(@timeline.end(), at, 0s, @max_pause, is_mid_silence)
   worked: List<Worked> = if newly_read is some(words) {
     [Worked { kind: :revision, words }]
   } else {
@@ -202,7 +219,7 @@ fn Replay.time_batch(
   }
 
   usual = worked.map(each => speeds.pace(each.kind, tally.speeds, @speeds).time_for(each.words))
-  began = work_began(@timeline.end(), at, usual.sum(), @max_pause)
+  began = work_began(@timeline.end(), at, usual.sum(), @max_pause, is_mid_silence)
 
   // Only a time that was measured between two confirmations teaches a speed.
   if @last_confirmed == began {
@@ -212,6 +229,14 @@ fn Replay.time_batch(
   }
 
   began
+}
+
+// Whether the timeline ends inside a long silence, where the next answer goes straight on.
+fn Replay.is_mid_silence(self, at: Moment) -> Bool {
+  @last_confirmed is some(last)
+    and at - last > @max_pause
+    and @pending.first() is some(next)
+    and next.from == @timeline.end()
 }
 
 fn learn(edit learned: Speeds, worked: [Worked], shares: [Duration]) {
