@@ -92,8 +92,25 @@ pub fn Reply.parts(self, from: Moment, until: Moment) -> List<Assignment> {
   }
 }
 
+// Whether this reply gives this answer to the moment that's so far into its gap.
+spec fn Reply.gives(self, into: Duration, said: Answer) -> Bool {
+  match self {
+    :whole(answer) => said == answer
+    :half_hour(job) => if into < 30m { said == :research(job) } else { said == :rest }
+  }
+}
+
 pub fn Answers.give(edit self, from: Moment, until: Moment, reply: Reply) {
   require from < until
+
+  // This time has just the reply, and every other moment keeps the answer that it had. A file whose
+  // answers overlap is refused before it gets here.
+  claim if are_apart(old @gaps) {
+    are_apart(@gaps) and every at: Moment, said: Answer {
+      says(@gaps, at, said)
+        == if from <= at < until { reply.gives(at - from, said) } else { says(old @gaps, at, said) }
+    }
+  }
 
   var parts = reply.parts(from, until)
 

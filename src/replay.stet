@@ -83,6 +83,7 @@ fn Replay.of(
   var replay = Replay.new(jobs, said, max_pause)
   for index, line in lines {
     invariant replay.timeline.end() == lines[..index].last()?.at
+    invariant replay.last_confirmed == lines[..index].last()?.at
     invariant replay.max_pause == max_pause and every each in replay.pending { said.has(each) }
     invariant replay.has_counted(jobs, lines[..index], said, max_pause)
     invariant is_justified(replay.timeline.spans, jobs, lines, said, max_pause)
@@ -154,12 +155,14 @@ fn Replay.confirm(edit self, confirmation: Confirmation, begun: [Confirmation]) 
   proved require if @pending.first() is some(next) { confirmation.at <= next.until }
 
   claim @pending == old @pending and @max_pause == old @max_pause
+  claim @last_confirmed == confirmation.at
   claim only_charged(old self, self, confirmation, begun)
   claim keeps_work(old @timeline, @timeline)
   claim every at: Moment {
     if (old @timeline).end() is some(end)
         and end <= at < confirmation.at
-        and confirmation.at - end <= @max_pause {
+        and confirmation.at - end <= @max_pause
+        and not (old self).is_mid_silence(confirmation.at) {
       is_work_on(@timeline.spans, at, confirmation.job)
     }
   }

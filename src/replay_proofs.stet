@@ -142,7 +142,11 @@ spec fn only_charged(
 ) -> Bool {
   (was, timeline) = (before.timeline, after.timeline)
   wait = line.at - (was.end() else line.at)
-  pause = if wait <= before.max_pause { wait.micros() } else { 0 }
+  pause = if wait <= before.max_pause and not before.is_mid_silence(line.at) {
+    wait.micros()
+  } else {
+    0
+  }
 
   timeline.end() == line.at
     and timeline.start() is some(start)
