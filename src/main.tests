@@ -286,6 +286,26 @@ test "two meters that answer at the same time keep both answers" with scenarios 
   })
 }
 
+test "two meters that press h at the same time keep all four parts, through a power cut"
+    with scenarios {
+  with_a_gap(() => {
+    confirm("lease 3", ago: 100m)
+    (first, second) = (start_meter(), start_meter())
+    expect_shown(first, "(56m)?")
+    press(second, "s\x1b[B\x1b[B\x1b[B", "(40m)?")
+
+    set_disk_fault(:slow(100ms))
+    for meter in [first, second] { meter.type_text("h") }
+    for meter in [first, second] { expect_shown(meter, "Saved: 30m research for lease") }
+
+    power_loss()
+    meter = start_meter()
+    press(meter, "s", "26m break")
+    expect_shown(meter, "10m break")
+    expect screen(meter).count("30m research for lease") == 2
+  })
+}
+
 test "a job shows what's left of each kind, and whether it will be late" with scenarios {
   at_desk(() => {
     write_file("desk/jobs/menu.json", `{"rate": 0.2, "due": "1999-12-31"}`)

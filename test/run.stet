@@ -77,6 +77,10 @@ fn ten_years() {
     meter.wait_for("Silent for")
     io.append_lines("desk/confirmed.log", "{Clock.now()} job-7 1\n")
     meter.wait_for("on job-7")
+    meter.terminal.add("h".bytes)
+    meter.wait_for("Saved: 30m research for job-999")
+    meter.terminal.add("u".bytes)
+    meter.wait_for("Taken back: 30m research for job-999")
     meter.terminal.add("b".bytes)
     meter.wait_for("Saved")
     meter.terminal.add("s".bytes)
