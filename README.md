@@ -33,7 +33,7 @@ To confirm a sentence while it runs, as a translation tool would:
 |-|-|
 | `r` `c` `b` | Assigns the gap in question to research, another client or a break |
 | `R` | Assigns a gap between two jobs to research for the earlier one |
-| `h` | Assigns the gap's first 30 minutes to research for the job before it, and the rest to a break |
+| `h` | Assigns its first 30 minutes to research for the job before it, and the rest to a break |
 | `u` | Takes back the last answer |
 | `j` `s` `p` | Shows the jobs, the sessions and gaps, or any problems with the files |
 | Up, Down | Picks a job for its details, or any gap to answer or change it |
@@ -41,6 +41,10 @@ To confirm a sentence while it runs, as a translation tool would:
 
 A wait of up to 15 minutes for a sentence counts as work on its job. A longer one is a gap. To
 change that limit, add an option such as `--pause 10m`. The meter needn't be running while you work.
+
+If you end the day by looking up terms, press `h` on the night's gap. The list then has a row for
+the research and one for the break, and you can change either. `h` on the break adds another half
+hour. A gap of 30 minutes or less is all research. One `u` takes back both parts.
 
 The window can be as narrow as 40 columns. The table then leaves out Earned, Worked and Done, in
 that order, until the names have 12 columns or fit whole, and the question takes more lines.
@@ -156,6 +160,8 @@ These are proved of single functions. That they're given the right values is onl
 - Timing one kind of work never changes the timings of another. A sentence that has no words, or
   took a second or less, adds no timing, and any other does.
 - Answering a gap changes what's said about that time, and about no other.
+- `h` says that a gap's first 30 minutes, or all of a shorter one, were research for the job that
+  it's given, and that the rest was a break.
 
 The compiler checks that saving an answer or taking one back is the only way that the meter changes
 a file. That the file is gaps.json is checked at run time.
@@ -172,7 +178,8 @@ Generated logs also test, a line at a time, that a later line never adds to the 
 
 Other tests cover reading the files, keeping the books up to date as the files and the clock change,
 grouping sessions, which gap a key answers, undo, whether a job is late, the screen, and saving
-answers through crashes, a full disk and a second meter.
+answers through crashes, a full disk and a second meter. For `h` they cover which job it charges,
+that both parts are saved and taken back together, and what it does to the jobs' hours.
 
 ## Speed
 
