@@ -1,0 +1,67 @@
+# Reviews
+
+## 7 January 2027, at 64f6539
+
+I ran the built program in a terminal, and found two small bugs. I saw no panic and no wrong fee.
+
+What I tried:
+- The edges of the pause limit, of `h`'s 30 minutes and of a pass's reach.
+- 120 made-up logs with random answers, late lines, and unknown or wordless sentences, checking that
+  `u` brings back the rows and figures and that `h` leaves the other job alone.
+- Keys pressed twice, in bursts and pasted, two meters at once, a restart, and windows down to 1 by 1.
+- Files that are cut short, doubled, replaced while in use, linked or a pipe. Odd CSV, JSON, job
+  names, times and time zones.
+- Ten years of work with 48,000 answers, and its log reversed or in the wrong format. Starting and
+  answering each took under a second.
+
+Below, lease and manual each have 100 fresh sentences of 10 words, at 0.12 EUR a word. Unless a case
+says otherwise, lease's 1 to 30 are confirmed 2 minutes apart on Monday from 16:02 to 17:00, and its
+31 to 60 on Tuesday from 09:02 to 10:00.
+
+### Bugs
+
+1. **Pressing `h` twice on a gap in the list wipes out the research before that gap.**
+   - Input: Monday 17:00 to 19:00 is research for lease, which shows 4h 00m and 18.00 EUR an hour.
+     In the list, pick the gap from 19:00 to 09:00, and press `h` twice without moving.
+   - Right: 4h 30m, or 5h 00m if each press counts. I picked only the time from 19:00 on, so the two
+     hours before it should stand (NOTES.md, rule 6). README.md says that `h` on the break adds
+     another half hour.
+   - Seen: after the first press, the picked row and the question are 17:00 to 19:30. The second
+     turns 17:30 to 19:30 into a break, and lease falls to 2h 30m and 28.80 EUR an hour. Likewise,
+     two presses on the break that `h` left give 30 minutes of research in all, and not 90.
+   - The notice does say what was saved, and `u` brings the hours back until the meter is closed.
+
+2. **A gaps.json that links out of the folder is followed, and the file outside is written.**
+   - Input: `echo '{}' > settings.json; ln -s ../settings.json desk/gaps.json`. Run the meter on
+     desk, and press `b`.
+   - Right: "Not saved", with settings.json left as it is. NOTES.md says "A link that leads out of
+     the folder isn't followed", and such a link for confirmed.log or jobs/ gives "access is denied".
+   - Seen: "Saved", no problem is reported, and settings.json now holds the answer. If the link's
+     target is missing, it's created outside the folder.
+   - The harm is small: a target that was empty, or had other JSON, was refused and left alone.
+
+### For the owner to decide
+
+README.md or NOTES.md allows each of these. I saw each one, and it could mislead you.
+
+- **One fix can end a pass.** At "rev 1%", correcting the last sentence the next morning makes the
+  job "done". No key takes that back.
+- **Bulk confirming inflates a speed.** After Monday's work, 50 sentences in one batch at 17:02 take
+  fresh text from 300 to 790 words an hour. The last 200 words then show 15m, and not 40m.
+- **`h` can take another job's hours** (both open questions in NOTES.md).
+  - On a night that was research for manual, it takes manual from 17h 00m to 1h 00m. The notice
+    doesn't mention manual.
+  - Confirm manual's 1 at 17:40, before manual has files, and press `R` on 17:00 to 17:40. Add the
+    files, and press `h` on the night. Lease's research goes from 40m to 38m.
+- **A late line just after `h`'s research gets much more time.** With research until 17:30, a late
+  line for manual is charged 15m if it's dated 17:45, and 2m if it's dated 17:46.
+- **One night can get two half hours.** After `h` at 19:00, the morning asks about 19:00 to 09:00.
+  `h` there charges 19:00 to 19:30 too, although that follows a break.
+- **At 40 columns the list doesn't say what a row went to,** once it has a night in it. Research,
+  a break and an unassigned gap all read "…", and most lengths are cut.
+
+No rule covers these two:
+
+- If `h`'s half hour crosses midnight, the night counts in today's strip. After a last sentence at
+  23:45, the morning's strip starts at 00:00 and has "break 7h 53m". After `b` it leaves that out.
+- A confirmed.log that's a broken link looks like an empty log, and no problem is reported.
