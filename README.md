@@ -127,44 +127,53 @@ sentence.
 
 ## What's proved
 
-These hold for the books that the screen shows, whatever the jobs, the log, the answers, the pause
-limit and the time. Most are claims on `Books.of`, in src/books.stet.
+The meter works out its books, which are each job's hours, earnings and work left, from your files.
+These rules hold each time that it does, whatever the jobs, the log, the answers, the pause limit
+and the time. Most are claims on `Books.of`, in src/books.stet. That the screen shows the books, and
+keeps them up to date, is only tested.
 
-- No moment is charged to two jobs. Nothing is recorded past the time that the meter last read from
-  the clock, even if that has been set back, and all the jobs' hours fit in the time since work
-  could have begun.
+- No moment is charged to two jobs, and all the jobs' hours fit in the time since work could have
+  begun. Nothing is recorded past the meter's last reading of the clock, even if that was set back.
 - A job is charged only for the wait for one of its own lines, up to the pause limit, or for a gap
   that you said was its research.
-- The wait for a first confirmation, or for a batch that has one, is never rework. Any other wait is
-  rework, except that this isn't proved of the batches after the draft of a job with a pass.
-- A pause between two lines goes whole to the second one's job, even if it confirms a sentence
-  again. If an answered gap ends during the pause, that's proved only of the time from then on.
+- If two lines in a row are within the pause limit, all the time between them goes to the second
+  one's job, even if it confirms a sentence again. If an answered gap ends between them, that's
+  proved only of the time from then on.
+- Rework is time on corrections, which the usual day leaves out. The wait for a first confirmation,
+  or for a batch that has one, is never rework. Any other wait that counts as work is, unless it's
+  for a step. Once a job with a pass is drafted, which of its waits are rework is only tested.
 - A job has earned the fee of each sentence that's been confirmed, once, and never more than it's
   worth. So revising never changes what it has earned.
 - The words and the time left are those of the unconfirmed sentences, each at the speed that the job
   shows for its kind, and those of the unread sentences, at the speed of Revision.
 - The unread sentences are the last ones in the job's list. A job with a pass has all of them unread
-  while any is unconfirmed, and any other job has none. How far a pass has got is only tested.
-- Once its time is over, an answer stands for all of that time, except what a line of the log took.
-  Answers that overlap, which the meter never makes, are refused when gaps.json is read.
+  while any is unconfirmed, and a job with no pass has none. How far a pass has got is only tested.
+- An answer about a time that's past stands for all of it, except that a line of the log may take
+  out up to the pause limit. How much a line takes is only tested.
+- Answers that overlap, which the meter never makes, are refused when gaps.json is read.
 
-These are proved of single functions. That they're given the right values is only tested.
+The next rules are proved of single functions. That the meter gives those the right values, and uses
+their results, is only tested.
 
-- A sentence's fee is the full rate less the highest discount band that it reaches.
-- Pay per hour is the amount divided by the time, from a minute on.
+- A sentence's fee is its words at the full rate, less the discount of the highest band it reaches.
+- Pay per hour is the amount divided by the time, once that's a minute or more.
 - A wait is shared in proportion to the usual times, and the shares never add up to more than it.
-- A batch is a step just if it comes after the draft and confirms an unread sentence within reach,
-  and the job's first sentence if nothing has been read. It reads up to the furthest such sentence.
-- A step takes the words that it newly marks off the unread words, and no batch adds to those.
+- A batch is a step exactly when it comes after the draft and confirms an unread sentence within
+  reach. The first step also has to confirm the job's first sentence.
+- A step reads up to the furthest sentence that it confirms within reach, and takes the newly read
+  words off the unread ones. No batch adds to those, when batches are taken in time order. But a
+  line that arrives late can turn a later step into a correction, and so make words unread again.
 - A job isn't done while its count of unconfirmed or of unread sentences is above zero.
-- Timing one kind of work never changes the timings of another. A sentence that has no words, or
-  took a second or less, adds no timing, and any other does.
-- Answering a gap changes what's said about that time, and about no other.
-- `h` says that a gap's first 30 minutes, or all of a shorter one, were research for the job that
-  it's given, and that the rest was a break.
+- A timed sentence counts toward the speed of its own kind and no other, or toward none if it has
+  no words or took a second or less. Which sentences are timed, and the speeds, are only tested.
+- Answering a gap changes what's said about that time, and about no other. Which gap a key answers,
+  and what `u` puts back, are only tested.
+- `h` marks a gap's first 30 minutes, or all of a shorter one, as research, and the rest as a break.
+  Which job gets the research is only tested.
 
 The compiler checks that saving an answer or taking one back is the only way that the meter changes
-a file. That the file is gaps.json is checked at run time.
+a file. That the file is gaps.json is checked at run time. If gaps.json is a link, the meter writes
+where it leads, even outside your folder (see REVIEWS.md).
 
 ## What's only tested
 
