@@ -1,98 +1,13 @@
 // The key h, from the files to the screen.
 import clock { FakeClock }
 import io
-import sim
 import system { FakeDisk }
-import zone { Zone }
-import extra/term_ui as ui
-import ./app { App }
-import ./books { MaxPause }
-import ./samples { monday }
-import ./view
+import ./driver {
+  Meter, after_the_morning, confirm, down, evening, meter_at, morning, whole_night, work_an_hour,
+  work_on_monday,
+}
 
 with Fs, Disk, FileInfo, FileControl = FakeDisk.new(), Clock = FakeClock.new()
-
-const evening = monday + 8h   // Monday at 17:00
-const morning = monday + 24h  // Tuesday at 09:00
-const down = "\x1b[B"
-
-fn confirm(at: Moment, job: Str, id: Int) {
-  io.append_lines("desk/confirmed.log", "{at} {job} {id}\n")
-}
-
-// Confirms 30 sentences, 2 minutes apart.
-fn work_an_hour(from: Moment, job: Str, first: Int) {
-  for index in 0..30 { confirm(from + 2m * (index + 1), job, first + index) }
-}
-
-// Each job has 100 fresh sentences of 10 words, and the lease is worked on until the evening.
-fn work_on_monday() {
-  io.make_folders("desk/jobs")
-  rows = List.filled_by(100, index => "{index + 1},10,0\n").join("")
-  for name in ["lease", "manual"] {
-    io.save("desk/jobs/{name}.json", `{"rate": 0.12, "currency": "EUR"}`)
-    io.save("desk/jobs/{name}.csv", "sentence,words,match\n{rows}")
-  }
-
-  work_an_hour(evening - 1h, "lease", 1)
-}
-
-type Meter { app: App, session: ui.Session }
-
-fn meter_at(now: Moment, columns: Int = 80, max_pause: MaxPause = 15m) -> Meter {
-  sim.set_max_delay(0ms)
-  var meter = Meter {
-    app: App.new(max_pause, Zone.new_utc(), now),
-    session: ui.Session.new((columns, 24)),
-  }
-
-  meter.go_to(now)
-  meter
-}
-
-fn after_the_morning() -> Meter {
-  work_on_monday()
-  work_an_hour(morning, "lease", 31)
-  meter_at(morning + 65m)
-}
-
-fn Meter.go_to(edit self, now: Moment) {
-  Clock.jump_after(0s, now - Clock.now())
-  @app.refresh("desk")
-}
-
-// Returns what it shows, with each run of spaces as one.
-fn Meter.screen(edit self) -> Text {
-  frame = @session.render((edit provider) => with ui.View = edit provider {
-    view.show(edit @app, "desk")
-  })
-
-  frame.text().lines().map(line => line.words().list().join(" ")).join("\n")
-}
-
-fn Meter.press(edit self, keys: Str) {
-  _ = @screen()
-  @session.send_keys(keys)
-  _ = @screen()
-}
-
-fn Meter.expect_shown(edit self, texts: [Str]) {
-  shown = @screen()
-  for text in texts { expect shown.contains(text) }
-}
-
-// Checks the lease's figures and the list's gaps, and ends on the page of jobs.
-fn Meter.expect_lease(edit self, figures: Str, gaps: [Str]) {
-  @press("s")
-  rows = @screen()
-    .lines()
-    .filter(line => line.starts_with("│ Mon") or line.starts_with("│ Tue"))
-    .map(line => Text(line.trim_prefix("│ ").trim_suffix(" │")))
-  expect rows.filter(row => not row.contains("m lease") and not row.contains("m manual"))
-    == gaps.map(gap => Text(gap))
-  @press("j")
-  expect @screen().lines().any(line => line.starts_with("│ lease") and line.contains(figures))
-}
 
 fn Meter.expect_night_split(edit self) {
   @expect_lease("2h 30m 72.00 EUR 28.80 EUR", [
@@ -103,7 +18,6 @@ fn Meter.expect_night_split(edit self) {
   expect not @screen().contains("What was")
 }
 
-const whole_night = "What was Mon 4 Jan 17:00 - Tue 5 Jan 09:00 (16h 00m)?"
 const both_parts = "30m research for lease and 15h 30m break, from Mon 4 Jan 17:00"
 
 test "h charges half an hour of the night, and that stands after a restart" {
