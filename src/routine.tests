@@ -25,6 +25,11 @@ test "the usual day is the middle one of the last twenty" {
   expect learned(days, monday + 24h * 200).day == 1h + 50m
 }
 
+test "the usual day is the middle one of three, and halfway between the middle two of four" {
+  expect learned([(0, 2h), (1, 3h), (2, 7h)], monday + 24h * 4).day == 3h
+  expect learned([(0, 2h), (1, 2h), (2, 6h), (3, 6h)], monday + 24h * 4).day == 4h
+}
+
 test "today doesn't take the place of one of the twenty, and the oldest counts whole" {
   var spans = List<Span>()
   for span in spans_of(List.filled_by(60, day => (day, 2h - 1m * day))) {
