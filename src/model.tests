@@ -392,7 +392,9 @@ fn World.week(self, stints: [Stint]) -> Week {
   }
 
   recent = days.last_items(20)
-  day = if recent.size < 3 { 5h } else { recent.map(each => each.1).sorted()[recent.size / 2] }
+  var middle = recent.map(each => each.1).sorted()
+  while middle.size > 2 { middle = copy middle[1..middle.size - 1] }
+  day = if recent.size < 3 { 5h } else { middle.sum() / middle.size }
   is_short = recent.all(each => time.days_between(recent[0].0, each.0) < 7)
   counts = List.filled_by(7, weekday => if is_short and weekday < 5 {
     1
@@ -417,7 +419,7 @@ fn World.queue(self, stints: [Stint]) -> List<Order> {
 
 fn expect_finishing_days(world: World, stints: [Stint], app: App) {
   week = world.week(stints)
-  expect app.routine.left_today == week.left_today
+  expect app.routine.day == week.day and app.routine.left_today == week.left_today
 
   var date = local_date(world.now), spare = week.left_today
   for place, order in world.queue(stints) {

@@ -30,6 +30,23 @@ test "the usual day is the middle one of three, and halfway between the middle t
   expect learned([(0, 2h), (1, 2h), (2, 6h), (3, 6h)], monday + 24h * 4).day == 4h
 }
 
+// A day's work begins at 09:00, and ends by midnight.
+type Minutes = Int where 0 <= it <= 900
+
+test "however uneven the days, the usual one is what's left when the extremes are paired off" (
+  minutes: List<Minutes>,
+) {
+  days = List.filled_by(minutes.size, day => (day, 1m * minutes[day]))
+  usual = learned(days, monday + 24h * days.size).day
+  var left = minutes.filter(each => each >= 15).last_items(20).sorted()
+  if left.size < 3 {
+    expect usual == 5h
+  } else {
+    while left.size > 2 { left = copy left[1..left.size - 1] }
+    expect usual - 1m * left[0] == 1m * left[left.size - 1] - usual
+  }
+}
+
 test "today doesn't take the place of one of the twenty, and the oldest counts whole" {
   var spans = List<Span>()
   for span in spans_of(List.filled_by(60, day => (day, 2h - 1m * day))) {
