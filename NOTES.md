@@ -28,6 +28,7 @@
 10. A job with a pass is never done while a sentence is unconfirmed or unread.
 11. One press is one answer: all of it is saved or none of it, and one `u` takes all of it back.
 12. `h` changes no job's earnings and no other job's hours, apart from research that it replaces.
+13. The usual day is the median of the last 20 working days, however uneven they are.
 
 ## Other rules that a user would notice
 Time
@@ -94,9 +95,10 @@ The pass
 Finishing days
 - Jobs are taken to be done one after another: by due date, with undated ones last, and among equals
   the one that was touched last. Each one's day includes the work of those above it.
-- The usual day is the median of the last 20 working days before today, or 5 hours until there are
-  three. It counts only time on first confirmations and steps, so it allows for the usual research
-  and rework. A day with under 15 minutes of that isn't a working day.
+- The usual day goes by the working days before today, and is 5 hours until there are three. With an
+  even number, it's halfway between the middle two.
+- It counts only time on first confirmations and steps, so it allows for the usual research and
+  rework. A day with under 15 minutes of that isn't a working day.
 - A weekday is a working day if it's worked at least half as often as the busiest. Until those days
   span more than a week, Monday to Friday count as well.
 - Today has what's left of a usual day, up to midnight. A day off has none until it has had its 15

@@ -31,13 +31,21 @@ pub fn Routine.learn(spans: [Span], local: Zone, now: Moment) -> Routine {
   days = earlier.first_items(remembered_days)
 
   is_guess = days.size < enough_days
-  day = if is_guess { guessed_day } else { days.map(each => each.value).sorted()[days.size / 2] }
+  day = if is_guess { guessed_day } else { median(days.map(each => each.value)) }
   weekdays = working_weekdays(days.map(each => each.key))
 
   is_working_today = weekdays[today.weekday() - 1] or done_today >= shortest_day
   midnight = local.start_of_day(today.plus_days(1) else panic("the year is 9999"))
   left_today = if is_working_today { max(min(day - done_today, midnight - now), 0s) } else { 0s }
   Routine { day, is_guess, weekdays, today, left_today }
+}
+
+// With an even number of days, it's halfway between the middle two.
+fn median(days: [Duration]) -> Duration {
+  require days.size > 0
+
+  sorted = days.sorted()
+  (sorted[(days.size - 1) / 2] + sorted[days.size / 2]) / 2
 }
 
 // Returns the time for each date, with the newest first, going back as far as `learn` needs.

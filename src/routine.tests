@@ -19,10 +19,10 @@ test "with too little to go on, it's five hours from Monday to Friday" {
   expect routine.is_guess and routine.weekdays == monday_to_friday and routine.left_today == 4h
 }
 
-test "the usual day is the middle one of the last twenty" {
+test "the usual day is the median of the last twenty" {
   expect learned([(0, 9h), (1, 20m), (2, 3h)], monday + 24h * 3).day == 3h
   days = List.filled_by(60, day => (day, 1h + 1m * day))
-  expect learned(days, monday + 24h * 200).day == 1h + 50m
+  expect learned(days, monday + 24h * 200).day == 1h + 49.5m
 }
 
 test "the usual day is the middle one of three, and halfway between the middle two of four" {
@@ -56,7 +56,7 @@ test "today doesn't take the place of one of the twenty, and the oldest counts w
     ])
   }
 
-  expect Routine.learn(spans, Zone.new_utc(), monday + 24h * 59 + 3h).day == 2h - 48m
+  expect Routine.learn(spans, Zone.new_utc(), monday + 24h * 59 + 3h).day == 2h - 48.5m
 }
 
 test "the working week is learned, and one odd day doesn't change it" {
