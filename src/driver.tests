@@ -13,6 +13,7 @@ with Clock = FakeClock.new()
 
 pub const evening = monday + 8h   // Monday at 17:00
 pub const morning = monday + 24h  // Tuesday at 09:00
+pub const up = "\x1b[A"
 pub const down = "\x1b[B"
 pub const whole_night = "What was Mon 4 Jan 17:00 - Tue 5 Jan 09:00 (16h 00m)?"
 

@@ -2,9 +2,10 @@
 import clock { FakeClock }
 import io
 import system { FakeDisk }
+import ./desk { Desk }
 import ./driver {
-  Meter, after_the_morning, confirm, down, evening, meter_at, morning, whole_night, work_an_hour,
-  work_on_monday,
+  Meter, after_the_morning, confirm, down, evening, meter_at, morning, up, whole_night,
+  work_an_hour, work_on_monday,
 }
 
 with Fs, Disk, FileInfo, FileControl = FakeDisk.new(), Clock = FakeClock.new()
@@ -163,4 +164,68 @@ test "a short break doesn't go to another job's line that has no time of its own
     "Mon 4 Jan 17:30 - 17:40 10m break",
     "Mon 4 Jan 17:00 - 17:30 30m research for lease",
   ])
+}
+
+// The night is research for the lease until this time, and the rest of it is picked in the list.
+fn picked_after_research(until: Moment) -> Meter {
+  var meter = after_the_morning(), desk = Desk.new()
+  _ = desk.save_answer("desk", evening, until, :whole(:research("lease")))
+  meter.go_to(meter.app.now)
+  meter.press("s{down}")
+  meter
+}
+
+test "h in the list picks the break that it leaves, so each press adds half an hour" {
+  var meter = picked_after_research(evening + 2h)
+  meter.press("hh")
+  meter.expect_shown(["What was Mon 4 Jan 20:00 - Tue 5 Jan 09:00 (13h 00m)?"])
+  meter.expect_lease("5h 00m 72.00 EUR 14.40 EUR", [
+    "Mon 4 Jan 20:00 - Tue 5 Jan 09:00 13h 00m break",
+    "Mon 4 Jan 17:00 - 20:00 3h 00m research for lease",
+  ])
+
+  meter.press("u")
+  meter.expect_shown(["lease 60% 4h 30m"])
+  meter.press("u")
+  meter.expect_lease("4h 00m", [
+    "Mon 4 Jan 19:00 - Tue 5 Jan 09:00 14h 00m unassigned",
+    "Mon 4 Jan 17:00 - 19:00 2h 00m research for lease",
+  ])
+
+  meter.press("s{down}hj")
+  meter.expect_shown(["lease 60% 2h 30m"])
+}
+
+test "if h left no break, pressing it again does nothing" {
+  var meter = picked_after_research(morning - 20m)
+  meter.press("hhh")
+  meter.expect_lease("18h 00m", ["Mon 4 Jan 17:00 - Tue 5 Jan 09:00 16h 00m research for lease"])
+  meter.press("u")
+  meter.expect_shown(["lease 60% 17h 40m"])
+}
+
+test "after any other key, h cuts that research to half an hour" {
+  var meter = picked_after_research(morning - 20m)
+  meter.press("h{each("{up}{down}", "js", "x")}hj")
+  meter.expect_shown(["lease 60% 2h 30m"])
+}
+
+test "an h that left no break doesn't keep the next from answering a new silence" {
+  work_on_monday()
+  var meter = meter_at(evening + 20m)
+  meter.press("sh")
+  meter.go_to(evening + 40m)
+  meter.press("hh")
+  meter.expect_lease("1h 40m", ["Mon 4 Jan 17:00 - 17:40 40m research for lease"])
+}
+
+test "an h that wasn't saved can be pressed again, on the same row" {
+  (until, hours) = each((evening + 2h, "4h 30m"), (morning - 20m, "18h 00m"))
+  var meter = picked_after_research(until)
+  Fs.denied = ["desk/gaps.json"]
+  meter.press("h")
+  meter.expect_shown(["Not saved"])
+  Fs.denied = []
+  meter.press("hj")
+  meter.expect_shown(["lease 60% {hours}"])
 }
