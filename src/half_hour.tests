@@ -2,6 +2,7 @@
 import clock { FakeClock }
 import io
 import system { FakeDisk }
+import ./answers { Answer }
 import ./desk { Desk }
 import ./driver {
   Meter, after_the_morning, confirm, down, evening, meter_at, morning, up, whole_night,
@@ -228,4 +229,44 @@ test "an h that wasn't saved can be pressed again, on the same row" {
   Fs.denied = []
   meter.press("hj")
   meter.expect_shown(["lease 60% {hours}"])
+}
+
+// An earlier part of the silence lasts this long past the pause limit, and is answered by this key.
+type Key = r | c | b | h
+data Part { minutes: u8, key: Key }
+type Presses = Int where 1 <= it <= 12
+
+test "however often h is pressed on a row, each adds half an hour of it, and nothing else changes" (
+  parts: List<Part>,
+  minutes_open: u8,
+  pick: u8,
+  presses: Presses,
+) {
+  run_as_written()  // main.tests covers a failing disk.
+  work_on_monday()
+  var meter = meter_at(evening)
+  for part in parts.first_items(5) {
+    meter.go_to(meter.app.now + 16m + 1m * part.minutes)
+    meter.press(part.key.name)
+  }
+
+  meter.go_to(meter.app.now + 16m + 1m * minutes_open)
+  meter.press("s{down.repeat(pick % (meter.app.entry_count() - 1))}")
+  picked = meter.app.gap_in_question() else panic("only the last row is a session")
+  moments = List.filled_by((meter.app.now - evening) / 1m, minute => evening + 1m * minute)
+  expected: List<Answer?> = moments.map(at => if not picked.from <= at < picked.until {
+    meter.answer_at(at)
+  } else if at - picked.from < 30m * presses {
+    :research("lease")
+  } else {
+    :rest
+  })
+
+  meter.press("h".repeat(presses))
+  for index, at in moments { expect meter.answer_at(at) == expected[index] }
+}
+
+fn Meter.answer_at(self, at: Moment) -> Answer? {
+  entry = try @app.books.diary.first_where(each => each.from() <= at < each.until())
+  if entry is :gap(gap) { gap.answer } else { none }
 }
