@@ -1,8 +1,6 @@
 # Notes
 
 ## Open questions
-- Should `h` replace an earlier answer of research for another job? I took it so, since it
-  "replaces the earlier answer". That job then loses those hours, which is why rule 12 allows it.
 - Should rule 12 outrank the rule on a line that's dated just where one answer ends and the next
   begins? I kept that rule for `h`, as for every key. If a lone line ends an answered gap and has no
   time of its own, answering the gap after it can let it take its wait, up to the pause limit, out
@@ -57,6 +55,9 @@ Half an hour of research
   sentence before it. The rest is a break. With no sentence before the gap, there's no `h`.
 - A gap of 30 minutes or less is all research, and so is a silence that has lasted no longer yet.
 - If research for the same job ends where the gap begins, `h` lengthens that row of the list.
+- `h` replaces whatever the gap that I picked had, even research for another job.
+- If `h` in the list leaves no break, it isn't offered on that row until I press another key or
+  pick another row.
 - The end of the research is like the end of any answer, so a line that arrives late, dated up to
   the pause limit after it, has the wait from then.
 - But after a long silence, a line with no usual time doesn't have the wait from an answer's end if

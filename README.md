@@ -46,6 +46,10 @@ If you end the day by looking up terms, press `h` on the night's gap. The list t
 the research and one for the break, and you can change either. `h` on the break adds another half
 hour. A gap of 30 minutes or less is all research. One `u` takes back both parts.
 
+In the list, `h` picks the break that it leaves, so each press adds half an hour. Once there's no
+break left, pressing it again does nothing. If you pick a row of research yourself, `h` cuts it to
+30 minutes.
+
 The window can be as narrow as 40 columns. The table then leaves out Earned, Worked and Done, in
 that order, until the names have 12 columns or fit whole, and the question takes more lines.
 

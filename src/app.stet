@@ -25,6 +25,8 @@ pub type App {
   // The place in time of the highlighted session or gap, so that it stays put as rows come and go.
   // Until the user moves, the newest is highlighted.
   selected_place: (Moment, Bool)? = none,
+  // The research that the last key gave, if that was h in the list and it left no break.
+  pub just_researched: Assignment? = none,
   // The answers that have been saved in this run, with the newest last.
   undo_history: List<Replacement> = [],
   pub notice: Text = "",
@@ -82,7 +84,10 @@ pub fn App.entry_row(self) -> Size {
   min(newer, max(@entry_count() - 1, 0))  // The log may have been cut short since.
 }
 
-pub fn App.select_entry(edit self, row: Size) { @selected_place = @entry(row).place() }
+pub fn App.select_entry(edit self, row: Size) {
+  @selected_place = @entry(row).place()
+  @just_researched = none
+}
 
 // The newest is first.
 pub fn App.gaps_to_ask(self) -> List<Gap> {
@@ -105,7 +110,20 @@ pub fn App.answer(edit self, folder: Path, gap: Gap, reply: Reply) {
 
   @refresh(folder)
   @notice = "Saved: {@describe(replacement.given)}"
+  if @page is :sessions and reply is :half_hour(_) {
+    if replacement.given is [_, rest] {
+      @selected_place = Entry.gap(Gap { from: rest.from, until: rest.until }).place()
+    } else {
+      @just_researched = replacement.given[0]
+    }
+  }
+
   @undo_history.push(replacement)
+}
+
+// If so, h pressed once too often would cut the whole row to half an hour.
+pub fn App.is_just_researched(self, gap: Gap) -> Bool {
+  @just_researched is some(research) and research.from < gap.until and gap.from < research.until
 }
 
 pub fn App.can_undo(self) -> Bool { not @undo_history.is_empty() }

@@ -7,6 +7,11 @@ import ./diary { Gap }
 import ./wording
 
 pub fn show(edit app: App, folder: Path) {
+  ui.intercept_keys(event => {
+    if event is not :key(:char('h'), :plain) { app.just_researched = none }
+    false
+  })
+
   if app.gap_in_question() is some(gap) { question(edit app, gap, folder) }
 
   if not app.notice.is_empty() {
@@ -29,7 +34,7 @@ fn show_notice(notice: Str) {
 }
 
 // Research is most often for the sentence that ended the silence, so that job gets the plain key.
-fn choices(gap: Gap) -> List<(Char, Reply)> {
+fn choices(app: App, gap: Gap) -> List<(Char, Reply)> {
   var keys = List<(Char, Reply)>()
   if (gap.job_after else gap.job_before) is some(job) { keys.push(('r', :whole(:research(job)))) }
   if gap.job_after is some(after) and gap.job_before is some(before) and before != after {
@@ -37,7 +42,10 @@ fn choices(gap: Gap) -> List<(Char, Reply)> {
   }
 
   keys.append([('c', :whole(:other_client)), ('b', :whole(:rest))])
-  if gap.job_before is some(before) { keys.push(('h', :half_hour(before))) }
+  if gap.job_before is some(before) and not app.is_just_researched(gap) {
+    keys.push(('h', :half_hour(before)))
+  }
+
   keys
 }
 
@@ -48,14 +56,14 @@ fn highlighted(text: Str) -> List<Run> { [Run { text, style: highlight }] }
 fn question(edit app: App, gap: Gap, folder: Path) {
   ui.with_size(height: :fit, (width, _) => {
     ask(app, gap, width)
-    keys = choices(gap).map(((key, reply)) => {
+    keys = choices(app, gap).map(((key, reply)) => {
       highlighted("{key}") + [Run { text: " {wording.reply(reply)}" }]
     })
 
     for line in lines_of(keys, "   ", width) { ui.styled_text(line) }
   })
 
-  for (key, reply) in choices(gap) {
+  for (key, reply) in choices(app, gap) {
     if ui.is_pressed(:char(key)) { app.answer(folder, gap, reply) }
   }
 }

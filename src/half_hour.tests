@@ -211,6 +211,16 @@ test "after any other key, h cuts that research to half an hour" {
   meter.expect_shown(["lease 60% 2h 30m"])
 }
 
+test "and so it does once that row has been picked with the mouse" {
+  var meter = picked_after_research(morning - 20m)
+  meter.press("h")
+  row = meter.screen().lines().find_where(line => line.contains("16h 00m research"))
+    else panic("no row")
+  for line in [row, row + 1] { meter.press("\x1b[<0;9;{line}M\x1b[<0;9;{line}m") }
+  meter.press("hj")
+  meter.expect_shown(["lease 60% 2h 30m"])
+}
+
 test "an h that left no break doesn't keep the next from answering a new silence" {
   work_on_monday()
   var meter = meter_at(evening + 20m)
