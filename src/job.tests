@@ -44,3 +44,28 @@ test "a fee that's too large to add up is refused" {
   rows = List.filled_by(10, id => "{id},1000000,0\n").join("")
   expect complaint(`{"rate": 1000000}`, rows) == "lease.csv: the fee is too large"
 }
+
+// Each source has a row of 10 words.
+fn with_sources(sources: [Str], separator: Str = "\t") -> Job {
+  var list = ["sentence", "words", "match", "source\n"].join(separator)
+  for index, source in sources {
+    list.add(["{index + 1}", "10", "0", "{source}\n"].join(separator))
+  }
+
+  Job.parse("lease", `{"rate": 0.12}`, list)
+}
+
+test "a speech that runs over three rows of a list with tabs is refused" {
+  expect with_sources([`"Come in.`, "Sit down.", `Have tea."`]) fails Invalid {
+    message: "lease.csv: line 2: quotes around a line break and a tab may be hiding rows",
+  }
+}
+
+test "a quoted cell may have just a line break, or just a tab" {
+  source = each("\"Come\nin.\"", "\"Come\tin.\"")
+  expect with_sources([source, "Sit down.", "Have tea."]).fee == 3.6
+}
+
+test "with any other separator, it may have both" {
+  expect with_sources(["\"Come\n\tin.\"", "Sit down.", "Have tea."], each(",", ";", "|")).fee == 3.6
+}

@@ -81,6 +81,16 @@ test "jobs come and go while it runs, and a broken one doesn't hide the others" 
   })
 }
 
+test "a job whose list hides rows in quotation marks is left out, and reported" with scenarios {
+  at_desk(() => {
+    rows = "1\t10\t0\t\"Come in.\n2\t10\t0\tSit down.\n3\t10\t0\tHave tea.\"\n"
+    write_file("desk/jobs/lease.csv", "sentence\twords\tmatch\tsource\n{rows}")
+    meter = start_meter()
+    expect_shown(meter, "! lease.csv: line 2: ")
+    expect_shown(meter, "No jobs yet")
+  })
+}
+
 test "it follows the log as that grows, is cut short or goes" with scenarios {
   at_desk(() => {
     meter = start_meter()
