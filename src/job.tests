@@ -69,3 +69,43 @@ test "a quoted cell may have just a line break, or just a tab" {
 test "with any other separator, it may have both" {
   expect with_sources(["\"Come\n\tin.\"", "Sit down.", "Have tea."], each(",", ";", "|")).fee == 3.6
 }
+
+table Source | text: Str {
+  plain      | "Sit down."
+  opening    | `"Come in.`
+  closing    | `Have tea."`
+  whole      | `"Yes."`
+}
+
+test "wherever its quotation marks are, a list with tabs pays for every row or is refused" (
+  sources: List<Source>,
+) {
+  job = with_sources(sources.map(source => source.text)) catch _ {
+    expect sources.has(:opening) or sources.has(:closing)
+    return
+  }
+
+  expect job.fee == Money.units(1_200_000 * sources.size)
+}
+
+table Cell    | text: Str {
+  plain       | "a"
+  with_tab    | "\"a\t\""
+  with_breaks | "\"a\n\r\nb\""
+  with_both   | "\"\ta\r\n\""
+}
+
+test "it's refused just if a cell has both, by the line where the first such cell begins" (
+  heading: Cell,
+  rows: List<(Cell, Cell)>,
+) {
+  var list = "source\tsentence\twords\tmatch\t{heading.text}\n"
+  for id, (first, last) in rows { list.add("{first.text}\t{id}\t10\t0\t{last.text}\n") }
+
+  if list.cut_text(Cell.with_both.text) is (before, some(_)) {
+    expect Job.parse("lease", terms, list) fails Invalid { message }
+      and message.starts_with("lease.csv: line {before.count("\n") + 1}: quotes")
+  } else {
+    expect Job.parse("lease", terms, list).sentences.size == rows.size
+  }
+}
