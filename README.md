@@ -122,6 +122,13 @@ Other columns are ignored.
     1,14,0
     2,9,85
 
+A list may be separated by commas, semicolons, tabs or bars (`|`). With any of those, quotes follow
+CSV's rules: a cell that begins with `"` runs to the closing one, even on a later line, and a `"`
+inside it is doubled. So a speech in a column of source text can join several rows into one.
+
+A list with tabs is refused if one cell holds both a line break and a tab. In a list that isn't
+separated by tabs, a stray pair of quotes can still join rows, and no problem is reported.
+
 `confirmed.log` gets a line from your tool for each confirmation: the time, the job and the
 sentence.
 

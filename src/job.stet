@@ -72,14 +72,39 @@ pub fn Job.parse(name: Str, terms_file: [u8], sentences_file: Str) -> Job {
     fail Invalid { message: "{name}.json: two discounts begin at the same match" }
   }
 
+  separator = csv.guess_separator(sentences_file)
+  if separator == '\t' and find_joined_rows(sentences_file) is some(line) {
+    fail Invalid {
+      message: "{name}.csv: line {line}: quotes around a line break and a tab may be hiding rows",
+    }
+  }
+
   options = csv.RecordOptions { trim_cells: true }
-  rows = csv.decode<Row>(sentences_file, csv.guess_separator(sentences_file), options) catch e {
+  rows = csv.decode<Row>(sentences_file, separator, options) catch e {
     fail Invalid { message: "{name}.csv: {e}" }
   }
 
   var job = Job { name, terms, sentences: Map(), fee: 0 }
   for row in rows { job.add(row) }
   job
+}
+
+// Tools that separate by tabs often leave the text's own quotation marks as they are, and a speech
+// then makes one cell of several rows. This returns the line on which the first such cell begins.
+fn find_joined_rows(list: Str) -> Int? {
+  var reader = csv.reader(list, '\t')
+
+  // A row that can't be read is reported when the list is decoded.
+  while (reader.next() catch _ { false }) {
+    var line: Int = reader.line
+    for cell in reader.row {
+      if not cell.has('\n') { continue }
+      if cell.has('\t') { return line }
+      line += cell.count("\n")
+    }
+  }
+
+  none
 }
 
 fn Job.add(edit self, row: Row) {
