@@ -7,6 +7,7 @@ import tasks
 import extra/term_ui as ui
 import ./answers { Answer }
 import ./books { Account }
+import ./timeline { Span }
 import ./view
 
 with Fs, Disk, FileInfo, FileControl = FakeDisk.new(), Clock = FakeClock.new()
@@ -215,15 +216,9 @@ fn App.listed_gaps(self) -> List<Gap> {
 
 fn App.sessions(self) -> List<Entry> { @books.diary.filter(entry => entry is :session(_)) }
 
-fn App.time_in_sessions(self) -> Int {
-  @sessions().sum(session => (session.until() - session.from()).micros())
-}
-
 data Round { late_lines: List<u8>, minutes_waited: u8, pick: u8, is_break: Bool }
 
-test "answering a gap takes no time from a session, whatever has arrived late" (
-  rounds: List<Round>,
-) {
+test "answering a gap changes no session, whatever has arrived late" (rounds: List<Round>) {
   run_as_written()  // main.tests covers a failing disk.
   var app = sample_app()
   for round in rounds {
@@ -233,14 +228,60 @@ test "answering a gap takes no time from a session, whatever has arrived late" (
     if gaps.is_empty() { continue }
 
     answer: Answer = if round.is_break { :rest } else { :research("menu") }
-    (gap, worked) = (gaps[round.pick % gaps.size], app.time_in_sessions())
-    app.answer("desk", gap, :whole(answer))
+    app.answer("desk", gaps[round.pick % gaps.size], :whole(answer))
+    expect app.sessions() == sessions
+  }
+}
 
-    // A line that was given no time may now be between two answers, and take its time out.
-    if sessions.any(session => session.from() == gap.from) {
-      expect app.time_in_sessions() >= worked
-    } else {
-      expect app.sessions() == sessions
+// Time goes by in ticks of 10 minutes, so that lines are often dated just where an answer ends.
+type Ticks = Int where 0 <= it <= 5
+data Late { ago: Ticks, job: Name, has_words: Bool }
+type Choice = research(Name) | other_client | rest | half_hour
+
+data Move {
+  wait: Ticks,
+  lines: List<Late>,
+  has_menu: Bool,
+  pick: u8,
+  choice: Choice,
+  is_undone: Bool,
+}
+
+fn App.spans_before(self, time: Moment) -> List<Span> {
+  @books.timeline.spans.filter(span => span.from < time)
+}
+
+test "no answer changes the time before its gap, even after a restart or an undo" (
+  moves: List<Move>,
+) {
+  run_as_written()  // main.tests covers a failing disk.
+  sim.set_max_delay(0ms)
+  var app = sample_app()
+  for move in moves {
+    _ = tasks.sleep(10m * move.wait)
+    for line in move.lines.first_items(2) {
+      (at, id) = (Clock.now() - 10m * line.ago, if line.has_words { 1 } else { 2 })
+      io.append_lines("desk/confirmed.log", "{at} {line.job.text} {id}\n")
+    }
+
+    io.save("desk/jobs/menu.json", if move.has_menu { `{"rate": 0.1}` } else { "" })
+    app.refresh("desk")
+    gaps = app.listed_gaps().first_items(3)
+    gap = gaps[move.pick % gaps.size]
+    before = app.spans_before(gap.from)
+    app.answer("desk", gap, match move.choice {
+      :research(job) => :whole(:research(job.text))
+      :other_client => :whole(:other_client)
+      :rest => :whole(:rest)
+      :half_hour => :half_hour(gap.job_before else panic("the log begins before any gap"))
+    })
+
+    var restarted = App.new(15m, Zone.new_utc(), Clock.now())
+    restarted.refresh("desk")
+    expect app.spans_before(gap.from) == before and restarted.spans_before(gap.from) == before
+    if move.is_undone {
+      app.undo("desk")
+      expect app.spans_before(gap.from) == before
     }
   }
 }
@@ -274,15 +315,10 @@ test "h gives its job half an hour, changes no other figure, and is all taken ba
       expect app.books.accounts.has(Account { ..was, worked: was.worked + gained })
     }
 
-    // As with any key, a line that was given no time takes its time out if it's now between two
-    // answers. Nothing else moves.
-    if app.sessions() != sessions {
-      expect sessions.any(session => session.from() == gap.from)
-    } else {
-      for was in books.accounts {
-        lost = if gap.answer == :research(was.name) { length } else { 0s }
-        expect as_break.accounts.has(Account { ..was, worked: was.worked - lost })
-      }
+    expect app.sessions() == sessions
+    for was in books.accounts {
+      lost = if gap.answer == :research(was.name) { length } else { 0s }
+      expect as_break.accounts.has(Account { ..was, worked: was.worked - lost })
     }
 
     if visit.key is :half_hour { continue }
