@@ -1,11 +1,9 @@
 # Notes
 
 ## Open questions
-- Should rule 12 outrank the rule on a line that's dated just where one answer ends and the next
-  begins? I kept that rule for `h`, as for every key. If a lone line ends an answered gap and has no
-  time of its own, answering the gap after it can let it take its wait, up to the pause limit, out
-  of the earlier answer, which may be another job's research. That needs a late line just before
-  it, a change to its job's files or the pause limit, or an answer given at that very instant.
+- Does rule 14 cover an answer that's waiting because the clock was set back? I took it not to. If
+  I answer the gap after a late line inside it, the part before the line is over, and counts at
+  once. Rule 6 keeps that part, and it would have counted anyway when the clock caught up.
 
 ## Rules that must always hold
 1. No minute is charged to two jobs, and the jobs' hours never add up to more than the time that
@@ -27,6 +25,7 @@
 11. One press is one answer: all of it is saved or none of it, and one `u` takes all of it back.
 12. `h` changes no job's earnings and no other job's hours, apart from research that it replaces.
 13. The usual day is the median of the last 20 working days, however uneven they are.
+14. Answering a gap changes no job's hours before that gap, even after a restart.
 
 ## Other rules that a user would notice
 Time
@@ -44,8 +43,11 @@ Time
 - Gaps are asked about for seven days, newest first, nights included. Older ones stay unassigned,
   and can still be answered from the list of sessions.
 - The row that's picked in that list stays at the same time as lines arrive.
-- A line that arrives late inside an answered gap takes its own time out, and the rest stands. So
-  does one that's dated just where one answer ends and the next begins.
+- A line that arrives late inside an answered gap takes its own time out, and the rest stands. It
+  keeps that time when I answer the part after it again.
+- So does a late line that's dated just where one answer ends and the next begins, unless a line
+  that ends the first is there already.
+- A line that ends an answered gap takes nothing out of it, whatever I say about the gap after it.
 - If the clock is set back, the lines and answers that are now ahead of it wait for their time.
 - Undo goes back through this run's answers only. It puts back what gaps.json held before, except
   where another meter has given a different answer since.
@@ -54,7 +56,8 @@ Half an hour of research
 - `h` charges the first 30 minutes of the gap, whatever the pause limit, to the job of the last
   sentence before it. The rest is a break. With no sentence before the gap, there's no `h`.
 - A gap of 30 minutes or less is all research, and so is a silence that has lasted no longer yet.
-- If research for the same job ends where the gap begins, `h` lengthens that row of the list.
+- If research for the same job ends where the gap begins, `h` lengthens that row of the list, unless
+  a line comes between them.
 - `h` replaces whatever the gap that I picked had, even research for another job.
 - If `h` in the list leaves no break, it isn't offered on that row until I press another key or
   pick another row.

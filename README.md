@@ -136,6 +136,14 @@ sentence.
 
 `gaps.json` holds your answers. It's the only file that the meter may change.
 
+Answering a gap leaves all the time before it as it was. A line that arrives late, inside an
+answered gap, takes its own time out, and keeps it if you answer the part after it again. To tell
+such a line from one that ended a gap, each answer is saved with `opens_gap`.
+
+Answers that an older version saved don't have that. Where one of those begins just as another
+ends, a line at that very time counts as late. So it takes its time, up to the pause limit, out of
+the earlier answer. If it wasn't late, add `"opens_gap": true` to the later one.
+
 ## What's proved
 
 The meter works out its books, which are each job's hours, earnings and work left, from your files.

@@ -5,7 +5,19 @@ import json { Json }
 pub type Answer = research(job: Text) | other_client | rest
 pub Answer is Json { rest as "break" }
 
-pub data Assignment is Json { from: Moment, until: Moment, answer: Answer } where from < until
+pub data Assignment is Json {
+  from: Moment,
+  until: Moment,
+  answer: Answer,
+  // Whether it was given from a line that wasn't inside any answered gap. If so, it doesn't carry
+  // on an answer that ends there, and the line takes no time out of that.
+  opens_gap: Bool = false,
+} where from < until
+
+// Returns the part from this time on.
+fn Assignment.since(self, time: Moment) -> Assignment {
+  if time <= @from { self } else { Assignment { ..self, from: time, opens_gap: false } }
+}
 
 pub type Answers { pub readonly gaps: List<Assignment> = [] }
 pub Answers is Json { is_saved = true }
@@ -41,7 +53,13 @@ pub fn Answers.overlap(self) -> Moment? {
 }
 
 // Replaces whatever was said about this time. With none, it's left unanswered.
-pub fn Answers.set(edit self, from: Moment, until: Moment, answer: Answer?) {
+pub fn Answers.set(
+  edit self,
+  from: Moment,
+  until: Moment,
+  answer: Answer?,
+  opens_gap: Bool = false,
+) {
   require from < until
 
   // This time has just the new answer, and every other moment keeps the one that it had.
@@ -55,11 +73,12 @@ pub fn Answers.set(edit self, from: Moment, until: Moment, answer: Answer?) {
   earlier = @gaps
     .filter(gap => gap.from < from)
     .map(gap => Assignment { ..gap, until: min(gap.until, from) })
-  later = @gaps
-    .filter(gap => gap.until > until)
-    .map(gap => Assignment { ..gap, from: max(gap.from, until) })
+  later = @gaps.filter(gap => gap.until > until).map(gap => gap.since(until))
   @gaps = earlier
-  if answer is some(given) { @gaps.push(Assignment { from, until, answer: given }) }
+  if answer is some(given) {
+    @gaps.push(Assignment { from, until, answer: given, opens_gap })
+  }
+
   @gaps.append(later)
 }
 
@@ -69,7 +88,7 @@ pub fn during(gaps: [Assignment], from: Moment, until: Moment) -> List<Assignmen
 
   gaps
     .filter(gap => gap.from < until and from < gap.until)
-    .map(gap => Assignment { ..gap, from: max(gap.from, from), until: min(gap.until, until) })
+    .map(gap => Assignment { ..gap.since(from), until: min(gap.until, until) })
 }
 
 pub const research_time = 30m
@@ -100,7 +119,20 @@ spec fn Reply.gives(self, into: Duration, said: Answer) -> Bool {
   }
 }
 
-pub fn Answers.give(edit self, from: Moment, until: Moment, reply: Reply) {
+// Whether a line that's dated at this time is inside an answered gap.
+fn Answers.surround(self, at: Moment) -> Bool {
+  @gaps.any(gap => gap.from < at <= gap.until)
+    and @gaps.any(gap => gap.from <= at < gap.until and not (gap.from == at and gap.opens_gap))
+}
+
+// `follows_line` says whether the gap begins at a line of the log.
+pub fn Answers.give(
+  edit self,
+  from: Moment,
+  until: Moment,
+  reply: Reply,
+  follows_line: Bool = false,
+) {
   require from < until
 
   // This time has just the reply, and every other moment keeps the answer that it had. A file whose
@@ -113,15 +145,17 @@ pub fn Answers.give(edit self, from: Moment, until: Moment, reply: Reply) {
   }
 
   var parts = reply.parts(from, until)
+  parts[0].opens_gap = follows_line and not @surround(from)
 
   // One more half hour lengthens the research that it follows, so that the list has one row for it.
   if reply is :half_hour(job)
+      and not parts[0].opens_gap
       and @gaps.first_where(gap => gap.until == from and gap.answer == :research(job))
         is some(earlier) {
-    parts[0].from = earlier.from
+    parts[0] = Assignment { ..earlier, until: parts[0].until }
   }
 
-  for part in parts { @set(part.from, part.until, part.answer) }
+  for part in parts { @set(part.from, part.until, part.answer, part.opens_gap) }
 }
 
 // The parts of a reply, and what had been said about their time until it was given.
@@ -134,7 +168,7 @@ pub fn Answers.take_back(edit self, replacement: Replacement) {
   for (from, until) in @still_standing(replacement.given) {
     @set(from, until, none)
     for earlier in during(replacement.replaced, from, until) {
-      @set(earlier.from, earlier.until, earlier.answer)
+      @set(earlier.from, earlier.until, earlier.answer, earlier.opens_gap)
     }
   }
 }

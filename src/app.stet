@@ -103,7 +103,7 @@ pub fn App.gap_in_question(self) -> Gap? {
 }
 
 pub fn App.answer(edit self, folder: Path, gap: Gap, reply: Reply) {
-  replacement = @desk.save_answer(folder, gap.from, gap.until, reply) catch e {
+  replacement = @desk.save_answer(folder, gap.from, gap.until, reply, gap.follows_line) catch e {
     @notice = "Not saved: {e.message}"
     return
   }

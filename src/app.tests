@@ -247,8 +247,11 @@ data Move {
   is_undone: Bool,
 }
 
+// The last is cut off there, since h may lengthen it.
 fn App.spans_before(self, time: Moment) -> List<Span> {
-  @books.timeline.spans.filter(span => span.from < time)
+  @books.timeline.spans
+    .filter(span => span.from < time)
+    .map(span => Span { ..span, until: min(span.until, time) })
 }
 
 test "no answer changes the time before its gap, even after a restart or an undo" (

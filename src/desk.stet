@@ -151,10 +151,11 @@ pub fn Desk.save_answer(
   from: Moment,
   until: Moment,
   reply: Reply,
+  follows_line: Bool = false,
 ) -> Replacement {
   claim never uses files except [io.update]
 
-  before = @update_answers(folder, (edit answers) => answers.give(from, until, reply))
+  before = @update_answers(folder, (edit answers) => answers.give(from, until, reply, follows_line))
   Replacement { given: reply.parts(from, until), replaced: during(before.gaps, from, until) }
 }
 

@@ -12,6 +12,7 @@ pub data Gap {
   answer: Answer? = none,
   job_before: Text? = none,
   job_after: Text? = none,
+  follows_line: Bool = false,  // or else it's a later part of a silence
 }
 
 pub type Entry = session(Session) | gap(Gap)
@@ -48,7 +49,9 @@ pub fn entries(spans: [Span]) -> List<Entry> {
       :translating(job) | :reworking(job) => add_work(edit diary, span, job)
       :gap(answer) => {
         job_before = diary.last()?.latest_job()
-        diary.push(:gap(Gap { from: span.from, until: span.until, answer, job_before }))
+        follows_line = diary.last() is some(:session(_))
+        gap = Gap { from: span.from, until: span.until, answer, job_before, follows_line }
+        diary.push(:gap(gap))
       }
     }
   }
@@ -75,7 +78,7 @@ pub fn open_gap(diary: [Entry], max_pause: Duration, now: Moment) -> Gap? {
   last = try diary.last()
   from = last.until()
   if now - from > max_pause {
-    Gap { from, until: now, job_before: last.latest_job() }
+    Gap { from, until: now, job_before: last.latest_job(), follows_line: last is :session(_) }
   } else {
     none
   }

@@ -75,7 +75,7 @@ fn made_up_world(
     if rng.below(8) == 0 and (said.last()?.until else from) <= from {
       length = pick(edit rng, [20s, 3m, 55m, 1h, 19h])
       answer = pick(edit rng, [Answer.research("a"), :research("c"), :other_client, :rest])
-      said.push(Assignment { from, until: from + length, answer })
+      said.push(Assignment { from, until: from + length, answer, opens_gap: from == at })
       if rng.below(2) == 0 { at = from + length }
     }
   }
@@ -108,15 +108,16 @@ fn World.read_through(self, seed: u64) -> World {
 }
 
 // Makes each long answer what h would give: 30 minutes of research for job a, and then a break. A
-// late line is dated near the start of each such break.
+// line is dated near the start of each such break. It's late, unless the break was given from it.
 fn World.with_half_hours(self, seed: u64) -> World {
   var rng = random.new(seed), said = List<Assignment>(), log = @log
   for each in @said {
     split = each.from + 30m
     if each.until > split {
-      said.push(Assignment { from: each.from, until: split, answer: :research("a") })
-      said.push(Assignment { from: split, until: each.until, answer: :rest })
       at = split + pick(edit rng, [0s, 1m, 10m, 20m])
+      opens_gap = at == split and rng.below(2) == 0
+      said.push(Assignment { ..each, until: split, answer: :research("a") })
+      said.push(Assignment { from: split, until: each.until, answer: :rest, opens_gap })
       log.push(Confirmation { at, job: pick(edit rng, ["b", "z"]), sentence: "{rng.below(3)}" })
     } else {
       said.push(each)
@@ -145,7 +146,7 @@ fn World.meter(self) -> App {
   io.save("desk/confirmed.log", @log.map(line => "{line.at} {line.job} {line.sentence}\n").join(""))
   var desk = Desk.new()
   for each in @said {
-    _ = desk.save_answer("desk", each.from, each.until, :whole(each.answer))
+    _ = desk.save_answer("desk", each.from, each.until, :whole(each.answer), each.opens_gap)
   }
 
   Clock.jump_after(0s, @now - Clock.now())
@@ -284,7 +285,7 @@ fn World.stints(self) -> List<Stint> {
     })
 
     previous = lines[..index].last()?.at
-    is_inside = @answers_so_far().any(each => each.from == line.at)
+    is_inside = @answers_so_far().any(each => each.from == line.at and not each.opens_gap)
     signs_of_life = @said
         .map(each => each.until)
         .filter(until => until < line.at or (until == line.at and not is_inside))

@@ -123,10 +123,13 @@ fn Replay.apply_answers(edit self, time: Moment) {
   }
 }
 
-// Whether the next answer ends at this very time, and another begins. That's what a new answer
-// leaves of an old one that had a late line in it, and the line is still inside an answered gap.
+// Whether the next answer ends at this very time, and another carries on its gap. That's what a new
+// answer leaves of an old one that had a late line in it, and the line is still inside the gap.
 fn Replay.runs_on_past(self, time: Moment) -> Bool {
-  @pending.first()?.until == time and @pending.first_where(each => each.until > time)?.from == time
+  @pending.first()?.until == time
+    and @pending.first_where(each => each.until > time) is some(next)
+    and next.from == time
+    and not next.opens_gap
 }
 
 // Records what's left of an answered gap before `until`, if anything is.
