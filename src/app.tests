@@ -118,7 +118,16 @@ test "any row can be picked, and the highlight stays at that time as lines arriv
   picked = app.entry(row).from()
   app.confirm_late(later)
   highlighted = app.entry(app.entry_row())
-  expect highlighted.from() <= picked <= highlighted.until()
+  expect highlighted.from() <= max(picked, app.books.diary[0].from()) <= highlighted.until()
+}
+
+test "the oldest session stays picked when a late line makes it begin later" {
+  var app = sample_app()
+  app.confirm_late([254])
+  app.select_entry(app.entry_count() - 1)
+  picked = app.books.diary[0].from()
+  app.confirm_late([255])
+  expect app.books.diary[0].from() > picked and app.entry_row() == app.entry_count() - 1
 }
 
 test "a short terminal keeps the jobs and drops their details" {
