@@ -252,3 +252,53 @@ test "a saved answer is read back, even if gaps.json looks just as it did" {
 
   expect desk.refresh("desk") and desk.answers.gaps[0].answer == :research("b")
 }
+
+// Where a link in the folder may point. desk/up is a link to the folder above.
+table Target         | link: Path                 | is_inside: Bool {
+  beside             | "mine.json"                | true
+  below              | "kept/mine.json"           | true
+  out_and_back       | "../desk/mine.json"        | true
+  by_full_path       | "/here/desk/mine.json"     | true
+  above              | "../settings.json"         | false
+  above_by_full_path | "/here/settings.json"      | false
+  down_and_out       | "kept/../../settings.json" | false
+  in_linked_folder   | "up/settings.json"         | false
+  in_similar_folder  | "../desk2/settings.json"   | false
+}
+
+fn files_outside() -> Map<Text, List<u8>> {
+  var files = copy Fs.files
+  files.retain((name, _) => not name.starts_with("desk/"))
+  files
+}
+
+test "by whatever links, answers are read and saved just if gaps.json is in the folder" {
+  (target, is_direct, exists) = (each(Target.all), each(true, false), each(false, true))
+  folder: Path = if each(false, true) { "shortcut" } else { "desk" }
+  io.make_folders("desk/kept")
+  io.make_folders("desk2")
+  file_details.make_symlink("..", "desk/up")
+  file_details.make_symlink("desk", "shortcut")
+  file_details.make_symlink(target.link, "desk/hop")
+  file_details.make_symlink(if is_direct { target.link } else { "hop" }, "desk/gaps.json")
+  if exists { io.save("desk/gaps.json", File.answers.contents(0)) }
+  before = files_outside()
+
+  var desk = Desk.new()
+  _ = desk.refresh(folder)
+  if target.is_inside {
+    expect desk.problems().is_empty() and desk.answers.gaps.is_empty() != exists
+    given = desk.save_answer(folder, monday - 1h, monday, :whole(:other_client))
+    expect saved_answers().has(:other_client)
+    desk.take_back_answer(folder, given)
+    expect not saved_answers().has(:other_client)
+  } else {
+    expect desk.problems() == ["gaps.json: it leads out of the folder"]
+    expect desk.answers.gaps.is_empty()
+    expect desk.save_answer(folder, monday, monday + 1h, :half_hour("a")) fails Unusable { .. }
+    given = Reply.whole(:rest).parts(monday, monday + 1h)
+    expect desk.take_back_answer(folder, Replacement { given, replaced: [] }) fails Unusable { .. }
+  }
+
+  expect files_outside() == before
+}
