@@ -26,6 +26,7 @@
 12. `h` changes no job's earnings and no other job's hours, apart from research that it replaces.
 13. The usual day is the median of the last 20 working days, however uneven they are.
 14. Answering a gap changes no job's hours before that gap, even after a restart.
+15. The meter never creates or changes a file outside my folder.
 
 ## Other rules that a user would notice
 Time
@@ -128,7 +129,7 @@ Files
   that it names, and to no other. It has no usual time, so it has no share of a batch's wait,
   and adds nothing to a batch that opens a session.
 - A damaged gaps.json is reported and never overwritten, so no answer is taken until it's mended.
-  One in which two answers overlap counts as damaged.
+  One in which two answers overlap counts as damaged, and so does one that leads out of the folder.
 - A link that leads out of the folder isn't followed, nor is a job's file that leads out of jobs/.
 - A rate has up to four decimal places and is at most a million, as are a sentence's words. A
   sentence's id has no spaces, a log's times are from 1970 on, and `--pause` is from 1s to 12h.

@@ -134,7 +134,8 @@ sentence.
 
     2027-01-07T09:14:03Z NAME 1
 
-`gaps.json` holds your answers. It's the only file that the meter may change.
+`gaps.json` holds your answers. It's the only file that the meter may change. It may be a link to a
+file inside the folder. If it leads outside, it's reported, and no answer is read from it or saved.
 
 Answering a gap leaves all the time before it as it was. A line that arrives late, inside an
 answered gap, takes its own time out, and keeps it if you answer the part after it again. To tell
@@ -191,8 +192,8 @@ their results, is only tested.
   Which job gets the research is only tested.
 
 The compiler checks that saving an answer or taking one back is the only way that the meter changes
-a file. That the file is gaps.json is checked at run time. If gaps.json is a link, the meter writes
-where it leads, even outside your folder (see REVIEWS.md).
+a file. That the file is gaps.json, and that it doesn't lead out of your folder, are checked at run
+time, just before each save.
 
 ## What's only tested
 

@@ -33,7 +33,7 @@ pub fn Desk.refresh(edit self, folder: Path) -> Bool {
   @failures.clear()
   has_new_jobs = @refresh_jobs("{folder}/jobs") catch e { @note_failure("{e.unquoted()}") }
   has_new_log = @refresh_log("{folder}/confirmed.log") catch e { @note_failure("{e.unquoted()}") }
-  has_new_answers = @refresh_answers("{folder}/gaps.json") catch e {
+  has_new_answers = @refresh_answers(answers_path(folder)) catch e {
     match e {
       io.Error(error) => @note_failure("{error.unquoted()}")
       Unusable(unusable) => @note_failure(unusable.message)
@@ -121,6 +121,20 @@ fn Desk.refresh_log(edit self, path: Path) -> Bool {
 // Why gaps.json can't be read or saved.
 pub data Unusable { message: Text }
 
+// The limits in package.stet stop any other link from leaving the folder, but they trust one at a
+// name that they list. It's resolved first, since `is_within` doesn't follow a link to nothing.
+fn answers_path(folder: Path) -> Path {
+  claim never uses files except [files.read]
+
+  path: Path = "{folder}/gaps.json"
+  is_link = io.stat_no_follow(path)?.kind == :link
+  if is_link and not io.is_within(file_details.resolve_link(path), folder) {
+    fail Unusable { message: "gaps.json: it leads out of the folder" }
+  }
+
+  path
+}
+
 fn parse_answers(saved: [u8]) -> Answers {
   claim if succeeds { are_apart(result.gaps) }
 
@@ -153,14 +167,14 @@ pub fn Desk.save_answer(
   reply: Reply,
   follows_line: Bool = false,
 ) -> Replacement {
-  claim never uses files except [io.update]
+  claim never uses files except [answers_path, io.update]
 
   before = @update_answers(folder, (edit answers) => answers.give(from, until, reply, follows_line))
   Replacement { given: reply.parts(from, until), replaced: during(before.gaps, from, until) }
 }
 
 pub fn Desk.take_back_answer(edit self, folder: Path, replacement: Replacement) {
-  claim never uses files except [io.update]
+  claim never uses files except [answers_path, io.update]
 
   _ = @update_answers(folder, (edit answers) => answers.take_back(replacement))
 }
@@ -169,7 +183,7 @@ pub fn Desk.take_back_answer(edit self, folder: Path, replacement: Replacement) 
 // held. A file that can't be read is left as it is. The next refresh picks up the change.
 fn Desk.update_answers(edit self, folder: Path, change: readonly fn(edit Answers)) -> Answers {
   var before = Answers.new()
-  io.update("{folder}/gaps.json", wait: 2s, saved => {
+  io.update(answers_path(folder), wait: 2s, saved => {
     before = if saved is some(contents) { parse_answers(contents) } else { Answers.new() }
     var answers = copy before
     change(edit answers)
