@@ -177,6 +177,9 @@ their results, is only tested.
 
 - A sentence's fee is its words at the full rate, less the discount of the highest band it reaches.
 - Pay per hour is the amount divided by the time, once that's a minute or more.
+- A line that comes within the pause limit of the line or the answer's end before it has all of that
+  wait, for its own job. This leaves out only a line with no usual time, after a long silence, whose
+  wait begins where another answer goes on.
 - A wait is shared in proportion to the usual times, and the shares never add up to more than it.
 - A batch is a step exactly when it comes after the draft and confirms an unread sentence within
   reach. The first step also has to confirm the job's first sentence.
@@ -186,8 +189,9 @@ their results, is only tested.
 - A job isn't done while its count of unconfirmed or of unread sentences is above zero.
 - A timed sentence counts toward the speed of its own kind and no other, or toward none if it has
   no words or took a second or less. Which sentences are timed, and the speeds, are only tested.
-- Answering a gap changes what's said about that time, and about no other. Which gap a key answers,
-  and what `u` puts back, are only tested.
+- Answering a gap changes what's said about that time, and about no other. It moves no line up to
+  the gap's start into an answered gap, or out of one. That the earlier hours then stay the same is
+  only tested, as are which gap a key answers and what `u` puts back.
 - `h` marks a gap's first 30 minutes, or all of a shorter one, as research, and the rest as a break.
   Which job gets the research is only tested.
 

@@ -69,6 +69,14 @@ pub fn Answers.set(
   }
 
   claim if are_apart(old @gaps) { are_apart(@gaps) }
+  claim every at: Moment {
+    if at < from {
+      @surround(at) == (old self).surround(at)
+    } else if at < until and answer is not none {
+      @surround(at)
+        == (at > from or (not opens_gap and any gap in old @gaps { gap.from < at <= gap.until }))
+    }
+  }
 
   earlier = @gaps
     .filter(gap => gap.from < from)
@@ -141,6 +149,13 @@ pub fn Answers.give(
     are_apart(@gaps) and every at: Moment, said: Answer {
       says(@gaps, at, said)
         == if from <= at < until { reply.gives(at - from, said) } else { says(old @gaps, at, said) }
+    }
+  }
+
+  // No line up to the gap's start comes to be inside an answered gap, or stops being inside one.
+  claim every at: Moment {
+    if are_apart(old @gaps) and (at < from or (at == from and follows_line)) {
+      @surround(at) == (old self).surround(at)
     }
   }
 

@@ -41,6 +41,19 @@ pub fn begun_by(lines: [Confirmation], first: Size) -> [Confirmation] {
 // share teaches no speed.
 pub data Worked { kind: Kind, words: Size, is_correction: Bool = false }
 
+// Whether there are words in the first line's sentence, or in a new one that isn't an exact match.
+pub spec fn has_worked_words(
+  batch: [Confirmation],
+  sentences: Map<Text, Sentence>,
+  left: Map<Text, Sentence>,
+) -> Bool {
+  any index, line in batch {
+    sentences.get(line.sentence) is some(sentence)
+      and sentence.words > 0
+      and (index == 0 or (left.has(line.sentence) and sentence.kind is not :exact))
+  }
+}
+
 // Returns the sentences that were worked on. `left` has those of the job's `sentences` that hadn't
 // been confirmed before the batch.
 pub fn worked_sentences(
@@ -48,8 +61,16 @@ pub fn worked_sentences(
   sentences: Map<Text, Sentence>,
   left: Map<Text, Sentence>,
 ) -> List<Worked> {
+  claim (any each in result { each.words > 0 }) == has_worked_words(batch, sentences, left)
+
   var worked = List<Worked>(), seen = Set<Text>()
   for index, line in batch {
+    invariant (any each in worked { each.words > 0 })
+      == has_worked_words(batch[..index], sentences, left)
+    invariant every id in seen {
+      any earlier in batch[..index] { earlier.sentence == id }
+    }
+
     sentence = sentences.get(line.sentence) else continue
     is_first = left.has(line.sentence) and seen.add(line.sentence)
     kind = if is_first { sentence.kind } else { :exact }

@@ -62,14 +62,8 @@ pub fn Pass.follow(
     if (old self).is_for(job) { @is_for(job) }
   }
 
-  // A step comes after the draft, and confirms an unread sentence within reach. The first has to
-  // include the job's first sentence.
-  claim (result is not none)
-    == (is_drafted
-      and (old @sentences_read > 0 or any line in batch { sentences.position(line.sentence) == 0 })
-      and any line in batch {
-        (old self).reaches(sentences.position(line.sentence), batch[0].at)
-      })
+  claim (result is not none) == (old self).is_step(batch, sentences, is_drafted)
+  claim if result is some(words) { (words > 0) == (old self).reaches_words(batch, sentences) }
 
   // It reads up to the furthest such sentence, and no further.
   claim if result is not none {
@@ -115,4 +109,30 @@ spec fn Pass.reaches(self, sentence: Int?, at: Moment) -> Bool {
   if not @sentences_read <= position < @words_before.size - 1 { return false }
   words = @words_before[position + 1] - @words_before[@sentences_read]
   position == @sentences_read or words * 1m.micros() <= 200 * (at.micros() - @since.micros())
+}
+
+// A step comes after the draft, and confirms an unread sentence within reach. The first has to
+// include the job's first sentence.
+pub spec fn Pass.is_step(
+  self,
+  batch: [Confirmation],
+  sentences: Map<Text, Sentence>,
+  is_drafted: Bool,
+) -> Bool {
+  is_drafted
+    and (@sentences_read > 0 or any line in batch { sentences.position(line.sentence) == 0 })
+    and any line in batch { @reaches(sentences.position(line.sentence), batch[0].at) }
+}
+
+// Whether there are any unread words up to a sentence that this batch confirms within reach.
+pub spec fn Pass.reaches_words(
+  self,
+  batch: [Confirmation],
+  sentences: Map<Text, Sentence>,
+) -> Bool {
+  any line in batch {
+    sentences.position(line.sentence) is some(position)
+      and @reaches(position, batch[0].at)
+      and @words_before[position + 1] > @words_before[@sentences_read]
+  }
 }

@@ -165,7 +165,7 @@ fn Replay.confirm(edit self, confirmation: Confirmation, begun: [Confirmation]) 
     if (old @timeline).end() is some(end)
         and end <= at < confirmation.at
         and confirmation.at - end <= @max_pause
-        and not (old self).is_mid_silence(confirmation.at) {
+        and not (old self).forgoes_pause(confirmation, begun) {
       is_work_on(@timeline.spans, at, confirmation.job)
     }
   }
@@ -178,6 +178,12 @@ fn Replay.confirm(edit self, confirmation: Confirmation, begun: [Confirmation]) 
   Confirmation { at, job: name, sentence: id } = confirmation
   newly_read = @follow_pass(name, begun)
   began = @time_batch(name, at, begun, newly_read)
+  prove if @timeline.end() is some(end)
+      and at - end <= @max_pause
+      and not (old self).forgoes_pause(confirmation, begun) {
+    began == end
+  }
+
   is_first = if edit @tallies.get(name) is some(tally) and tally.job.sentences.has(id) {
     tally.last_confirmed = at
     tally.progress.confirm(id)
@@ -203,6 +209,8 @@ fn Replay.is_new(self, line: Confirmation) -> Bool {
 
 // If these lines are a step of their job's pass, this returns the words that it newly marks.
 fn Replay.follow_pass(edit self, job: Str, lines: [Confirmation]) -> Int? {
+  claim @has_words(job, lines, result) == (old self).has_usual_time(job, lines)
+
   edit tally = @tallies.get(job) else return none
   tally.pass.follow(lines, tally.job.sentences, is_drafted: tally.progress.left.is_empty())
 }
@@ -215,6 +223,12 @@ fn Replay.time_batch(
   lines: [Confirmation],
   newly_read: Int?,
 ) -> Moment {
+  claim if @timeline.end() is some(end)
+      and at - end <= @max_pause
+      and (old self).has_words(job, lines, newly_read) {
+    result == end
+  }
+
   is_mid_silence = @is_mid_silence(at)
   edit tally =
     @tallies.get(job) else return work_began(@timeline.end(), at, 0s, @max_pause, is_mid_silence)
@@ -225,6 +239,12 @@ fn Replay.time_batch(
   }
 
   usual = worked.map(each => speeds.pace(each.kind, tally.speeds, @speeds).time_for(each.words))
+  prove every index, each in worked {
+    usual[index] >= 0s and (each.words == 0 or usual[index] > 0s)
+  }
+
+  proof sum_covers_each(usual)
+  prove if (old self).has_words(job, lines, newly_read) { usual.sum() > 0s }
   began = work_began(@timeline.end(), at, usual.sum(), @max_pause, is_mid_silence)
 
   // Only a time that was measured between two confirmations teaches a speed.

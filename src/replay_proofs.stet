@@ -132,6 +132,42 @@ proof fn batch_fits_line(
   claim if replay.fits_batch(false, lines[index], begun) { fits_line(false, jobs, lines, index) }
 }
 
+// Whether the batch that a line of this job begins has any words to read or to work on.
+spec fn Replay.has_usual_time(self, job: Str, begun: [Confirmation]) -> Bool {
+  opaque
+  tally = @tallies.get(job) else return false
+  (sentences, left) = (tally.job.sentences, tally.progress.left)
+  if tally.pass.is_step(begun, sentences, is_drafted: left.is_empty()) {
+    tally.pass.reaches_words(begun, sentences)
+  } else {
+    batch.has_worked_words(begun, sentences, left)
+  }
+}
+
+// This is `has_usual_time`, once the pass has said whether the batch is a step.
+spec fn Replay.has_words(self, job: Str, begun: [Confirmation], newly_read: Int?) -> Bool {
+  opaque
+  tally = @tallies.get(job) else return false
+  if newly_read is some(words) {
+    words > 0
+  } else {
+    batch.has_worked_words(begun, tally.job.sentences, tally.progress.left)
+  }
+}
+
+proof fn sum_covers_each(times: [Duration]) {
+  require every time in times { time >= 0s }
+  decreases times.size
+  claim times.sum() >= 0s and every time in times { time <= times.sum() }
+
+  if times.size > 0 { sum_covers_each(times[..times.size - 1]) }
+}
+
+// The only line that doesn't get a pause is one with no usual time, where two answers meet.
+spec fn Replay.forgoes_pause(self, line: Confirmation, begun: [Confirmation]) -> Bool {
+  @is_mid_silence(line.at) and not @has_usual_time(line.job, begun)
+}
+
 // Whether the timeline gained the wait for this line, and otherwise only part of an answered gap.
 // A pause goes whole to the line's job, whether or not its sentence has been confirmed before.
 spec fn only_charged(
@@ -142,7 +178,7 @@ spec fn only_charged(
 ) -> Bool {
   (was, timeline) = (before.timeline, after.timeline)
   wait = line.at - (was.end() else line.at)
-  pause = if wait <= before.max_pause and not before.is_mid_silence(line.at) {
+  pause = if wait <= before.max_pause and not before.forgoes_pause(line, begun) {
     wait.micros()
   } else {
     0
