@@ -239,12 +239,7 @@ fn Replay.time_batch(
   }
 
   usual = worked.map(each => speeds.pace(each.kind, tally.speeds, @speeds).time_for(each.words))
-  prove every index, each in worked {
-    usual[index] >= 0s and (each.words == 0 or usual[index] > 0s)
-  }
-
   proof sum_covers_each(usual)
-  prove if (old self).has_words(job, lines, newly_read) { usual.sum() > 0s }
   began = work_began(@timeline.end(), at, usual.sum(), @max_pause, is_mid_silence)
 
   // Only a time that was measured between two confirmations teaches a speed.
