@@ -1,5 +1,6 @@
 // Types into the built program, PROGRAM, on a terminal of its own, and checks what it draws.
 import exec
+import file_details
 import io
 import net
 import settings
@@ -85,6 +86,8 @@ fn ten_years() {
     meter.wait_for("Saved")
     meter.terminal.add("s".bytes)
     meter.wait_for("job-999 1h 40m")
+    meter.terminal.add("\x1b[Bhh".bytes)
+    meter.wait_for("1h 00m research for job-999")
   })
 }
 
@@ -115,10 +118,51 @@ fn long_pass() {
   })
 }
 
+// A list of 200,000 rows with tabs, which then gains a speech of two more.
+fn long_list() {
+  io.make_folders("desk/jobs")
+  io.save("desk/jobs/book.json", `{"rate": 0.1}`, durable: false)
+  rows = List.filled_by(200_000, id => "{id}\t10\t0\t\"Sit down.\"\n").join("")
+  io.save("desk/jobs/book.csv", "sentence\twords\tmatch\tsource\n{rows}", durable: false)
+  with_meter((edit meter) => {
+    meter.wait_for("pays 200,000.00")
+    io.append_lines("desk/jobs/book.csv", "a\t10\t0\t\"Come in.\nb\t10\t0\tHave tea.\"\n")
+    meter.wait_for("book.csv: line 200002")
+  })
+}
+
+// The other tests of links run without the limits in package.stet.
+fn linked_answers() {
+  io.make_folders("desk")
+  io.save("desk/confirmed.log", "{Clock.now() - 1h} lease 1\n")
+  file_details.make_symlink("../settings.json", "desk/gaps.json")
+  with_meter((edit meter) => {
+    meter.wait_for("gaps.json: it leads out of the folder")
+    meter.terminal.add("b".bytes)
+    meter.wait_for("Not saved")
+  })
+
+  io.remove("desk/gaps.json")
+  file_details.make_symlink("mine.json", "desk/gaps.json")
+  with_meter((edit meter) => {
+    meter.wait_for("b break")
+    meter.terminal.add("b".bytes)
+    meter.wait_for("Saved")
+  })
+
+  if io.exists("settings.json") or not io.exists("desk/mine.json") {
+    panic("it saved the wrong file")
+  }
+}
+
 fn main() {
   first_day()
   io.remove_tree("desk")
   ten_years()
   io.remove_tree("desk")
   long_pass()
+  io.remove_tree("desk")
+  long_list()
+  io.remove_tree("desk")
+  linked_answers()
 }
