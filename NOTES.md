@@ -46,8 +46,8 @@ Time
 - The row that's picked in that list stays at the same time as lines arrive.
 - A line that arrives late inside an answered gap takes its own time out, and the rest stands. It
   keeps that time when I answer the part after it again.
-- So does a late line that's dated just where one answer ends and the next begins, unless a line
-  that ends the first is there already.
+- A late line that's dated just where one answer ends and the next begins is inside too, unless
+  another line had ended the first gap at that time.
 - A line that ends an answered gap takes nothing out of it, whatever I say about the gap after it.
 - If the clock is set back, the lines and answers that are now ahead of it wait for their time.
 - Undo goes back through this run's answers only. It puts back what gaps.json held before, except

@@ -145,6 +145,9 @@ Answers that an older version saved don't have that. Where one of those begins j
 ends, a line at that very time counts as late. So it takes its time, up to the pause limit, out of
 the earlier answer. If it wasn't late, add `"opens_gap": true` to the later one.
 
+There's one other limit. If the clock is set back into an answered gap, that answer waits for its
+end. Answering a later part of it meanwhile makes the earlier part count at once.
+
 ## What's proved
 
 The meter works out its books, which are each job's hours, earnings and work left, from your files.
@@ -213,6 +216,10 @@ Other tests cover reading the files, keeping the books up to date as the files a
 grouping sessions, which gap a key answers, undo, whether a job is late, the screen, and saving
 answers through crashes, a full disk and a second meter. For `h` they cover which job it charges,
 that both parts are saved and taken back together, and what it does to the jobs' hours.
+
+Generated cases also test the median of uneven days, any run of `h` on a row of the list, quotes in
+a list with tabs, and that no answer changes the time before its gap. Each kind of link is tried as
+gaps.json, to see that nothing outside the folder changes.
 
 ## Speed
 

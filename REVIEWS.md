@@ -1,5 +1,8 @@
 # Reviews
 
+Five faults below have since been mended: the three bugs, the 2 minutes that `h` took from earlier
+research, and quotes in a list with tabs. The owner has decided that the other cases stay.
+
 ## 7 January 2027, at 64f6539
 
 I ran the built program in a terminal, and found two small bugs. I saw no panic and no wrong fee.
