@@ -5,6 +5,7 @@ import io
 import system { FakeDisk }
 import ./driver {
   Meter, after_the_morning, confirm, down, evening, meter_at, morning, up, whole_night,
+  work_on_monday,
 }
 
 with Fs, Disk, FileInfo, FileControl = FakeDisk.new(), Clock = FakeClock.new()
@@ -92,7 +93,8 @@ test "a late line takes its time out if it's dated just where two answers meet" 
   meter.expect_hours("2h 28m", "2m")
 }
 
-test "in an older gaps.json, a line where two answers meet is taken to have been late" {
+// Research and a break meet at the manual's line, and neither has `opens_gap`.
+fn with_older_answers() -> Meter {
   var meter = after_the_morning()
   confirm(evening + 40m, "manual", 1)
   saved = """
@@ -103,8 +105,59 @@ test "in an older gaps.json, a line where two answers meet is taken to have been
     """
   io.save("desk/gaps.json", saved)
   meter.expect_hours("2h 38m", "2m")
+  meter
+}
+
+test "in an older gaps.json, a line where two answers meet is taken to have been late" {
+  var meter = with_older_answers()
   meter.press("s{down}c")
   meter.expect_hours("2h 38m", "2m")
+}
+
+test "adding opens_gap by hand gives that time back, while the meter runs" {
+  var meter = with_older_answers()
+  saved = io.read_text("desk/gaps.json")
+  io.save("desk/gaps.json", saved.replace(`"break"`, `"break", "opens_gap": true`))
+  meter.expect_hours("2h 40m", "0m")
+}
+
+test "an answer that's waiting for the clock counts once its later part is answered again" {
+  work_on_monday()
+  confirm(evening + 3h, "manual", 1)
+  times = "\"from\": \"{evening}\", \"until\": \"{morning + 2h}\""
+  io.save("desk/gaps.json", `{"gaps": [{` + times + `, "answer": {"research": "lease"}}]}`)
+  var meter = meter_at(morning + 65m)
+  meter.expect_hours("1h 00m", "2m")
+  meter.expect_shown(["What was Mon 4 Jan 20:00 - Tue 5 Jan 10:05 (14h 05m)?"])
+  meter.press("b")
+  meter.expect_hours("3h 58m", "2m")
+}
+
+test "a gap that ended over a week ago isn't asked about, but can be answered in the list" {
+  var meter = after_the_morning()
+  meter.go_to(morning + 24h * 8 + 65m)
+  meter.expect_shown(["What was Tue 5 Jan 10:00 - Wed 13 Jan 10:05 (192h 05m)?"])
+  expect not meter.screen().contains("more after this")
+  meter.press("b")
+  expect not meter.screen().contains("What was")
+
+  meter.press("s{down}{down}")
+  meter.expect_shown([whole_night])
+  meter.press("hj")
+  meter.expect_shown(["lease 60% 2h 30m 72.00 EUR 28.80 EUR"])
+}
+
+test "with an empty log, no key answers anything" {
+  work_on_monday()
+  io.save("desk/confirmed.log", "")
+  var meter = meter_at(morning + 65m)
+  meter.press("s")
+  before = meter.screen()
+  expect before.contains("A session begins when a sentence is confirmed.")
+  for key in ["r", "R", "c", "b", "h", "u"] {
+    meter.press(key)
+    expect meter.screen() == before and not io.exists("desk/gaps.json")
+  }
 }
 
 test "a gaps.json that leads out of the folder is reported, and nothing is saved there" {

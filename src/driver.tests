@@ -62,6 +62,14 @@ pub fn Meter.go_to(edit self, now: Moment) {
   @app.refresh("desk")
 }
 
+// Unlike `go_to`, this leaves it to the screen's own timers to catch up.
+pub fn Meter.wait(edit self, time: Duration) {
+  _ = @screen()
+  Clock.jump_after(0s, time)
+  @session.advance(time)
+  _ = @screen()
+}
+
 // Returns what it shows, with each run of spaces as one.
 pub fn Meter.screen(edit self) -> Text {
   frame = @session.render((edit provider) => with ui.View = edit provider {

@@ -3,7 +3,7 @@ import clock { FakeClock }
 import io
 import system { FakeDisk }
 import time
-import ./driver { meter_at }
+import ./driver { meter_at, morning, work_on_monday }
 import ./samples { monday }
 
 with Fs, Disk, FileInfo, FileControl = FakeDisk.new(), Clock = FakeClock.new()
@@ -25,4 +25,15 @@ test "after days of 6 and 2 hours by turns, a job that needs more than 4 a day i
   io.save("desk/confirmed.log", log.join(""))
   var meter = meter_at(monday + 24h * 3 + 14h + 20m)
   meter.expect_shown(["18h 00m to go", "4h 00m a day", "Thu 14 Jan, late"])
+}
+
+test "a job that's too large ever to finish has no day, and nor has the one below it" {
+  work_on_monday()
+  io.save("desk/confirmed.log", "")
+  rows = List.filled_by(4000, index => "{index + 1},1000000,0\n").join("")
+  io.save("desk/jobs/lease.csv", "sentence,words,match\n{rows}")
+  meter_at(morning + 65m).expect_shown([
+    "│ lease 0% 0m 0.00 EUR - never │\n│ manual 0% 0m 0.00 EUR - never │",
+    "pays 480,000,000.00 EUR",
+  ])
 }

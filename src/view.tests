@@ -7,6 +7,7 @@ import unicode
 import zone { Zone }
 import extra/tui
 import ./books { MaxPause }
+import ./driver { after_the_morning }
 import ./samples { monday }
 
 with Fs, Disk, FileInfo, FileControl = FakeDisk.new(), Clock = FakeClock.new()
@@ -262,4 +263,33 @@ test "a table that scrolls has the columns that all of its jobs have room for" {
   bottom = render(edit session, edit app)
   expect table_in(bottom, 0)[0].words().list() == top[0].words().list()
   expect bottom.contains("│ well-paid        100% 1,500,000.00 EUR done  ┃ │")
+}
+
+test "a notice goes after 8 seconds, and its answer can still be taken back" {
+  var meter = after_the_morning()
+  meter.press("r")
+  meter.expect_shown(["lease 60% 18h 00m 72.00 EUR 4.00 EUR"])
+  meter.wait(7s)
+  meter.expect_shown(["Saved"])
+  meter.wait(2s)
+  expect not meter.screen().contains("Saved")
+  meter.press("u")
+  meter.expect_shown(["Taken back", "lease 60% 2h 00m"])
+}
+
+test "the page of problems stays when the last one goes, and then isn't offered" {
+  var meter = after_the_morning()
+  io.rename("desk/jobs/manual.csv", "manual.csv")
+  meter.wait(1s)
+  meter.press("p")
+  meter.expect_shown(["Problems", "│! desk/jobs/manual.csv: no such file"])
+
+  io.rename("manual.csv", "desk/jobs/manual.csv")
+  meter.wait(1s)
+  meter.expect_shown(["There are none now."])
+  meter.press("j")
+  before = meter.screen()
+  expect before.contains("│ manual 0%") and not before.contains("problems")
+  meter.press("p")
+  expect meter.screen() == before
 }
