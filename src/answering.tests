@@ -12,7 +12,7 @@ with Fs, Disk, FileInfo, FileControl = FakeDisk.new(), Clock = FakeClock.new()
 
 // Checks both jobs' hours, in this meter and after a restart.
 fn Meter.expect_hours(edit self, lease: Str, manual: Str) {
-  @go_to(@app.now)
+  @refresh()
   @press("j")
   var restarted = meter_at(@app.now)
   for shown in [@screen(), restarted.screen()] {
@@ -28,7 +28,7 @@ fn after_research_up_to(job: Str, id: Int) -> Meter {
   var meter = after_the_morning()
   io.rename("desk/jobs/{job}.json", "terms")
   confirm(evening + 40m, job, id)
-  meter.go_to(meter.app.now)
+  meter.refresh()
   meter.press("s{down.repeat(3)}{if job == "lease" { "r" } else { "R" }}j")
   io.rename("terms", "desk/jobs/{job}.json")
   meter.expect_hours("2h 40m", "0m")
@@ -62,7 +62,7 @@ test "a sentence that ended research doesn't get the wait from a late line insid
   var meter = after_the_morning()
   io.append_lines("desk/jobs/manual.csv", "101,0,0\n")
   confirm(evening + 2h, "manual", 101)
-  meter.go_to(meter.app.now)
+  meter.refresh()
   meter.press("s{down.repeat(3)}R")
   confirm(evening + 110m, "lease", 61)
   meter.expect_hours("4h 00m", "0m")
@@ -165,7 +165,7 @@ test "a gaps.json that leads out of the folder is reported, and nothing is saved
   exists = each(true, false)
   if exists { io.save("settings.json", "\{}") }
   file_details.make_symlink("../settings.json", "desk/gaps.json")
-  meter.go_to(meter.app.now)
+  meter.refresh()
   meter.press("b")
   meter.expect_shown(["! gaps.json: it leads out of the folder", "Not saved", whole_night])
   if exists {
@@ -181,7 +181,7 @@ test "nor is an answer taken back there, or read from there" {
   saved = io.read("desk/gaps.json")
   io.rename("desk/gaps.json", "settings.json")
   file_details.make_symlink("../settings.json", "desk/gaps.json")
-  meter.go_to(meter.app.now)
+  meter.refresh()
   meter.press("u")
   meter.expect_shown(["! gaps.json", "Not saved"])
   expect io.read("settings.json") == saved

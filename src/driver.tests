@@ -1,4 +1,5 @@
-// A meter to press keys in, and the two days of work that several files' tests begin with.
+// The meter that tests start, read and press keys in, and the helpers that fill its folder, "desk".
+// A file that uses these provides a FakeDisk and a FakeClock.
 import clock { FakeClock }
 import io
 import sim
@@ -6,60 +7,66 @@ import zone { Zone }
 import extra/term_ui as ui
 import ./app { App }
 import ./books { MaxPause }
-import ./samples { monday }
+import ./samples { fresh_list, monday }
 import ./view
 
 with Clock = FakeClock.new()
 
-pub const evening = monday + 8h   // Monday at 17:00
-pub const morning = monday + 24h  // Tuesday at 09:00
 pub const up = "\x1b[A"
 pub const down = "\x1b[B"
-pub const whole_night = "What was Mon 4 Jan 17:00 - Tue 5 Jan 09:00 (16h 00m)?"
 
-pub fn confirm(at: Moment, job: Str, id: Int) {
+// Writes a job's two files. samples.tests makes the lists.
+pub fn add_job(
+  name: Str,
+  list: Str,
+  rate: Str = "0.12",
+  currency: Str = "EUR",
+  due: Str? = none,
+  revise: Bool? = none,
+) {
+  var terms = "\"rate\": {rate}, \"currency\": \"{currency}\""
+  if due is some(date) { terms.add(", \"due\": \"{date}\"") }
+  if revise is some(has_pass) { terms.add(", \"revise\": {has_pass}") }
+  io.make_folders("desk/jobs")
+  io.save("desk/jobs/{name}.json", "\{{terms}}")
+  io.save("desk/jobs/{name}.csv", list)
+}
+
+pub fn confirm<Id: Shown>(at: Moment, job: Str, id: Id) {
   io.append_lines("desk/confirmed.log", "{at} {job} {id}\n")
 }
 
-// Confirms 30 sentences, 2 minutes apart.
-pub fn work_an_hour(from: Moment, job: Str, first: Int) {
-  for index in 0..30 { confirm(from + 2m * (index + 1), job, first + index) }
+// Moves the clock on, and then logs these sentences as one batch.
+pub fn save_after<Id: Shown>(wait: Duration, ids: [Id], job: Str = "lease") {
+  at = Clock.now() + wait
+  set_clock(at)
+  for id in ids { confirm(at, job, id) }
 }
 
-// Each job has 100 fresh sentences of 10 words, and the lease is worked on until the evening.
-pub fn work_on_monday() {
-  io.make_folders("desk/jobs")
-  rows = List.filled_by(100, index => "{index + 1},10,0\n").join("")
-  for name in ["lease", "manual"] {
-    io.save("desk/jobs/{name}.json", `{"rate": 0.12, "currency": "EUR"}`)
-    io.save("desk/jobs/{name}.csv", "sentence,words,match\n{rows}")
-  }
-
-  work_an_hour(evening - 1h, "lease", 1)
+// The clock then stands still while files are read or written.
+pub fn set_clock(now: Moment) {
+  sim.set_max_delay(0ms)
+  Clock.jump_after(0s, now - Clock.now())
 }
 
 pub data Meter { app: App, session: ui.Session }
 
+pub fn start_meter(columns: Int = 80, max_pause: MaxPause = 15m, local: Zone? = none) -> Meter {
+  var app = App.new(max_pause, local else Zone.new_utc(), Clock.now())
+  app.refresh("desk")
+  Meter { app, session: ui.Session.new((columns, 24)) }
+}
+
 pub fn meter_at(now: Moment, columns: Int = 80, max_pause: MaxPause = 15m) -> Meter {
-  sim.set_max_delay(0ms)
-  var meter = Meter {
-    app: App.new(max_pause, Zone.new_utc(), now),
-    session: ui.Session.new((columns, 24)),
-  }
-
-  meter.go_to(now)
-  meter
+  set_clock(now)
+  start_meter(columns, max_pause)
 }
 
-pub fn after_the_morning() -> Meter {
-  work_on_monday()
-  work_an_hour(morning, "lease", 31)
-  meter_at(morning + 65m)
-}
+pub fn Meter.refresh(edit self) { @app.refresh("desk") }
 
 pub fn Meter.go_to(edit self, now: Moment) {
-  Clock.jump_after(0s, now - Clock.now())
-  @app.refresh("desk")
+  set_clock(now)
+  @refresh()
 }
 
 // Unlike `go_to`, this leaves it to the screen's own timers to catch up.
@@ -70,13 +77,20 @@ pub fn Meter.wait(edit self, time: Duration) {
   _ = @screen()
 }
 
-// Returns what it shows, with each run of spaces as one.
-pub fn Meter.screen(edit self) -> Text {
+// Returns just what it shows.
+pub fn Meter.render(edit self) -> Text {
   frame = @session.render((edit provider) => with ui.View = edit provider {
     view.show(edit @app, "desk")
   })
 
-  frame.text().lines().map(line => line.words().list().join(" ")).join("\n")
+  frame.text()
+}
+
+// Returns what it shows, with each run of spaces as one.
+pub fn Meter.screen(edit self) -> Text { squeeze_spaces(@render()) }
+
+pub fn squeeze_spaces(shown: Str) -> Text {
+  shown.lines().map(line => line.words().list().join(" ")).join("\n")
 }
 
 pub fn Meter.press(edit self, keys: Str) {
@@ -88,6 +102,28 @@ pub fn Meter.press(edit self, keys: Str) {
 pub fn Meter.expect_shown(edit self, texts: [Str]) {
   shown = @screen()
   for text in texts { expect shown.contains(text) }
+}
+
+// Many tests begin with the two days of work below.
+pub const evening = monday + 8h   // Monday at 17:00
+pub const morning = monday + 24h  // Tuesday at 09:00
+pub const whole_night = "What was Mon 4 Jan 17:00 - Tue 5 Jan 09:00 (16h 00m)?"
+
+// Confirms 30 sentences, 2 minutes apart.
+pub fn work_an_hour(from: Moment, job: Str, first: Int) {
+  for index in 0..30 { confirm(from + 2m * (index + 1), job, first + index) }
+}
+
+// Each job has 100 fresh sentences of 10 words, and the lease is worked on until the evening.
+pub fn work_on_monday() {
+  for name in ["lease", "manual"] { add_job(name, fresh_list(100)) }
+  work_an_hour(evening - 1h, "lease", 1)
+}
+
+pub fn after_the_morning() -> Meter {
+  work_on_monday()
+  work_an_hour(morning, "lease", 31)
+  meter_at(morning + 65m)
 }
 
 // Checks the lease's figures and the list's gaps, and ends on the page of jobs.

@@ -3,16 +3,13 @@ import clock { FakeClock }
 import io
 import system { FakeDisk }
 import time
-import ./driver { meter_at, morning, work_on_monday }
-import ./samples { monday }
+import ./driver { add_job, meter_at, morning }
+import ./samples { fresh_list, monday }
 
 with Fs, Disk, FileInfo, FileControl = FakeDisk.new(), Clock = FakeClock.new()
 
 test "after days of 6 and 2 hours by turns, a job that needs more than 4 a day is late" {
-  io.make_folders("desk/jobs")
-  io.save("desk/jobs/lease.json", `{"rate": 0.12, "currency": "EUR", "due": "2027-01-13"}`)
-  rows = List.filled_by(2940, index => "{index + 1},10,0\n").join("")
-  io.save("desk/jobs/lease.csv", "sentence,words,match\n{rows}")
+  add_job("lease", fresh_list(2940), due: "2027-01-13")
 
   // These run from 10 December to 6 January.
   mornings = List.filled_by(28, day => monday + 24h * (day - 25))
@@ -28,10 +25,9 @@ test "after days of 6 and 2 hours by turns, a job that needs more than 4 a day i
 }
 
 test "a job that's too large ever to finish has no day, and nor has the one below it" {
-  work_on_monday()
+  add_job("lease", fresh_list(4000, words_each: 1_000_000))
+  add_job("manual", fresh_list(100))
   io.save("desk/confirmed.log", "")
-  rows = List.filled_by(4000, index => "{index + 1},1000000,0\n").join("")
-  io.save("desk/jobs/lease.csv", "sentence,words,match\n{rows}")
   meter_at(morning + 65m).expect_shown([
     "│ lease 0% 0m 0.00 EUR - never │\n│ manual 0% 0m 0.00 EUR - never │",
     "pays 480,000,000.00 EUR",

@@ -171,7 +171,7 @@ test "a short break doesn't go to another job's line that has no time of its own
 fn picked_after_research(until: Moment) -> Meter {
   var meter = after_the_morning(), desk = Desk.new()
   _ = desk.save_answer("desk", evening, until, :whole(:research("lease")))
-  meter.go_to(meter.app.now)
+  meter.refresh()
   meter.press("s{down}")
   meter
 }

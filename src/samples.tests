@@ -5,6 +5,17 @@ import ./work_log { Confirmation }
 // Monday, 4 January 2027, at 09:00 UTC.
 pub const monday = Moment.from_seconds(1_799_053_200)
 
+// A job's list of fresh sentences that have these words, with ids from 1.
+pub fn list_with_words(words: [Int]) -> Text {
+  var list = "sentence,words,match\n"
+  for index, count in words { list.add("{index + 1},{count},0\n") }
+  list
+}
+
+pub fn fresh_list(sentences: Size, words_each: Int = 10) -> Text {
+  list_with_words(List.filled(sentences, words_each))
+}
+
 // Pays 0.10 a word, and half of that for a near match. Every sentence has 10 words. Their ids are
 // f1 to f30 for fresh text, n1 to n30 for near matches and r1 to r30 for exact ones.
 pub fn sample_job(name: Str, due: Str? = none) -> Job {
