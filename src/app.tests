@@ -4,11 +4,10 @@ import io
 import sim
 import system { FakeDisk }
 import tasks
-import extra/term_ui as ui
 import ./answers { Answer }
 import ./books { Account }
+import ./driver { after_two_gaps, confirm, start_meter }
 import ./timeline { Span }
-import ./view
 
 with Fs, Disk, FileInfo, FileControl = FakeDisk.new(), Clock = FakeClock.new()
 
@@ -35,31 +34,9 @@ type Step =
   | confirm(Name, is_second: Bool, minutes_ago: i8)
   | clear_log
 
-fn render(edit session: ui.Session, edit app: App) -> Text {
-  session
-    .render((edit provider) => with ui.View = edit provider { view.show(edit app, "desk") })
-    .text()
-}
-
-fn sample_app() -> App {
-  io.make_folders("desk/jobs")
-  for name in ["lease", "menu"] {
-    io.save("desk/jobs/{name}.json", `{"rate": 0.1}`)
-    io.save("desk/jobs/{name}.csv", "sentence,words,match\n1,10,0\n2,0,100\n")
-  }
-
-  // It begins with one gap that has ended, and one that's going on.
-  io.save("desk/confirmed.log", "{Clock.now() - 2h} lease 2\n{Clock.now() - 1h} menu 2\n")
-  var app = App.new(15m, Zone.new_utc(), Clock.now())
-  app.refresh("desk")
-  app
-}
-
 // Adds a line for each of these numbers of minutes ago. Half are for a sentence with no words.
 fn App.confirm_late(edit self, minutes_ago: [u8]) {
-  for minutes in minutes_ago {
-    io.append_lines("desk/confirmed.log", "{@now - 1m * minutes} lease {minutes % 2 + 1}\n")
-  }
+  for minutes in minutes_ago { confirm(@now - 1m * minutes, "lease", minutes % 2 + 1) }
 
   @refresh("desk")
 }
@@ -70,33 +47,33 @@ test "whatever happens, at any size, no fee is paid twice and no key goes unsave
   rows: u8,
 ) {
   run_as_written()  // main.tests covers a failing disk.
-  var app = sample_app(), session = ui.Session.new((Int(columns), Int(rows) / 4))
+  var meter = after_two_gaps()
+  meter.session.resize((Int(columns), Int(rows) / 4))
   for step in steps {
-    _ = render(edit session, edit app)
+    _ = meter.render()
     match step {
-      :key(key) => session.send_keys(key.bytes)
+      :key(key) => meter.session.send_keys(key.bytes)
       :click_or_key(choice) => {
-        events = session.active_events()
-        session.send_event(events[choice % events.size])
+        events = meter.session.active_events()
+        meter.session.send_event(events[choice % events.size])
       }
       :wait(minutes) => _ = tasks.sleep(1m * minutes)
       :set_clock(minutes) => Clock.jump_after(0s, 1m * minutes)
       :confirm(name, is_second, minutes_ago) => {
-        line = "{Clock.now() - 1m * minutes_ago} {name.text} {if is_second { 2 } else { 1 }}\n"
-        io.append_lines("desk/confirmed.log", line)
+        confirm(Clock.now() - 1m * minutes_ago, name.text, if is_second { 2 } else { 1 })
       }
       :clear_log => io.remove("desk/confirmed.log")
     }
 
-    app.refresh("desk")
-    _ = render(edit session, edit app)
+    meter.refresh()
+    _ = meter.render()
+    app = meter.app
     expect app.books.accounts.all(account => account.earned <= 1)
     expect app.books.diary.all(entry => entry.until() <= Clock.now())
     expect not app.notice.starts_with("Not saved")
 
     // What's on the screen is what a meter that started now would show.
-    var restarted = App.new(15m, Zone.new_utc(), Clock.now())
-    restarted.refresh("desk")
+    restarted = start_meter().app
     expect restarted.books.accounts == app.books.accounts
       and restarted.books.diary == app.books.diary
     expect restarted.finishing_days == app.finishing_days and restarted.problems() == app.problems()
@@ -109,7 +86,7 @@ test "any row can be picked, and the highlight stays at that time as lines arriv
   later: List<u8>,
 ) {
   run_as_written()  // main.tests covers a failing disk.
-  var app = sample_app()
+  var app = after_two_gaps().app
   app.confirm_late(earlier)
   row = pick % app.entry_count()
   app.select_entry(row)
@@ -122,7 +99,7 @@ test "any row can be picked, and the highlight stays at that time as lines arriv
 }
 
 test "the oldest session stays picked when a late line makes it begin later" {
-  var app = sample_app()
+  var app = after_two_gaps().app
   app.confirm_late([254])
   app.select_entry(app.entry_count() - 1)
   picked = app.books.diary[0].from()
@@ -131,8 +108,9 @@ test "the oldest session stays picked when a late line makes it begin later" {
 }
 
 test "a short terminal keeps the jobs and drops their details" {
-  var app = sample_app(), session = ui.Session.new((80, 14))
-  shown = render(edit session, edit app)
+  var meter = after_two_gaps()
+  meter.session.resize((80, 14))
+  shown = meter.render()
   expect shown.contains("menu") and not shown.contains("Words left")
 }
 
@@ -141,7 +119,7 @@ fn App.answers_listed(self) -> List<Answer?> {
 }
 
 test "undo goes back an answer at a time, and only past what was saved" {
-  var app = sample_app()
+  var app = after_two_gaps().app
   [going_on, ended] = app.gaps_to_ask() else panic("there are two gaps")
   expect going_on.until == app.now
   app.answer("desk", ended, :whole(:rest))
@@ -164,7 +142,7 @@ fn App.worked_on(self, job: Str) -> Duration {
 }
 
 test "late lines keep their time when the rest of their gap gets a new answer" {
-  var app = sample_app()
+  var app = after_two_gaps().app
   app.answer("desk", app.gaps_to_ask()[1], :whole(:rest))
   app.confirm_late([100, 90])
   expect app.worked_on("lease") == 2m + 10m
@@ -185,7 +163,7 @@ fn saved_answers(moments: [Moment]) -> List<Answer?> {
 }
 
 test "undo brings back an answer that was waiting for the clock" {
-  var app = sample_app()
+  var app = after_two_gaps().app
   silence = app.open_gap() else panic("there's a silence")
   app.answer("desk", silence, :whole(:research("menu")))
 
@@ -198,24 +176,13 @@ test "undo brings back an answer that was waiting for the clock" {
 }
 
 test "undo leaves what has been said since in another meter" {
-  var first = sample_app(), second = sample_app()
+  var first = after_two_gaps().app, second = after_two_gaps().app
   gap = first.gaps_to_ask()[1]
   first.answer("desk", gap, :whole(:rest))
   second.answer("desk", gap, :whole(:research("menu")))
   first.undo("desk")
   expect saved_answers([gap.from]) == [:research("menu")]
 }
-
-type Meter = first | second
-
-type Turn =
-  | answer(Meter, pick: u8, is_break: Bool)
-  | undo(Meter)
-  | set_clock(minutes: i8)
-  | confirm(minutes_ago: u8)
-
-// An answer that a meter could take back, with what was said about each moment until then.
-data Given { gap: Gap, answer: Answer, before: List<Answer?> }
 
 fn App.listed_gaps(self) -> List<Gap> {
   List
@@ -229,7 +196,7 @@ data Round { late_lines: List<u8>, minutes_waited: u8, pick: u8, is_break: Bool 
 
 test "answering a gap changes no session, whatever has arrived late" (rounds: List<Round>) {
   run_as_written()  // main.tests covers a failing disk.
-  var app = sample_app()
+  var app = after_two_gaps().app
   for round in rounds {
     _ = tasks.sleep(1m * round.minutes_waited)
     app.confirm_late(round.late_lines.first_items(3))
@@ -268,12 +235,12 @@ test "no answer changes the time before its gap, even after a restart or an undo
 ) {
   run_as_written()  // main.tests covers a failing disk.
   sim.set_max_delay(0ms)
-  var app = sample_app()
+  var app = after_two_gaps().app
   for move in moves {
     _ = tasks.sleep(10m * move.wait)
     for line in move.lines.first_items(2) {
       (at, id) = (Clock.now() - 10m * line.ago, if line.has_words { 1 } else { 2 })
-      io.append_lines("desk/confirmed.log", "{at} {line.job.text} {id}\n")
+      confirm(at, line.job.text, id)
     }
 
     io.save("desk/jobs/menu.json", if move.has_menu { `{"rate": 0.1}` } else { "" })
@@ -288,8 +255,7 @@ test "no answer changes the time before its gap, even after a restart or an undo
       :half_hour => :half_hour(gap.job_before else panic("the log begins before any gap"))
     })
 
-    var restarted = App.new(15m, Zone.new_utc(), Clock.now())
-    restarted.refresh("desk")
+    restarted = start_meter().app
     expect app.spans_before(gap.from) == before and restarted.spans_before(gap.from) == before
     if move.is_undone {
       app.undo("desk")
@@ -305,12 +271,12 @@ test "h gives its job half an hour, changes no other figure, and is all taken ba
 ) {
   run_as_written()  // main.tests covers a failing disk.
   sim.set_max_delay(0ms)
-  var app = sample_app()
+  var app = after_two_gaps().app
   for visit in visits {
     _ = tasks.sleep(40m)
     at = Clock.now() - 1m * (visit.minutes_ago % 80)
     job = if visit.is_menu { "menu" } else { "lease" }
-    io.append_lines("desk/confirmed.log", "{at} {job} {if visit.has_words { 1 } else { 2 }}\n")
+    confirm(at, job, if visit.has_words { 1 } else { 2 })
     app.refresh("desk")
 
     gaps = app.listed_gaps()
@@ -341,29 +307,40 @@ test "h gives its job half an hour, changes no other figure, and is all taken ba
   }
 }
 
+type WhichMeter = first | second
+
+type Turn =
+  | answer(WhichMeter, pick: u8, is_break: Bool)
+  | undo(WhichMeter)
+  | set_clock(minutes: i8)
+  | confirm(minutes_ago: u8)
+
+// An answer that a meter could take back, with what was said about each moment until then.
+data Given { gap: Gap, answer: Answer, before: List<Answer?> }
+
 test "in two meters, undo takes back its own answer and loses no other" (turns: List<Turn>) {
   run_as_written()  // main.tests covers a failing disk.
-  var meters = [sample_app(), sample_app()], given = [List<Given>(), List<Given>()]
+  var meters = [after_two_gaps().app, after_two_gaps().app], given = [List<Given>(), List<Given>()]
   start = Clock.now()
   moments = List.filled_by(100, index => start - 4h + 5m * index)
   var said = saved_answers(moments)
   for turn in turns {
     match turn {
-      :answer(meter, pick, is_break) => {
-        meters[Int(meter)].refresh("desk")
-        gaps = meters[Int(meter)].listed_gaps()
+      :answer(which, pick, is_break) => {
+        meters[Int(which)].refresh("desk")
+        gaps = meters[Int(which)].listed_gaps()
         if gaps.is_empty() { continue }
         gap = gaps[pick % gaps.size]
-        answer: Answer = if is_break { :rest } else { :research(meter.name) }
-        meters[Int(meter)].answer("desk", gap, :whole(answer))
-        given[Int(meter)].push(Given { gap, answer, before: said })
+        answer: Answer = if is_break { :rest } else { :research(which.name) }
+        meters[Int(which)].answer("desk", gap, :whole(answer))
+        given[Int(which)].push(Given { gap, answer, before: said })
         for index, at in moments {
           if gap.from <= at < gap.until { said[index] = answer }
         }
       }
-      :undo(meter) => {
-        meters[Int(meter)].undo("desk")
-        last = given[Int(meter)].pop() else continue
+      :undo(which) => {
+        meters[Int(which)].undo("desk")
+        last = given[Int(which)].pop() else continue
         for index, at in moments {
           if last.gap.from <= at < last.gap.until and said[index] == last.answer {
             said[index] = last.before[index]
@@ -371,9 +348,7 @@ test "in two meters, undo takes back its own answer and loses no other" (turns: 
         }
       }
       :set_clock(minutes) => Clock.jump_after(0s, 1m * minutes)
-      :confirm(minutes_ago) => {
-        io.append_lines("desk/confirmed.log", "{Clock.now() - 1m * minutes_ago} lease 1\n")
-      }
+      :confirm(minutes_ago) => { confirm(Clock.now() - 1m * minutes_ago, "lease", 1) }
     }
 
     expect saved_answers(moments) == said
@@ -382,8 +357,8 @@ test "in two meters, undo takes back its own answer and loses no other" (turns: 
 
 test "a line counts from the very moment that it's dated" {
   sim.set_max_delay(0ms)
-  var app = sample_app()
-  io.append_lines("desk/confirmed.log", "{Clock.now() + 1s} lease 1\n")
+  var app = after_two_gaps().app
+  confirm(Clock.now() + 1s, "lease", 1)
   app.refresh("desk")
   _ = tasks.sleep(1s)
   app.refresh("desk")
@@ -392,10 +367,8 @@ test "a line counts from the very moment that it's dated" {
 
 test "a silence is asked about once it's longer than the user's own limit" {
   sim.set_max_delay(0ms)
-  _ = sample_app()
+  _ = after_two_gaps()
   for (limit, is_asked) in [(59m, true), (1h, false)] {
-    var app = App.new(limit, Zone.new_utc(), Clock.now())
-    app.refresh("desk")
-    expect (app.open_gap() is not none) == is_asked
+    expect (start_meter(max_pause: limit).app.open_gap() is not none) == is_asked
   }
 }

@@ -7,7 +7,7 @@ import zone { Zone }
 import extra/term_ui as ui
 import ./app { App }
 import ./books { MaxPause }
-import ./samples { fresh_list, monday }
+import ./samples { fresh_list, list_with_words, monday }
 import ./view
 
 with Clock = FakeClock.new()
@@ -137,4 +137,12 @@ pub fn Meter.expect_lease(edit self, figures: Str, gaps: [Str]) {
     == gaps.map(gap => Text(gap))
   @press("j")
   expect @screen().lines().any(line => line.starts_with("│ lease") and line.contains(figures))
+}
+
+// Drawn tests begin here, with one gap that has ended and one that's going on. In each job,
+// sentence 1 pays 1.00 and sentence 2 has no words. Waits may run a little late.
+pub fn after_two_gaps() -> Meter {
+  for name in ["lease", "menu"] { add_job(name, list_with_words([10, 0]), rate: "0.1") }
+  io.save("desk/confirmed.log", "{Clock.now() - 2h} lease 2\n{Clock.now() - 1h} menu 2\n")
+  start_meter()
 }

@@ -5,6 +5,7 @@ import server/scenarios {
   HostProcess, becomes_true, checkpoint, move_clock, power_loss, read_file, remove_file,
   run_command, set_disk_fault, start_command, wait, write_file,
 }
+import ./driver { squeeze_spaces }
 
 const sentences = "sentence,words,match\n1,10,0\n2,10,0\n3,10,80\n4,20,0\n"
 
@@ -31,7 +32,7 @@ fn confirm(what: Str, ago: Duration = 0s) { add_to_log("{time.format(clock() - a
 fn screen(meter: HostProcess) -> Text {
   var pane = tui.Pane.new(80, 24, 0)
   _ = pane.push(meter.terminal_output().bytes)
-  pane.frame(0).text().lines().map(line => line.words().list().join(" ")).join("\n")
+  squeeze_spaces(pane.frame(0).text())
 }
 
 fn expect_shown(meter: HostProcess, text: Str) {

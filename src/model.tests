@@ -3,13 +3,13 @@
 import clock { FakeClock }
 import io
 import random { Rng }
-import sim
 import system { FakeDisk }
 import time { Date }
 import zone
 import ./answers { Answer, Assignment }
 import ./app { App }
 import ./desk { Desk }
+import ./driver { set_clock, start_meter }
 import ./job { Kind, Money }
 import ./samples { monday }
 import ./speeds { Pace, Source }
@@ -127,8 +127,7 @@ fn World.with_half_hours(self, seed: u64) -> World {
   World { ..self, said, log: log.sorted_by(line => line.at) }
 }
 
-fn World.meter(self) -> App {
-  sim.set_max_delay(0ms)  // The clock has to stand still while the files are read.
+fn World.write_files(self) {
   io.make_folders("desk/jobs")
   for order in @orders {
     due = if order.due is some(date) { ", \"due\": \"{date}\"" } else { "" }
@@ -148,12 +147,6 @@ fn World.meter(self) -> App {
   for each in @said {
     _ = desk.save_answer("desk", each.from, each.until, :whole(each.answer), each.opens_gap)
   }
-
-  Clock.jump_after(0s, @now - Clock.now())
-  var app = App.new(@max_pause, zone.parse_posix("NZDT-13") else panic("that's a zone"), @now)
-  app.refresh("desk")
-  expect app.now == @now
-  app
 }
 
 fn Row.kind(self) -> Kind {
@@ -436,7 +429,11 @@ fn expect_finishing_days(world: World, stints: [Stint], app: App) {
 }
 
 fn expect_agreement(world: World) {
-  (app, stints) = (world.meter(), world.stints())
+  set_clock(world.now)
+  world.write_files()
+  local = zone.parse_posix("NZDT-13") else panic("that's a zone")
+  (app, stints) = (start_meter(max_pause: world.max_pause, local: local).app, world.stints())
+  expect app.now == world.now
   expect app.books.accounts.size == world.orders.size
   for order in world.orders {
     account = app.books.accounts.first_where(each => each.name == order.name) else panic("no job")

@@ -1,52 +1,17 @@
 // What can be read in windows of different widths.
 import clock { FakeClock }
 import io
-import sim
 import system { FakeDisk }
 import unicode
-import zone { Zone }
 import extra/tui
-import ./books { MaxPause }
-import ./driver { after_the_morning }
-import ./samples { monday }
+import ./driver { add_job, after_the_morning, confirm, meter_at }
+import ./samples { fresh_list, list_with_words, monday }
 
 with Fs, Disk, FileInfo, FileControl = FakeDisk.new(), Clock = FakeClock.new()
 
 // Thursday, 7 January 2027, at 15:00 UTC.
 const thursday = monday + 24h * 3 + 6h
-
-// The sentences are fresh text, and each one's id is its position in `words`.
-fn add_job(name: Str, rate: Str, words: [Int], currency: Str = "EUR", due: Str = "2027-01-08") {
-  io.make_folders("desk/jobs")
-  io.save(
-    "desk/jobs/{name}.json",
-    "\{\"rate\": {rate}, \"currency\": \"{currency}\", \"due\": \"{due}\"}",
-  )
-  var rows = "sentence,words,match\n"
-  for id, count in words { rows.add("{id},{count},0\n") }
-  io.save("desk/jobs/{name}.csv", rows)
-}
-
-fn confirm(at: Moment, job: Str, id: Int) {
-  io.append_lines("desk/confirmed.log", "{at} {job} {id}\n")
-}
-
-fn meter_on_thursday(max_pause: MaxPause) -> App {
-  sim.set_max_delay(0ms)
-  Clock.jump_after(0s, thursday - Clock.now())
-  var app = App.new(max_pause, Zone.new_utc(), thursday)
-  app.refresh("desk")
-  app
-}
-
-fn render(edit session: ui.Session, edit app: App) -> Text {
-  session.render((edit provider) => with ui.View = edit provider { show(edit app, "desk") }).text()
-}
-
-fn screen(edit app: App, columns: Int) -> Text {
-  var session = ui.Session.new((columns, 24))
-  render(edit session, edit app)
-}
+const friday = "2027-01-08"
 
 // The table's headings, and then its first rows.
 fn table_in(shown: Str, rows: Size) -> List<Text> {
@@ -55,20 +20,19 @@ fn table_in(shown: Str, rows: Size) -> List<Text> {
   lines[top + 1..top + 2 + rows].map(line => Text(line))
 }
 
-fn three_jobs() -> App {
-  add_job("office-lease", "0.18", [531, 2400])
-  add_job("pump-manual", "0.14", [3317, 5500], due: "2027-01-13")
-  add_job("hotel-brochure", "0.11", [0, 2525])
-  confirm(thursday - 3h - 8m - 11h - 10m - 45s - 6h - 9m, "hotel-brochure", 0)
-  confirm(thursday - 3h - 8m - 11h - 10m - 45s, "hotel-brochure", 1)
-  confirm(thursday - 3h - 8m, "pump-manual", 0)
-  confirm(thursday, "office-lease", 0)
-  meter_on_thursday(12h)
+fn table_of_three_jobs(columns: Int) -> List<Text> {
+  add_job("office-lease", list_with_words([531, 2400]), rate: "0.18", due: friday)
+  add_job("pump-manual", list_with_words([3317, 5500]), rate: "0.14", due: "2027-01-13")
+  add_job("hotel-brochure", list_with_words([0, 2525]), rate: "0.11", due: friday)
+  confirm(thursday - 3h - 8m - 11h - 10m - 45s - 6h - 9m, "hotel-brochure", 1)
+  confirm(thursday - 3h - 8m - 11h - 10m - 45s, "hotel-brochure", 2)
+  confirm(thursday - 3h - 8m, "pump-manual", 1)
+  confirm(thursday, "office-lease", 1)
+  table_in(meter_at(thursday, columns, 12h).render(), 3)
 }
 
 test "at 80 columns the table has everything" {
-  var app = three_jobs()
-  expect table_in(screen(edit app, 80), 3) == [
+  expect table_of_three_jobs(80) == [
     "│ Job                      Done  Worked     Earned  Per hour Finish            │",
     "│ office-lease              18%  3h 08m  95.58 EUR 30.50 EUR Mon 11 Jan, late  │",
     "│ pump-manual               37% 11h 11m 464.38 EUR 41.54 EUR Fri 15 Jan, late  │",
@@ -77,8 +41,7 @@ test "at 80 columns the table has everything" {
 }
 
 test "at 60 columns only Earned is left out, and the names are whole" {
-  var app = three_jobs()
-  expect table_in(screen(edit app, 60), 3) == [
+  expect table_of_three_jobs(60) == [
     "│ Job             Done  Worked  Per hour Finish            │",
     "│ office-lease     18%  3h 08m 30.50 EUR Mon 11 Jan, late  │",
     "│ pump-manual      37% 11h 11m 41.54 EUR Fri 15 Jan, late  │",
@@ -87,8 +50,7 @@ test "at 60 columns only Earned is left out, and the names are whole" {
 }
 
 test "at 40 columns the names are cut, and the pay and the days are whole" {
-  var app = three_jobs()
-  expect table_in(screen(edit app, 40), 3) == [
+  expect table_of_three_jobs(40) == [
     "│ Job       Per hour Finish            │",
     "│ office-… 30.50 EUR Mon 11 Jan, late  │",
     "│ pump-ma… 41.54 EUR Fri 15 Jan, late  │",
@@ -97,13 +59,15 @@ test "at 40 columns the names are cut, and the pay and the days are whole" {
 }
 
 test "at 40 columns the question says which gap it's about, and how to answer" {
-  for name in ["office-lease", "pump-manual"] { add_job(name, "0.1", [10, 10]) }
-  for hours in 0..=13 { confirm(thursday - 18h - 26m - 1h * hours, "pump-manual", 0) }
-  confirm(thursday - 3m, "office-lease", 0)
-  var app = meter_on_thursday(15m)
-  expect screen(edit app, 80).contains("13 more after this")
+  for name in ["office-lease", "pump-manual"] {
+    add_job(name, fresh_list(2), rate: "0.1", due: friday)
+  }
 
-  shown = screen(edit app, 40)
+  for hours in 0..=13 { confirm(thursday - 18h - 26m - 1h * hours, "pump-manual", 1) }
+  confirm(thursday - 3m, "office-lease", 1)
+  expect meter_at(thursday).render().contains("13 more after this")
+
+  shown = meter_at(thursday, 40).render()
   for part in ["Wed 6 Jan 20:34", "Thu 7 Jan 14:55", "18h 21m"] { expect shown.contains(part) }
   expect shown.contains("r research for office-lease")
     and shown.contains("R research for pump-manual")
@@ -124,8 +88,8 @@ fn add_made_up(jobs: [MadeUpJob], currency: Str) {
     name = "{index}{letter.repeat(job.letters - 1)}"
     words = List.filled(if job.words == 0 { 1 } else { 2 }, 10.pow(job.words))
     due = if job.is_late { "2027-01-01" } else { "2099-01-01" }
-    add_job(name, "{10.pow(job.rate)}", words, currency, due)
-    confirm(thursday - 11h * index, name, 0)
+    add_job(name, list_with_words(words), "{10.pow(job.rate)}", currency, due)
+    confirm(thursday - 11h * index, name, 1)
   }
 }
 
@@ -176,10 +140,9 @@ test "pay and days that only just fit are whole" {
     ("Swiss francs", "│… 30,000,000.00 Swiss francs tomorrow │"),
   )
 
-  add_job("lease", "100000", [10, 1600], currency)
-  confirm(thursday, "lease", 0)
-  var app = meter_on_thursday(15m)
-  expect table_in(screen(edit app, 40), 1)[1] == row
+  add_job("lease", list_with_words([10, 1600]), rate: "100000", currency: currency, due: friday)
+  confirm(thursday, "lease", 1)
+  expect table_in(meter_at(thursday, 40).render(), 1)[1] == row
 }
 
 test "at any width the table keeps all the columns that it can, and cuts only names" (
@@ -190,18 +153,19 @@ test "at any width the table keeps all the columns that it can, and cuts only na
 ) {
   run_as_written()  // main.tests covers a failing disk.
   io.make_folders("desk")
-  var app = meter_on_thursday(12h), session = ui.Session.new((80, 24))
+  var meter = meter_at(thursday, max_pause: 12h)
 
   // One window is resized, and has its jobs replaced, since a table remembers its columns' widths.
   for jobs in [first.first_items(4), later.first_items(4)] {
     if jobs.is_empty() { continue }
     io.remove_tree("desk")
     add_made_up(jobs, "E".repeat(currency))
-    app = meter_on_thursday(12h)
-    whole = table_in(screen(edit app, 200), jobs.size)
+    var wide = meter_at(thursday, 200, 12h)
+    whole = table_in(wide.render(), jobs.size)
+    meter.app = wide.app
     for width in widths.first_items(8) {
-      session.resize((width, 24))
-      expect_readable(table_in(render(edit session, edit app), jobs.size), whole, width)
+      meter.session.resize((width, 24))
+      expect_readable(table_in(meter.render(), jobs.size), whole, width)
     }
   }
 }
@@ -218,17 +182,17 @@ test "at any width the question is whole, and the count of other gaps is there i
   (earlier, later) = ("e".repeat(before), "l".repeat(after))
   (from, until) = (thursday - 16m - 1m * minutes, thursday)
   io.make_folders("desk")
-  for hours in 0..=other_gaps { confirm(from - 1h * hours, earlier, 0) }
-  confirm(until, later, 0)
-  var app = meter_on_thursday(15m)
+  for hours in 0..=other_gaps { confirm(from - 1h * hours, earlier, 1) }
+  confirm(until, later, 1)
+  var meter = meter_at(thursday, width)
   if is_in_list {
-    app.page = :sessions
-    app.select_entry(1)
+    meter.app.page = :sessions
+    meter.app.select_entry(1)
   }
 
   // A line may end between any two of these, but inside one only if that's longer than a line.
-  shown = screen(edit app, width)
-  (period, length) = (wording.period(app.zone, from, until), wording.length(until - from))
+  shown = meter.render()
+  (period, length) = (wording.period(meter.app.zone, from, until), wording.length(until - from))
   question = "What was {period} ({length})?"
   keys = [
     "r research for {later}",
@@ -243,24 +207,27 @@ test "at any width the question is whole, and the count of other gaps is there i
   expect keys.all(key => key.size > width or asked.contains(key))
   expect asked.words().list().join(" ").contains(keys.join(" "))
 
-  count = "{app.gaps_to_ask().size - 1} more after this"
+  count = "{meter.app.gaps_to_ask().size - 1} more after this"
   has_room = "{question}  {count}".size <= width
-  expect shown.contains(count) == (has_room and not is_in_list and app.gaps_to_ask().size > 1)
+  expect shown.contains(count) == (has_room and not is_in_list and meter.app.gaps_to_ask().size > 1)
   expect question.size > width or shown.contains(question)
 }
 
 test "a table that scrolls has the columns that all of its jobs have room for" {
-  for number in 10..40 { add_job("job-number-{number}", "0.1", [10, 10]) }
-  add_job("well-paid", "5000", [10])
-  confirm(thursday, "well-paid", 0)
-  var app = meter_on_thursday(15m), session = ui.Session.new((50, 24))
-  app.select_job(0)
-  top = table_in(render(edit session, edit app), 1)
+  for number in 10..40 {
+    add_job("job-number-{number}", fresh_list(2), rate: "0.1", due: friday)
+  }
+
+  add_job("well-paid", fresh_list(1), rate: "5000", due: friday)
+  confirm(thursday, "well-paid", 1)
+  var meter = meter_at(thursday, 50)
+  meter.app.select_job(0)
+  top = table_in(meter.render(), 1)
   expect top[0].words().list().join(" ") == "│ Job Done Per hour Finish │"
   expect top[1].contains("job-number-10")
 
-  session.send_keys("\x1b[F")
-  bottom = render(edit session, edit app)
+  meter.session.send_keys("\x1b[F")
+  bottom = meter.render()
   expect table_in(bottom, 0)[0].words().list() == top[0].words().list()
   expect bottom.contains("│ well-paid        100% 1,500,000.00 EUR done  ┃ │")
 }
