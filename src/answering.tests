@@ -1,6 +1,5 @@
 // What answering a gap has to leave alone, from the files to the screen.
 import clock { FakeClock }
-import file_details
 import io
 import system { FakeDisk }
 import ./driver {
@@ -158,43 +157,4 @@ test "with an empty log, no key answers anything" {
     meter.press(key)
     expect meter.screen() == before and not io.exists("desk/gaps.json")
   }
-}
-
-test "a gaps.json that leads out of the folder is reported, and nothing is saved there" {
-  var meter = after_the_morning()
-  exists = each(true, false)
-  if exists { io.save("settings.json", "\{}") }
-  file_details.make_symlink("../settings.json", "desk/gaps.json")
-  meter.refresh()
-  meter.press("b")
-  meter.expect_shown(["! gaps.json: it leads out of the folder", "Not saved", whole_night])
-  if exists {
-    expect io.read_text("settings.json") == "\{}"
-  } else {
-    expect not io.exists("settings.json")
-  }
-}
-
-test "nor is an answer taken back there, or read from there" {
-  var meter = after_the_morning()
-  meter.press("b")
-  saved = io.read("desk/gaps.json")
-  io.rename("desk/gaps.json", "settings.json")
-  file_details.make_symlink("../settings.json", "desk/gaps.json")
-  meter.refresh()
-  meter.press("u")
-  meter.expect_shown(["! gaps.json", "Not saved"])
-  expect io.read("settings.json") == saved
-
-  var restarted = meter_at(meter.app.now)
-  restarted.expect_shown(["! gaps.json", whole_night])
-}
-
-test "a link that stays inside the folder is followed" {
-  var meter = after_the_morning()
-  io.save("desk/mine.json", "\{}")
-  file_details.make_symlink("mine.json", "desk/gaps.json")
-  meter.press("b")
-  meter.expect_shown(["Saved"])
-  expect io.read_text("desk/mine.json").contains("break")
 }

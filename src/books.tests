@@ -312,36 +312,3 @@ test "the books agree with a model" (unsorted: FewLines, attempts: List<Said>) {
     expect account.time_left == 30s * (30 * (4 + 2 + 1) - done.sum(id => modeled_sentence(id).0))
   }
 }
-
-// The lines are 0, 1, 4, 9 or more seconds apart, so some make batches. There's no sentence 4.
-type Few = Int where 0 <= it <= 4
-type ShortJob = List<Few> where 1 <= it.size <= 4
-
-test "revising earns nothing, reads each word once, and never finishes a job early" (
-  sizes: ShortJob,
-  is_drafted: Bool,
-  later: List<(Few, Few)>,
-) {
-  var rows = "sentence,words,match\n", log = List<Confirmation>(), at = monday
-  for id, size in sizes {
-    rows.add("{id},{size * 5},0\n")
-    if is_drafted { log.push(Confirmation { at, job: "a", sentence: "{id}" }) }
-  }
-
-  revised = Job.parse("a", `{"rate": 0.1, "revise": true}`, rows)
-  plain = Job.parse("a", `{"rate": 0.1}`, rows)
-  var unread = revised.words
-  for (wait, id) in later {
-    at += 1s * wait * wait
-    log.push(Confirmation { at, job: "a", sentence: "{id}" })
-    account = Books.of([revised], log, [], 15m, at).account("a")
-    expect account.earned == Books.of([plain], log, [], 15m, at).account("a").earned
-    expect account.words_left[Int(Kind.revision)] <= unread
-    unread = account.words_left[Int(Kind.revision)]
-
-    if account.is_finished() {
-      counts = List.filled_by(sizes.size, each => log.count(line => line.sentence == "{each}"))
-      expect unread == 0 and not counts.has(0) and counts[0] >= 2 and counts[sizes.size - 1] >= 2
-    }
-  }
-}

@@ -1,8 +1,10 @@
+// Reading and saving the files, as they change or fail. links.tests has the rules for links.
 import file_details
 import sim
 import system { FakeDisk, FakeLog }
 import tasks
 import ./answers { Answer }
+import ./driver { saved_gaps }
 import ./samples { monday }
 
 fn disk_with_a_log() -> FakeDisk {
@@ -13,12 +15,7 @@ fn disk_with_a_log() -> FakeDisk {
 
 with Fs, Disk, FileInfo, FileControl = disk_with_a_log(), Log = FakeLog.new()
 
-fn saved_answers() -> List<Answer> {
-  var desk = Desk.new()
-  _ = desk.refresh("desk")
-  expect desk.problems().is_empty()
-  desk.answers.gaps.map(gap => gap.answer)
-}
+fn saved_answers() -> List<Answer> { saved_gaps().map(gap => gap.answer) }
 
 test "no crash, failing disk or power cut loses an answer that was saved" {
   var first = Desk.new()
@@ -143,18 +140,6 @@ test "nor is an answer saved to a named pipe" {
   expect io.stat("desk/gaps.json")?.kind == :pipe
 }
 
-test "a change to a job's terms is noticed when they're behind a link" {
-  io.make_folders("desk/jobs/agency")
-  io.save("desk/jobs/agency/terms", `{"rate": 0.1}`)
-  file_details.make_symlink("agency/terms", "desk/jobs/lease.json")
-  io.save("desk/jobs/lease.csv", "sentence,words,match\n1,10,0\n")
-  var desk = Desk.new()
-  expect desk.refresh("desk") and desk.shelf.jobs[0].fee == 1
-
-  Fs.files["desk/jobs/agency/terms"] = copy `{"rate": 0.25}`.bytes
-  expect desk.refresh("desk") and desk.shelf.jobs[0].fee == 2.5
-}
-
 // Any of the files may be a link, with `link` as its text, which leads to `target`.
 table File  | place: Path            | link: Path | target: Path {
   log       | "desk/confirmed.log"   | "kept/1"   | "desk/kept/1"
@@ -251,54 +236,4 @@ test "a saved answer is read back, even if gaps.json looks just as it did" {
   expect io.stat("desk/gaps.json") == before
 
   expect desk.refresh("desk") and desk.answers.gaps[0].answer == :research("b")
-}
-
-// Where a link in the folder may point. desk/up is a link to the folder above.
-table Target         | link: Path                 | is_inside: Bool {
-  beside             | "mine.json"                | true
-  below              | "kept/mine.json"           | true
-  out_and_back       | "../desk/mine.json"        | true
-  by_full_path       | "/here/desk/mine.json"     | true
-  above              | "../settings.json"         | false
-  above_by_full_path | "/here/settings.json"      | false
-  down_and_out       | "kept/../../settings.json" | false
-  in_linked_folder   | "up/settings.json"         | false
-  in_similar_folder  | "../desk2/settings.json"   | false
-}
-
-fn files_outside() -> Map<Text, List<u8>> {
-  var files = copy Fs.files
-  files.retain((name, _) => not name.starts_with("desk/"))
-  files
-}
-
-test "by whatever links, answers are read and saved just if gaps.json is in the folder" {
-  (target, is_direct, exists) = (each(Target.all), each(true, false), each(false, true))
-  folder: Path = if each(false, true) { "shortcut" } else { "desk" }
-  io.make_folders("desk/kept")
-  io.make_folders("desk2")
-  file_details.make_symlink("..", "desk/up")
-  file_details.make_symlink("desk", "shortcut")
-  file_details.make_symlink(target.link, "desk/hop")
-  file_details.make_symlink(if is_direct { target.link } else { "hop" }, "desk/gaps.json")
-  if exists { io.save("desk/gaps.json", File.answers.contents(0)) }
-  before = files_outside()
-
-  var desk = Desk.new()
-  _ = desk.refresh(folder)
-  if target.is_inside {
-    expect desk.problems().is_empty() and desk.answers.gaps.is_empty() != exists
-    given = desk.save_answer(folder, monday - 1h, monday, :whole(:other_client))
-    expect saved_answers().has(:other_client)
-    desk.take_back_answer(folder, given)
-    expect not saved_answers().has(:other_client)
-  } else {
-    expect desk.problems() == ["gaps.json: it leads out of the folder"]
-    expect desk.answers.gaps.is_empty()
-    expect desk.save_answer(folder, monday, monday + 1h, :half_hour("a")) fails Unusable { .. }
-    given = Reply.whole(:rest).parts(monday, monday + 1h)
-    expect desk.take_back_answer(folder, Replacement { given, replaced: [] }) fails Unusable { .. }
-  }
-
-  expect files_outside() == before
 }

@@ -5,8 +5,10 @@ import io
 import sim
 import zone { Zone }
 import extra/term_ui as ui
+import ./answers { Assignment }
 import ./app { App }
 import ./books { MaxPause }
+import ./desk { Desk }
 import ./samples { fresh_list, list_with_words, monday }
 import ./view
 
@@ -47,6 +49,14 @@ pub fn save_after<Id: Shown>(wait: Duration, ids: [Id], job: Str = "lease") {
 pub fn set_clock(now: Moment) {
   sim.set_max_delay(0ms)
   Clock.jump_after(0s, now - Clock.now())
+}
+
+// What gaps.json holds now.
+pub fn saved_gaps() -> List<Assignment> {
+  var desk = Desk.new()
+  _ = desk.refresh("desk")
+  expect desk.problems().is_empty()
+  desk.answers.gaps
 }
 
 pub data Meter { app: App, session: ui.Session }

@@ -1,8 +1,10 @@
-// What the screen shows of a revision pass, from the files on.
+// The revision pass, from the files to the screen.
 import clock { FakeClock }
 import io
 import system { FakeDisk }
+import ./books { Books }
 import ./driver { add_job, confirm, meter_at, save_after, set_clock, start_meter }
+import ./job { Kind }
 import ./samples { fresh_list, list_with_words, monday }
 
 with Fs, Disk, FileInfo, FileControl = FakeDisk.new(), Clock = FakeClock.new()
@@ -212,4 +214,37 @@ test "the usual day counts steps, and batches that begin with a fix" {
 
   set_clock(monday + 72h)
   start_meter().expect_shown(["at 1h 02m a day, 5 days a week"])
+}
+
+// The lines are 0, 1, 4, 9 or more seconds apart, so some make batches. There's no sentence 4.
+type Few = Int where 0 <= it <= 4
+type ShortJob = List<Few> where 1 <= it.size <= 4
+
+test "revising earns nothing, reads each word once, and never finishes a job early" (
+  sizes: ShortJob,
+  is_drafted: Bool,
+  later: List<(Few, Few)>,
+) {
+  var rows = "sentence,words,match\n", log = List<Confirmation>(), at = monday
+  for id, size in sizes {
+    rows.add("{id},{size * 5},0\n")
+    if is_drafted { log.push(Confirmation { at, job: "a", sentence: "{id}" }) }
+  }
+
+  revised = Job.parse("a", `{"rate": 0.1, "revise": true}`, rows)
+  plain = Job.parse("a", `{"rate": 0.1}`, rows)
+  var unread = revised.words
+  for (wait, id) in later {
+    at += 1s * wait * wait
+    log.push(Confirmation { at, job: "a", sentence: "{id}" })
+    account = Books.of([revised], log, [], 15m, at).accounts[0]
+    expect account.earned == Books.of([plain], log, [], 15m, at).accounts[0].earned
+    expect account.words_left[Int(Kind.revision)] <= unread
+    unread = account.words_left[Int(Kind.revision)]
+
+    if account.is_finished() {
+      counts = List.filled_by(sizes.size, each => log.count(line => line.sentence == "{each}"))
+      expect unread == 0 and not counts.has(0) and counts[0] >= 2 and counts[sizes.size - 1] >= 2
+    }
+  }
 }
