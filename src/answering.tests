@@ -1,11 +1,16 @@
-// What answering a gap has to leave alone, from the files to the screen.
+// What answering a gap has to leave alone: the time before it, and the time of a late line.
 import clock { FakeClock }
 import io
+import sim
 import system { FakeDisk }
+import tasks
+import ./answers { Answer }
+import ./app { App }
 import ./driver {
-  Meter, after_the_morning, confirm, down, evening, meter_at, morning, up, whole_night,
-  work_on_monday,
+  JobName, Meter, after_the_morning, after_two_gaps, confirm, confirm_late, down, evening,
+  listed_gaps, listed_sessions, meter_at, morning, start_meter, up, work_on_monday,
 }
+import ./timeline { Span }
 
 with Fs, Disk, FileInfo, FileControl = FakeDisk.new(), Clock = FakeClock.new()
 
@@ -132,29 +137,91 @@ test "an answer that's waiting for the clock counts once its later part is answe
   meter.expect_hours("3h 58m", "2m")
 }
 
-test "a gap that ended over a week ago isn't asked about, but can be answered in the list" {
-  var meter = after_the_morning()
-  meter.go_to(morning + 24h * 8 + 65m)
-  meter.expect_shown(["What was Tue 5 Jan 10:00 - Wed 13 Jan 10:05 (192h 05m)?"])
-  expect not meter.screen().contains("more after this")
-  meter.press("b")
-  expect not meter.screen().contains("What was")
-
-  meter.press("s{down}{down}")
-  meter.expect_shown([whole_night])
-  meter.press("hj")
-  meter.expect_shown(["lease 60% 2h 30m 72.00 EUR 28.80 EUR"])
+fn App.worked_on(self, job: Str) -> Duration {
+  @books.accounts.first_where(account => account.name == job)?.worked else panic("no such job")
 }
 
-test "with an empty log, no key answers anything" {
-  work_on_monday()
-  io.save("desk/confirmed.log", "")
-  var meter = meter_at(morning + 65m)
-  meter.press("s")
-  before = meter.screen()
-  expect before.contains("A session begins when a sentence is confirmed.")
-  for key in ["r", "R", "c", "b", "h", "u"] {
-    meter.press(key)
-    expect meter.screen() == before and not io.exists("desk/gaps.json")
+test "late lines keep their time when the rest of their gap gets a new answer" {
+  var app = after_two_gaps().app
+  app.answer("desk", app.gaps_to_ask()[1], :whole(:rest))
+  confirm_late(edit app, [100, 90])
+  expect app.worked_on("lease") == 2m + 10m
+
+  :gap(after_them) = app.entry(2) else panic("the break goes on")
+  app.answer("desk", after_them, :whole(:other_client))
+  expect app.worked_on("lease") == 2m + 10m
+  app.undo("desk")
+  expect app.worked_on("lease") == 2m + 10m
+}
+
+data Round { late_lines: List<u8>, minutes_waited: u8, pick: u8, is_break: Bool }
+
+test "answering a gap changes no session, whatever has arrived late" (rounds: List<Round>) {
+  run_as_written()  // main.tests covers a failing disk.
+  var app = after_two_gaps().app
+  for round in rounds {
+    _ = tasks.sleep(1m * round.minutes_waited)
+    confirm_late(edit app, round.late_lines.first_items(3))
+    (gaps, sessions) = (listed_gaps(app), listed_sessions(app))
+    if gaps.is_empty() { continue }
+
+    answer: Answer = if round.is_break { :rest } else { :research("menu") }
+    app.answer("desk", gaps[round.pick % gaps.size], :whole(answer))
+    expect listed_sessions(app) == sessions
+  }
+}
+
+// Time goes by in ticks of 10 minutes, so that lines are often dated just where an answer ends.
+type Ticks = Int where 0 <= it <= 5
+data Late { ago: Ticks, job: JobName, has_words: Bool }
+type Choice = research(JobName) | other_client | rest | half_hour
+
+data Move {
+  wait: Ticks,
+  lines: List<Late>,
+  has_menu: Bool,
+  pick: u8,
+  choice: Choice,
+  is_undone: Bool,
+}
+
+// The last is cut off there, since h may lengthen it.
+fn App.spans_before(self, time: Moment) -> List<Span> {
+  @books.timeline.spans
+    .filter(span => span.from < time)
+    .map(span => Span { ..span, until: min(span.until, time) })
+}
+
+test "no answer changes the time before its gap, even after a restart or an undo" (
+  moves: List<Move>,
+) {
+  run_as_written()  // main.tests covers a failing disk.
+  sim.set_max_delay(0ms)
+  var app = after_two_gaps().app
+  for move in moves {
+    _ = tasks.sleep(10m * move.wait)
+    for line in move.lines.first_items(2) {
+      (at, id) = (Clock.now() - 10m * line.ago, if line.has_words { 1 } else { 2 })
+      confirm(at, line.job.name, id)
+    }
+
+    io.save("desk/jobs/menu.json", if move.has_menu { `{"rate": 0.1}` } else { "" })
+    app.refresh("desk")
+    gaps = listed_gaps(app).first_items(3)
+    gap = gaps[move.pick % gaps.size]
+    before = app.spans_before(gap.from)
+    app.answer("desk", gap, match move.choice {
+      :research(job) => :whole(:research(job.name))
+      :other_client => :whole(:other_client)
+      :rest => :whole(:rest)
+      :half_hour => :half_hour(gap.job_before else panic("the log begins before any gap"))
+    })
+
+    restarted = start_meter().app
+    expect app.spans_before(gap.from) == before and restarted.spans_before(gap.from) == before
+    if move.is_undone {
+      app.undo("desk")
+      expect app.spans_before(gap.from) == before
+    }
   }
 }

@@ -9,6 +9,7 @@ import ./answers { Assignment }
 import ./app { App }
 import ./books { MaxPause }
 import ./desk { Desk }
+import ./diary { Entry, Gap }
 import ./samples { fresh_list, list_with_words, monday }
 import ./view
 
@@ -155,4 +156,24 @@ pub fn after_two_gaps() -> Meter {
   for name in ["lease", "menu"] { add_job(name, list_with_words([10, 0]), rate: "0.1") }
   io.save("desk/confirmed.log", "{Clock.now() - 2h} lease 2\n{Clock.now() - 1h} menu 2\n")
   start_meter()
+}
+
+// Those two jobs, and one that has no files.
+pub type JobName = lease | menu | unknown
+
+// Adds a line for each of these numbers of minutes ago. Half are for a sentence with no words.
+pub fn confirm_late(edit app: App, minutes_ago: [u8]) {
+  for minutes in minutes_ago { confirm(app.now - 1m * minutes, "lease", minutes % 2 + 1) }
+
+  app.refresh("desk")
+}
+
+pub fn listed_gaps(app: App) -> List<Gap> {
+  List
+    .filled_by(app.entry_count(), row => app.entry(row))
+    .filter_map(entry => if entry is :gap(gap) { gap } else { none })
+}
+
+pub fn listed_sessions(app: App) -> List<Entry> {
+  app.books.diary.filter(entry => entry is :session(_))
 }

@@ -1,12 +1,15 @@
 // The key h, from the files to the screen.
 import clock { FakeClock }
 import io
+import sim
 import system { FakeDisk }
+import tasks
 import ./answers { Answer }
+import ./books { Account }
 import ./desk { Desk }
 import ./driver {
-  Meter, after_the_morning, confirm, down, evening, meter_at, morning, up, whole_night,
-  work_an_hour, work_on_monday,
+  Meter, after_the_morning, after_two_gaps, confirm, down, evening, listed_gaps, listed_sessions,
+  meter_at, morning, up, whole_night, work_an_hour, work_on_monday,
 }
 
 with Fs, Disk, FileInfo, FileControl = FakeDisk.new(), Clock = FakeClock.new()
@@ -279,4 +282,48 @@ test "however often h is pressed on a row, each adds half an hour of it, and not
 fn Meter.answer_at(self, at: Moment) -> Answer? {
   entry = try @app.books.diary.first_where(each => each.from() <= at < each.until())
   if entry is :gap(gap) { gap.answer } else { none }
+}
+
+type Afterward = keep | undo | undo_for_break | undo_for_research
+data Visit { is_menu: Bool, has_words: Bool, minutes_ago: u8, pick: u8, afterward: Afterward }
+
+test "h gives its job half an hour, changes no other figure, and is all taken back by one u" (
+  visits: List<Visit>,
+) {
+  run_as_written()  // main.tests covers a failing disk.
+  sim.set_max_delay(0ms)
+  var app = after_two_gaps().app
+  for visit in visits {
+    _ = tasks.sleep(40m)
+    at = Clock.now() - 1m * (visit.minutes_ago % 80)
+    job = if visit.is_menu { "menu" } else { "lease" }
+    confirm(at, job, if visit.has_words { 1 } else { 2 })
+    app.refresh("desk")
+
+    gaps = listed_gaps(app)
+    gap = gaps[visit.pick % gaps.size]
+    before = gap.job_before else panic("the log begins before any gap")
+    (books, sessions, length) = (app.books, listed_sessions(app), gap.until - gap.from)
+    app.answer("desk", gap, :whole(:rest))
+    as_break = app.books
+    app.undo("desk")
+
+    app.answer("desk", gap, :half_hour(before))
+    for was in as_break.accounts {
+      gained = if was.name == before { min(length, 30m) } else { 0s }
+      expect app.books.accounts.has(Account { ..was, worked: was.worked + gained })
+    }
+
+    expect listed_sessions(app) == sessions
+    for was in books.accounts {
+      lost = if gap.answer == :research(was.name) { length } else { 0s }
+      expect as_break.accounts.has(Account { ..was, worked: was.worked - lost })
+    }
+
+    if visit.afterward is :keep { continue }
+    app.undo("desk")
+    expect app.books.accounts == books.accounts and app.books.diary == books.diary
+    if visit.afterward is :undo_for_break { app.answer("desk", gap, :whole(:rest)) }
+    if visit.afterward is :undo_for_research { app.answer("desk", gap, :whole(:research(job))) }
+  }
 }

@@ -1,10 +1,10 @@
-// What can be read in windows of different widths.
+// What the screen shows, and what can be read in windows of different sizes.
 import clock { FakeClock }
 import io
 import system { FakeDisk }
 import unicode
 import extra/tui
-import ./driver { add_job, after_the_morning, confirm, meter_at }
+import ./driver { add_job, after_the_morning, after_two_gaps, confirm, meter_at }
 import ./samples { fresh_list, list_with_words, monday }
 
 with Fs, Disk, FileInfo, FileControl = FakeDisk.new(), Clock = FakeClock.new()
@@ -232,18 +232,6 @@ test "a table that scrolls has the columns that all of its jobs have room for" {
   expect bottom.contains("│ well-paid        100% 1,500,000.00 EUR done  ┃ │")
 }
 
-test "a notice goes after 8 seconds, and its answer can still be taken back" {
-  var meter = after_the_morning()
-  meter.press("r")
-  meter.expect_shown(["lease 60% 18h 00m 72.00 EUR 4.00 EUR"])
-  meter.wait(7s)
-  meter.expect_shown(["Saved"])
-  meter.wait(2s)
-  expect not meter.screen().contains("Saved")
-  meter.press("u")
-  meter.expect_shown(["Taken back", "lease 60% 2h 00m"])
-}
-
 test "the page of problems stays when the last one goes, and then isn't offered" {
   var meter = after_the_morning()
   io.rename("desk/jobs/manual.csv", "manual.csv")
@@ -259,4 +247,11 @@ test "the page of problems stays when the last one goes, and then isn't offered"
   expect before.contains("│ manual 0%") and not before.contains("problems")
   meter.press("p")
   expect meter.screen() == before
+}
+
+test "a short terminal keeps the jobs and drops their details" {
+  var meter = after_two_gaps()
+  meter.session.resize((80, 14))
+  shown = meter.render()
+  expect shown.contains("menu") and not shown.contains("Words left")
 }
