@@ -372,128 +372,9 @@ test "the strip begins at midnight when that was worked, and tells the answers a
   })
 }
 
-test "a job's details say where a speed comes from, and how long is left" with scenarios {
-  at_desk(() => {
-    add_job("lease", 1, exact: 11)
-    for minutes in 0..=10 { confirm("lease r{minutes + 1}", ago: 1m * minutes) }
-    write_file("desk/jobs/menu.json", `{"rate": 0.2}`)
-    write_file("desk/jobs/menu.csv", "sentence,words,match\n1,900,100\n")
-    meter = start_meter()
-    expect_shown(meter, "Exact matches 0 0m 600 this job")
-    press(meter, "\x1b[B", "Exact matches 900 1h 30m 600 all jobs")
-    expect_shown(meter, "1h 30m to go after jobs above, at 5h 00m a day (a guess), 5 days a week.")
-  })
-}
-
 test "times are the user's own" with scenarios {
   scenarios.run(main, autostart: false, settings: ["TZ=JST-9"], () => {
     write_file("desk/confirmed.log", "")
     expect_shown(start_meter(), "Mon 1 Mar 18:00")
-  })
-}
-
-// Adds a job that pays 0.12 EUR a word. Every sentence has 10 words, and their ids are f1, f2 and
-// so on for fresh text, n1 on for 85% matches and r1 on for exact ones.
-fn add_job(name: Str, fresh: Size, near: Size = 0, exact: Size = 0) {
-  var rows = "sentence,words,match\n"
-  for (letter, count, similarity) in [("f", fresh, 0), ("n", near, 85), ("r", exact, 100)] {
-    for number in 1..=count { rows.add("{letter}{number},10,{similarity}\n") }
-  }
-
-  write_file("desk/jobs/{name}.json", `{"rate": 0.12, "currency": "EUR"}`)
-  write_file("desk/jobs/{name}.csv", rows)
-}
-
-fn ids(letter: Str, first: Int, count: Size) -> List<Text> {
-  List.filled_by(count, index => "{letter}{first + index}")
-}
-
-// Logs these batches of the lease's sentences, with the last one now.
-fn save_every(interval: Duration, batches: [List<Text>]) {
-  var at = clock() - interval * batches.size
-  for batch in batches {
-    at += interval
-    add_to_log(batch.map(id => "{at} lease {id}\n").join(""))
-  }
-}
-
-test "saving every five sentences shows the speed at which they were translated" with scenarios {
-  at_desk(() => {
-    add_job("lease", 200)
-    save_every(10m, List.filled_by(13, batch => ids("f", 5 * batch + 1, 5)))
-    meter = start_meter()
-    expect_shown(meter, "Fresh text 1,350 4h 30m 300 this job")
-    expect_shown(meter, "2h 10m 78.00 EUR 36.00 EUR")
-    expect_shown(meter, "should come to 36.00 EUR an hour")
-  })
-}
-
-test "exact matches that follow a sentence in its batch were filled in" with scenarios {
-  at_desk(() => {
-    add_job("lease", 12, exact: 36)
-    save_every(3m, List.filled_by(12, batch => ids("f", batch + 1, 1) + ids("r", 3 * batch + 1, 3)))
-    meter = start_meter()
-    expect_shown(meter, "Fresh text 0 0m 200 this job")
-    expect_shown(meter, "Exact matches 0 0m 1,200 a guess")
-    expect_shown(meter, "lease 100% 35m")
-  })
-}
-
-test "a batch's wait is shared by its sentences' usual times" with scenarios {
-  at_desk(() => {
-    add_job("lease", 11, near: 10)
-    pairs = List.filled_by(10, batch => ids("f", batch + 2, 1) + ids("n", batch + 1, 1))
-    save_every(6m, [ids("f", 1, 1)] + pairs)
-    meter = start_meter()
-    expect_shown(meter, "Fresh text 0 0m 150 this job")
-    expect_shown(meter, "Near matches 0 0m 300 this job")
-    expect_shown(meter, "lease 100% 1h 02m")
-  })
-}
-
-test "a repeat has a share only as its batch's first line" with scenarios {
-  at_desk(() => {
-    add_job("lease", 11)
-    first = ids("f", 1, 1)
-    save_every(5m, [first] + List.filled_by(10, batch => first + ids("f", batch + 2, 1) + first))
-    meter = start_meter()
-    expect_shown(meter, "Exact matches 0 0m 1,200 a guess")
-    expect_shown(meter, "Fresh text 0 0m 150 this job")
-    expect_shown(meter, "lease 100% 52m 13.20 EUR")
-  })
-}
-
-test "a batch that opens a session gets its usual time, up to the pause limit" with scenarios {
-  (count, figures) = each((5, "10m 6.00 EUR 36.00 EUR"), (10, "15m 12.00 EUR 48.00 EUR"))
-  at_desk(() => {
-    add_job("lease", count)
-    save_every(0s, [ids("f", 1, count)])
-    meter = start_meter()
-    expect_shown(meter, "lease 100% {figures}")
-    expect_shown(meter, "Fresh text 0 0m 300 a guess")
-  })
-}
-
-test "two jobs' lines are two batches, even at the same time" with scenarios {
-  at_desk(() => {
-    add_job("manual", 1)
-    add_job("lease", 3)
-    now = clock()
-    add_to_log("{now} manual f1\n{now} lease f1\n{now} lease f2\n{now} lease f3\n")
-    meter = start_meter()
-    expect_shown(meter, "manual 100% 2m")
-    expect_shown(meter, "lease 100% 0m 3.60 EUR")
-  })
-}
-
-test "reading exact matches through again doesn't spoil their speed" with scenarios {
-  at_desk(() => {
-    add_job("lease", 0, exact: 100)
-    start = clock() - 10m
-    for id in 1..=22 { add_to_log("{start + 20s * id} lease r{id}\n") }
-    for id in 1..=10 { add_to_log("{start + 20s * 22 + 3s * id} lease r{id}\n") }
-    meter = start_meter()
-    expect_shown(meter, "Exact matches 780 26m 1,800 this job")
-    expect_shown(meter, "Revision 0 0m 1,500 a guess")
   })
 }

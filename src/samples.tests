@@ -16,17 +16,22 @@ pub fn fresh_list(sentences: Size, words_each: Int = 10) -> Text {
   list_with_words(List.filled(sentences, words_each))
 }
 
-// Pays 0.10 a word, and half of that for a near match. Every sentence has 10 words. Their ids are
-// f1 to f30 for fresh text, n1 to n30 for near matches and r1 to r30 for exact ones.
-pub fn sample_job(name: Str, due: Str? = none) -> Job {
-  var rows = "sentence,words,match\n"
-  for number in 1..=30 {
-    rows.add("f{number},10,0\nn{number},10,80\nr{number},10,100\n")
+// Every sentence has 10 words. Their ids are f1, f2 and so on for fresh text, n1 on for near
+// matches and r1 on for exact ones.
+pub fn mixed_list(fresh: Size, near: Size = 0, exact: Size = 0) -> Text {
+  var list = "sentence,words,match\n"
+  for (letter, count, similarity) in [("f", fresh, 0), ("n", near, 85), ("r", exact, 100)] {
+    for number in 1..=count { list.add("{letter}{number},10,{similarity}\n") }
   }
 
+  list
+}
+
+// Has 30 sentences of each kind. It pays 0.10 a word, and half of that for a near match.
+pub fn sample_job(name: Str, due: Str? = none) -> Job {
   due_field = if due is some(date) { ", \"due\": \"{date}\"" } else { "" }
   discounts = `[{"from": 75, "off": 50}, {"from": 100, "off": 80}]`
-  Job.parse(name, "\{\"rate\": 0.1, \"discounts\": {discounts}{due_field}}", rows)
+  Job.parse(name, "\{\"rate\": 0.1, \"discounts\": {discounts}{due_field}}", mixed_list(30, 30, 30))
 }
 
 // Each line is the time since `monday`, a job and a sentence.

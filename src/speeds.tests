@@ -1,3 +1,10 @@
+import clock { FakeClock }
+import system { FakeDisk }
+import ./driver { add_job, confirm, down, meter_at, save_after, start_meter }
+import ./samples { mixed_list, monday }
+
+with Fs, Disk, FileInfo, FileControl = FakeDisk.new(), Clock = FakeClock.new()
+
 fn Speeds.repeat(edit self, times: Int, kind: Kind, words: Size, took: Duration) {
   for _ in 0..times { @learn(kind, words, took) }
 }
@@ -44,4 +51,25 @@ test "the fastest speed that can be learned can be shown" {
   var speeds = Speeds.new()
   speeds.repeat(200, :fresh, 1_000_000, 1s + 1us)
   expect pace(:fresh, speeds, speeds).words_per_hour() == 3_600_000_000
+}
+
+test "a job's details say where a speed comes from, and how long is left" {
+  add_job("lease", mixed_list(1, exact: 11))
+  add_job("menu", "sentence,words,match\n1,900,100\n")
+  for minutes in 0..=10 { confirm(monday - 1m * minutes, "lease", "r{minutes + 1}") }
+  var meter = meter_at(monday)
+  meter.expect_shown(["Exact matches 0 0m 600 this job"])
+  meter.press(down)
+  meter.expect_shown([
+    "Exact matches 900 1h 30m 600 all jobs",
+    "1h 30m to go after jobs above, at 5h 00m a day (a guess), 5 days a week.",
+  ])
+}
+
+test "reading exact matches through again doesn't spoil their speed" {
+  add_job("lease", mixed_list(0, exact: 100))
+  for id in 1..=22 { save_after(20s, ["r{id}"]) }
+  for id in 1..=10 { save_after(3s, ["r{id}"]) }
+  start_meter()
+    .expect_shown(["Exact matches 780 26m 1,800 this job", "Revision 0 0m 1,500 a guess"])
 }
