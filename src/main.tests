@@ -1,4 +1,6 @@
-// These tests run the real main on a simulated machine, where waiting takes no time.
+// These tests run the real main on a simulated machine, where waiting takes no time. They cover
+// starting and stopping, following the files by the timer, and saving through faults. The helpers
+// here act on that machine. Any other test of the screen uses driver.tests.
 import time
 import extra/tui
 import server/scenarios {
@@ -6,18 +8,17 @@ import server/scenarios {
   run_command, set_disk_fault, start_command, wait, write_file,
 }
 import ./driver { squeeze_spaces }
-
-const sentences = "sentence,words,match\n1,10,0\n2,10,0\n3,10,80\n4,20,0\n"
+import ./samples { short_list }
 
 fn at_desk(scene: fn()) {
   scenarios.run(main, autostart: false, () => {
     write_file("desk/jobs/lease.json", `{"rate": 0.1, "currency": "EUR"}`)
-    write_file("desk/jobs/lease.csv", sentences)
+    write_file("desk/jobs/lease.csv", short_list)
     scene()
   })
 }
 
-fn start_meter() -> HostProcess { start_command("desk", has_terminal: true) }
+fn start_main() -> HostProcess { start_command("desk", has_terminal: true) }
 
 fn clock() -> Moment { Moment.from_ms(checkpoint().at) }
 
@@ -26,7 +27,7 @@ fn add_to_log(text: Str) {
 }
 
 // `what` is a job and a sentence.
-fn confirm(what: Str, ago: Duration = 0s) { add_to_log("{time.format(clock() - ago)} {what}\n") }
+fn add_line(what: Str, ago: Duration = 0s) { add_to_log("{time.format(clock() - ago)} {what}\n") }
 
 // Returns what the terminal shows, with each run of spaces as one.
 fn screen(meter: HostProcess) -> Text {
@@ -43,7 +44,7 @@ fn expect_shown(meter: HostProcess, text: Str) {
 test "q quits, and Ctrl-C isn't a success" with scenarios {
   at_desk(
     () => for (key, exit_code) in [("q", 0), ("\x03", 130)] {
-      meter = start_meter()
+      meter = start_main()
       expect_shown(meter, "lease")
       meter.type_text(key)
       expect meter.wait_for_exit(1s) == exit_code
@@ -62,13 +63,13 @@ test "it says why it can't start" with scenarios {
 
 test "jobs come and go while it runs, and a broken one doesn't hide the others" with scenarios {
   at_desk(() => {
-    meter = start_meter()
+    meter = start_main()
     expect_shown(meter, "0.00 EUR")
 
     write_file("desk/jobs/menu.json", `{"rate": 0.2, "currency": "GBP"}`)
     expect_shown(meter, "menu.csv: no such file")
     expect_shown(meter, "0.00 EUR")
-    write_file("desk/jobs/menu.csv", sentences)
+    write_file("desk/jobs/menu.csv", short_list)
     expect_shown(meter, "0.00 GBP")
     expect not screen(meter).contains("no such file")
 
@@ -86,7 +87,7 @@ test "a job whose list hides rows in quotation marks is left out, and reported" 
   at_desk(() => {
     rows = "1\t10\t0\t\"Come in.\n2\t10\t0\tSit down.\n3\t10\t0\tHave tea.\"\n"
     write_file("desk/jobs/lease.csv", "sentence\twords\tmatch\tsource\n{rows}")
-    meter = start_meter()
+    meter = start_main()
     expect_shown(meter, "! lease.csv: line 2: ")
     expect_shown(meter, "No jobs yet")
   })
@@ -94,8 +95,8 @@ test "a job whose list hides rows in quotation marks is left out, and reported" 
 
 test "it follows the log as that grows, is cut short or goes" with scenarios {
   at_desk(() => {
-    meter = start_meter()
-    confirm("lease 1")
+    meter = start_main()
+    add_line("lease 1")
     expect_shown(meter, "1.00 EUR")
 
     add_to_log("{time.format(clock())} lease 4")
@@ -112,8 +113,8 @@ test "it follows the log as that grows, is cut short or goes" with scenarios {
 
 test "a line from a clock that's fast counts when its time comes" with scenarios {
   at_desk(() => {
-    confirm("lease 1", ago: -20s)
-    meter = start_meter()
+    add_line("lease 1", ago: -20s)
+    meter = start_main()
     expect_shown(meter, "ahead of the clock")
     wait(20s)
     expect_shown(meter, "1.00 EUR")
@@ -122,9 +123,9 @@ test "a line from a clock that's fast counts when its time comes" with scenarios
 
 test "when the clock is set back, a line that's now ahead of it waits again" with scenarios {
   at_desk(() => {
-    confirm("lease 1", ago: 5m)
-    confirm("lease 2")
-    meter = start_meter()
+    add_line("lease 1", ago: 5m)
+    add_line("lease 2")
+    meter = start_main()
     expect_shown(meter, "7m 2.00 EUR")
     move_clock(-2m)
     expect_shown(meter, "2m 1.00 EUR")
@@ -136,9 +137,9 @@ test "when the clock is set back, a line that's now ahead of it waits again" wit
 
 test "--pause says how long a wait still counts as work" with scenarios {
   at_desk(() => {
-    confirm("lease 1", ago: 20m)
-    confirm("lease 2", ago: 2m)
-    expect_shown(start_meter(), "4m 2.00 EUR 30.00 EUR")
+    add_line("lease 1", ago: 20m)
+    add_line("lease 2", ago: 2m)
+    expect_shown(start_main(), "4m 2.00 EUR 30.00 EUR")
     expect_shown(start_command("desk --pause 20m", has_terminal: true), "20m 2.00 EUR 6.00 EUR")
     expect run_command("desk --pause 0s").stderr.contains("from 1s to 12h")
   })
@@ -146,11 +147,11 @@ test "--pause says how long a wait still counts as work" with scenarios {
 
 test "the clock starts and stops by itself, and s lists the sessions" with scenarios {
   at_desk(() => {
-    meter = start_meter()
+    meter = start_main()
     expect_shown(meter, "Waiting for a confirmed sentence")
-    confirm("lease 1")
+    add_line("lease 1")
     wait(3m)
-    confirm("lease 2")
+    add_line("lease 2")
     expect_shown(meter, "● 0:05:0")
     expect_shown(meter, "in this session, on lease")
 
@@ -162,22 +163,11 @@ test "the clock starts and stops by itself, and s lists the sessions" with scena
   })
 }
 
-test "p lists every problem" with scenarios {
-  at_desk(() => {
-    add_to_log("oops\n")
-    confirm("menu 1")
-    meter = start_meter()
-    expect_shown(meter, "(1 of 2) line 1 of the log isn't like")
-    meter.type_text("p")
-    expect_shown(meter, "the log names menu")
-  })
-}
-
 // The lease has had 4 minutes of work, with a gap of 56 minutes in the middle.
 fn with_a_gap(scene: fn()) {
   at_desk(() => {
-    confirm("lease 1", ago: 58m)
-    confirm("lease 2")
+    add_line("lease 1", ago: 58m)
+    add_line("lease 2")
     scene()
   })
 }
@@ -189,7 +179,7 @@ fn press(meter: HostProcess, keys: Str, expected: Str) {
 
 test "a key assigns a gap, u takes that back, and an answer survives a power cut" with scenarios {
   with_a_gap(() => {
-    meter = start_meter()
+    meter = start_main()
     expect_shown(meter, "(56m)?")
     press(meter, "r", "1h 00m 2.00 EUR 2.00 EUR")
     expect not screen(meter).contains("What was")
@@ -199,50 +189,13 @@ test "a key assigns a gap, u takes that back, and an answer survives a power cut
     expect_shown(meter, "4m 2.00 EUR 30.00 EUR")
 
     power_loss()
-    press(start_meter(), "s", "56m another client")
-  })
-}
-
-test "a gap between two jobs can be research for either" with scenarios {
-  at_desk(() => {
-    confirm("lease 1", ago: 1h)
-    confirm("menu 1")
-    meter = start_meter()
-    expect_shown(meter, "r research for menu R research for lease c another client b break")
-    press(meter, "R", "1h 02m 1.00 EUR")
-  })
-}
-
-test "a silence can be answered in parts as it goes on, and changed from the list" with scenarios {
-  at_desk(() => {
-    confirm("lease 1", ago: 30m)
-    meter = start_meter()
-    press(meter, "r", "32m 1.00 EUR")
-    wait(20m)
-    press(meter, "b", ", break")
-    press(meter, "s\x1b[Bc", "30m another client")
-    expect_shown(meter, "20m break")
-    press(meter, "u", "30m research for lease")
-  })
-}
-
-test "a key answers the gap that was picked, though a late line has added rows" with scenarios {
-  with_a_gap(() => {
-    confirm("lease 3", ago: 160m)
-    meter = start_meter()
-    press(meter, "s\x1b[B\x1b[B\x1b[Bb", "1h 40m break")
-    press(meter, "\x1b[A\x1b[A", "(56m)?")
-
-    confirm("lease 4", ago: 100m)
-    expect_shown(meter, "4m lease 4m")
-    press(meter, "r", "56m research for lease")
-    expect screen(meter).count("m break") == 2
+    press(start_main(), "s", "56m another client")
   })
 }
 
 test "an answer that can't be saved is asked for again" with scenarios {
   with_a_gap(() => {
-    meter = start_meter()
+    meter = start_main()
     set_disk_fault(:full)
     press(meter, "r", "Not saved")
     expect_shown(meter, "4m 2.00 EUR 30.00 EUR")
@@ -254,7 +207,7 @@ test "an answer that can't be saved is asked for again" with scenarios {
 test "a damaged gaps.json is reported and left alone" with scenarios {
   with_a_gap(() => {
     write_file("desk/gaps.json", `{"gaps": [`)
-    meter = start_meter()
+    meter = start_main()
     expect_shown(meter, "! gaps.json")
     press(meter, "b", "Not saved")
     expect read_file("desk/gaps.json") == `{"gaps": [`
@@ -272,7 +225,7 @@ test "answers that overlap are reported, and left for the user to mend" with sce
       ]}
       """
     write_file("desk/gaps.json", saved)
-    meter = start_meter()
+    meter = start_main()
     expect_shown(meter, "! gaps.json: two answers overlap at {now - 30m}")
     press(meter, "b", "Not saved")
     expect read_file("desk/gaps.json") == saved
@@ -281,8 +234,8 @@ test "answers that overlap are reported, and left for the user to mend" with sce
 
 test "two meters that answer at the same time keep both answers" with scenarios {
   with_a_gap(() => {
-    confirm("lease 3", ago: 100m)
-    (first, second) = (start_meter(), start_meter())
+    add_line("lease 3", ago: 100m)
+    (first, second) = (start_main(), start_main())
     expect_shown(first, "(56m)?")
     press(second, "s\x1b[B\x1b[B\x1b[B", "(40m)?")
 
@@ -300,8 +253,8 @@ test "two meters that answer at the same time keep both answers" with scenarios 
 test "two meters that press h at the same time keep all four parts, through a power cut"
     with scenarios {
   with_a_gap(() => {
-    confirm("lease 3", ago: 100m)
-    (first, second) = (start_meter(), start_meter())
+    add_line("lease 3", ago: 100m)
+    (first, second) = (start_main(), start_main())
     expect_shown(first, "(56m)?")
     press(second, "s\x1b[B\x1b[B\x1b[B", "(40m)?")
 
@@ -310,71 +263,16 @@ test "two meters that press h at the same time keep all four parts, through a po
     for meter in [first, second] { expect_shown(meter, "Saved: 30m research for lease") }
 
     power_loss()
-    meter = start_meter()
+    meter = start_main()
     press(meter, "s", "26m break")
     expect_shown(meter, "10m break")
     expect screen(meter).count("30m research for lease") == 2
   })
 }
 
-test "a job shows what's left of each kind, and whether it will be late" with scenarios {
-  at_desk(() => {
-    write_file("desk/jobs/menu.json", `{"rate": 0.2, "due": "1999-12-31"}`)
-    write_file("desk/jobs/menu.csv", "sentence,words,match\n1,600,100\n")
-    confirm("lease 1")
-    meter = start_meter()
-    expect_shown(meter, "Fresh text 30 6m 300 a guess")
-    expect_shown(meter, "Near matches 10 1m 600 a guess")
-    expect_shown(meter, "pays 5.00 EUR, which should come to 33.33 EUR an hour")
-    expect screen(meter).count(", late") == 1
-
-    press(meter, "\x1b[A", "menu, due 31 Dec 1999")
-    expect_shown(meter, "Exact matches 600 30m 1,200 a guess")
-    confirm("menu 1")
-    expect_shown(meter, "menu 100%")
-    expect not screen(meter).contains(", late")
-  })
-}
-
-test "a job is late only after its due date, and waits for the jobs above it" with scenarios {
-  at_desk(() => {
-    // Today is a Monday. Each of these takes four hours, of the five in a day.
-    for (name, due) in [("first", clock()), ("second", clock()), ("third", clock() + 48h)] {
-      write_file("desk/jobs/{name}.json", "\{\"rate\": 0.1, \"due\": \"{time.date(due)}\"}")
-      write_file("desk/jobs/{name}.csv", "sentence,words,match\n1,1200,0\n")
-    }
-
-    meter = start_meter()
-    expect_shown(meter, "first 0% 0m 0.00 - today │")
-    expect_shown(meter, "second 0% 0m 0.00 - tomorrow, late │")
-    expect_shown(meter, "third 0% 0m 0.00 - Wed 3 Mar │")
-  })
-}
-
-test "a strip shows where today went, and leaves out the night" with scenarios {
-  with_a_gap(() => {
-    confirm("lease 3", ago: 20h)
-    meter = start_meter()
-    expect_shown(meter, "█ work 4m ? unassigned 56m\n")
-    expect_shown(meter, "08:00 ██{"?".repeat(66)}██ now")
-    press(meter, "r", "█ work 4m ▓ research 56m\n")
-  })
-}
-
-test "the strip begins at midnight when that was worked, and tells the answers apart"
-    with scenarios {
-  at_desk(() => {
-    confirm("lease 1", ago: 10h)
-    confirm("lease 2", ago: 8h)
-    meter = start_command("desk --pause 3h", has_terminal: true)
-    press(meter, "c", "█ work 1h 00m ▒ other client 8h 00m\n")
-    expect_shown(meter, "00:00 █")
-  })
-}
-
 test "times are the user's own" with scenarios {
   scenarios.run(main, autostart: false, settings: ["TZ=JST-9"], () => {
     write_file("desk/confirmed.log", "")
-    expect_shown(start_meter(), "Mon 1 Mar 18:00")
+    expect_shown(start_main(), "Mon 1 Mar 18:00")
   })
 }

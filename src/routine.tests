@@ -2,8 +2,8 @@
 import clock { FakeClock }
 import io
 import system { FakeDisk }
-import ./driver { add_job, meter_at, morning }
-import ./samples { fresh_list, monday }
+import ./driver { add_job, confirm, meter_at, morning, up }
+import ./samples { fresh_list, list_with_words, monday, short_list }
 
 with Fs, Disk, FileInfo, FileControl = FakeDisk.new(), Clock = FakeClock.new()
 
@@ -156,5 +156,38 @@ test "a job that's too large ever to finish has no day, and nor has the one belo
   meter_at(morning + 65m).expect_shown([
     "│ lease 0% 0m 0.00 EUR - never │\n│ manual 0% 0m 0.00 EUR - never │",
     "pays 480,000,000.00 EUR",
+  ])
+}
+
+test "a job shows what's left of each kind, and whether it will be late" {
+  add_job("lease", short_list, rate: "0.1")
+  add_job("menu", "sentence,words,match\n1,600,100\n", due: "1999-12-31")
+  confirm(monday, "lease", 1)
+  var meter = meter_at(monday)
+  meter.expect_shown([
+    "Fresh text 30 6m 300 a guess",
+    "Near matches 10 1m 600 a guess",
+    "pays 5.00 EUR, which should come to 33.33 EUR an hour",
+  ])
+  expect meter.screen().count(", late") == 1
+
+  meter.press(up)
+  meter.expect_shown(["menu, due 31 Dec 1999", "Exact matches 600 30m 1,200 a guess"])
+  confirm(monday, "menu", 1)
+  meter.wait(1s)
+  meter.expect_shown(["menu 100%"])
+  expect not meter.screen().contains(", late")
+}
+
+test "a job is late only after its due date, and waits for the jobs above it" {
+  // Each of these takes four hours, of the five in a day.
+  for (name, due) in [("first", "2027-01-04"), ("second", "2027-01-04"), ("third", "2027-01-06")] {
+    add_job(name, list_with_words([1200]), currency: "", due: due)
+  }
+
+  meter_at(monday).expect_shown([
+    "first 0% 0m 0.00 - today │",
+    "second 0% 0m 0.00 - tomorrow, late │",
+    "third 0% 0m 0.00 - Wed 6 Jan │",
   ])
 }

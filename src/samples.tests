@@ -5,6 +5,8 @@ import ./work_log { Confirmation }
 // Monday, 4 January 2027, at 09:00 UTC.
 pub const monday = Moment.from_seconds(1_799_053_200)
 
+pub const short_list = "sentence,words,match\n1,10,0\n2,10,0\n3,10,80\n4,20,0\n"
+
 // A job's list of fresh sentences that have these words, with ids from 1.
 pub fn list_with_words(words: [Int]) -> Text {
   var list = "sentence,words,match\n"

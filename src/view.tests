@@ -5,7 +5,7 @@ import system { FakeDisk }
 import unicode
 import extra/tui
 import ./driver { add_job, after_the_morning, after_two_gaps, confirm, meter_at }
-import ./samples { fresh_list, list_with_words, monday }
+import ./samples { fresh_list, list_with_words, monday, short_list }
 
 with Fs, Disk, FileInfo, FileControl = FakeDisk.new(), Clock = FakeClock.new()
 
@@ -254,4 +254,14 @@ test "a short terminal keeps the jobs and drops their details" {
   meter.session.resize((80, 14))
   shown = meter.render()
   expect shown.contains("menu") and not shown.contains("Words left")
+}
+
+test "p lists every problem" {
+  add_job("lease", short_list, rate: "0.1")
+  io.save("desk/confirmed.log", "oops\n")
+  confirm(monday, "menu", 1)
+  var meter = meter_at(monday)
+  meter.expect_shown(["(1 of 2) line 1 of the log isn't like"])
+  meter.press("p")
+  meter.expect_shown(["the log names menu"])
 }
