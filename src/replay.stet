@@ -3,30 +3,19 @@ part of books
 
 // Returns when work began on a batch that was confirmed `at`. After a long silence nobody can
 // know, so it's taken to have needed its `usual` time.
-fn work_began(
-  previous: Moment?,
-  at: Moment,
-  usual: Duration,
-  max_pause: MaxPause,
-  is_mid_silence: Bool,
-) -> Moment {
-  require usual >= 0s and (previous else at) <= at
+fn work_began(last_at_work: Moment?, at: Moment, usual: Duration, max_pause: MaxPause) -> Moment {
+  require usual >= 0s and (last_at_work else at) <= at
 
   // A pause is work, and however long a silence is, it never charges a job more than a pause would.
-  claim if previous is some(end)
-      and at - end <= max_pause
-      and not (is_mid_silence and usual == 0s) {
-    result == end
-  }
-
+  claim if last_at_work is some(last) and at - last <= max_pause { result == last }
   claim 0s <= at - result <= max_pause
 
-  // Otherwise a line that took no time could take the short break that follows half an hour of
-  // research.
-  if is_mid_silence and usual == 0s { return at }
-
-  if previous is some(end) and at - end <= max_pause { end } else { at - min(usual, max_pause) }
+  if last_at_work is some(last) and at - last <= max_pause { return last }
+  at - min(usual, max_pause)
 }
+
+// What a batch took from the translator. `usual` has the usual time of each item in `worked`.
+type Effort { is_step: Bool = false, worked: List<Worked> = [], usual: List<Duration> = [] }
 
 type Tally {
   job: read Job,
@@ -176,13 +165,17 @@ fn Replay.confirm(edit self, confirmation: Confirmation, begun: [Confirmation]) 
   }
 
   Confirmation { at, job: name, sentence: id } = confirmation
-  newly_read = @follow_pass(name, begun)
-  began = @time_batch(name, at, begun, newly_read)
+  effort = @follow_batch(name, begun)
+  usual = effort.usual.sum()
+  began = work_began(@last_at_work(at, usual), at, usual, @max_pause)
   prove if @timeline.end() is some(end)
       and at - end <= @max_pause
       and not (old self).forgoes_pause(confirmation, begun) {
     began == end
   }
+
+  // Only a time that was measured between two confirmations teaches a speed.
+  if @last_confirmed == began { @teach_speeds(name, effort, at - began) }
 
   is_first = if edit @tallies.get(name) is some(tally) and tally.job.sentences.has(id) {
     tally.last_confirmed = at
@@ -192,7 +185,7 @@ fn Replay.confirm(edit self, confirmation: Confirmation, begun: [Confirmation]) 
     @unknown.get_or_insert(name, Set()).add(id)
   }
 
-  is_rework = not is_first and newly_read is none and not begun.any(line => @is_new(line))
+  is_rework = not is_first and not effort.is_step and not begun.any(line => @is_new(line))
   @record_work(began, at, name, is_rework)
 }
 
@@ -207,49 +200,33 @@ fn Replay.is_new(self, line: Confirmation) -> Bool {
   }
 }
 
-// If these lines are a step of their job's pass, this returns the words that it newly marks.
-fn Replay.follow_pass(edit self, job: Str, lines: [Confirmation]) -> Int? {
-  claim @has_words(job, lines, result) == (old self).has_usual_time(job, lines)
+// Moves the job's pass on if this batch is a step, and returns the work that the batch stands for.
+fn Replay.follow_batch(edit self, job: Str, lines: [Confirmation]) -> Effort {
+  claim result.usual.sum() >= 0s
+  claim (result.usual.sum() > 0s) == (old self).has_usual_time(job, lines)
 
-  edit tally = @tallies.get(job) else return none
-  tally.pass.follow(lines, tally.job.sentences, is_drafted: tally.progress.left.is_empty())
-}
-
-// Learns what the wait for these lines teaches, and returns when work on them began.
-fn Replay.time_batch(
-  edit self,
-  job: Str,
-  at: Moment,
-  lines: [Confirmation],
-  newly_read: Int?,
-) -> Moment {
-  claim if @timeline.end() is some(end)
-      and at - end <= @max_pause
-      and (old self).has_words(job, lines, newly_read) {
-    result == end
-  }
-
-  is_mid_silence = @is_mid_silence(at)
-  edit tally =
-    @tallies.get(job) else return work_began(@timeline.end(), at, 0s, @max_pause, is_mid_silence)
+  edit tally = @tallies.get(job) else return Effort {}
+  (sentences, left) = (tally.job.sentences, tally.progress.left)
+  newly_read = tally.pass.follow(lines, sentences, is_drafted: left.is_empty())
   worked: List<Worked> = if newly_read is some(words) {
     [Worked { kind: :revision, words }]
   } else {
-    batch.worked_sentences(lines, tally.job.sentences, tally.progress.left)
+    batch.worked_sentences(lines, sentences, left)
   }
 
   usual = worked.map(each => speeds.pace(each.kind, tally.speeds, @speeds).time_for(each.words))
-  proof sum_covers_each(usual)
-  began = work_began(@timeline.end(), at, usual.sum(), @max_pause, is_mid_silence)
+  proof sum_is_positive_if_any_is(usual)
+  Effort { is_step: newly_read is not none, worked, usual }
+}
 
-  // Only a time that was measured between two confirmations teaches a speed.
-  if @last_confirmed == began {
-    shares = batch.shares(at - began, usual)
-    learn(edit tally.speeds, worked, shares)
-    learn(edit @speeds, worked, shares)
-  }
+// Returns the latest sign that the translator was at work, before a line with this usual time.
+// That's the end of the timeline, which is a line or the end of an answer.
+fn Replay.last_at_work(self, at: Moment, usual: Duration) -> Moment? {
+  // Otherwise a line that took no time could take the short break that follows half an hour of
+  // research.
+  if usual == 0s and @is_mid_silence(at) { return none }
 
-  began
+  @timeline.end()
 }
 
 // Whether the timeline ends inside a long silence, where the next answer goes straight on.
@@ -258,6 +235,14 @@ fn Replay.is_mid_silence(self, at: Moment) -> Bool {
     and at - last > @max_pause
     and @pending.first() is some(next)
     and next.from == @timeline.end()
+}
+
+// Shares out the wait for a batch, and teaches the job's own speeds and those of all jobs.
+fn Replay.teach_speeds(edit self, job: Str, effort: Effort, wait: Duration) {
+  edit tally = @tallies.get(job) else return
+  shares = batch.shares(wait, effort.usual)
+  learn(edit tally.speeds, effort.worked, shares)
+  learn(edit @speeds, effort.worked, shares)
 }
 
 fn learn(edit learned: Speeds, worked: [Worked], shares: [Duration]) {

@@ -144,23 +144,15 @@ spec fn Replay.has_usual_time(self, job: Str, begun: [Confirmation]) -> Bool {
   }
 }
 
-// This is `has_usual_time`, once the pass has said whether the batch is a step.
-spec fn Replay.has_words(self, job: Str, begun: [Confirmation], newly_read: Int?) -> Bool {
-  opaque
-  tally = @tallies.get(job) else return false
-  if newly_read is some(words) {
-    words > 0
-  } else {
-    batch.has_worked_words(begun, tally.job.sentences, tally.progress.left)
-  }
-}
-
-proof fn sum_covers_each(times: [Duration]) {
+proof fn sum_is_positive_if_any_is(times: [Duration]) {
   require every time in times { time >= 0s }
   decreases times.size
   claim times.sum() >= 0s and every time in times { time <= times.sum() }
+  claim if times.sum() > 0s {
+    any time in times { time > 0s }
+  }
 
-  if times.size > 0 { sum_covers_each(times[..times.size - 1]) }
+  if times.size > 0 { sum_is_positive_if_any_is(times[..times.size - 1]) }
 }
 
 // The only line that doesn't get a pause is one with no usual time, where two answers meet.
