@@ -42,7 +42,7 @@ pub fn begun_by(lines: [Confirmation], first: Size) -> [Confirmation] {
 pub data Worked { kind: Kind, words: Size, is_correction: Bool = false }
 
 // Whether there are words in the first line's sentence, or in a new one that isn't an exact match.
-pub spec fn has_worked_words(
+pub spec fn has_words_to_work_on(
   batch: [Confirmation],
   sentences: Map<Text, Sentence>,
   left: Map<Text, Sentence>,
@@ -61,12 +61,12 @@ pub fn worked_sentences(
   sentences: Map<Text, Sentence>,
   left: Map<Text, Sentence>,
 ) -> List<Worked> {
-  claim (any each in result { each.words > 0 }) == has_worked_words(batch, sentences, left)
+  claim (any each in result { each.words > 0 }) == has_words_to_work_on(batch, sentences, left)
 
   var worked = List<Worked>(), seen = Set<Text>()
   for index, line in batch {
     invariant (any each in worked { each.words > 0 })
-      == has_worked_words(batch[..index], sentences, left)
+      == has_words_to_work_on(batch[..index], sentences, left)
     invariant every id in seen {
       any earlier in batch[..index] { earlier.sentence == id }
     }

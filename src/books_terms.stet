@@ -17,7 +17,7 @@ spec fn is_justified(
           line.job == job
             and is_wait_for(lines, index, at)
             and line.at - at <= max_pause
-            and fits_line(activity is :reworking(_), jobs, lines, index)
+            and rework_fits_log(activity is :reworking(_), jobs, lines, index)
         }
         :gap(some(answer)) => says(said, at, answer)
         :gap(none) => true
@@ -28,7 +28,7 @@ spec fn is_justified(
 
 // The wait for a first confirmation, or for a batch that has one, isn't rework. Any other wait is,
 // unless it could be for a step.
-spec fn fits_line(is_rework: Bool, jobs: [Job], lines: [Confirmation], index: Int) -> Bool {
+spec fn rework_fits_log(is_rework: Bool, jobs: [Job], lines: [Confirmation], index: Int) -> Bool {
   opaque
   has_first = any other, line in lines {
     (other == index or batch.has_line(lines, index, other))

@@ -63,7 +63,9 @@ pub fn Pass.follow(
   }
 
   claim (result is not none) == (old self).is_step(batch, sentences, is_drafted)
-  claim if result is some(words) { (words > 0) == (old self).reaches_words(batch, sentences) }
+  claim if result is some(words) {
+    (words > 0) == (old self).has_words_to_read(batch, sentences)
+  }
 
   // It reads up to the furthest such sentence, and no further.
   claim if result is not none {
@@ -125,7 +127,7 @@ pub spec fn Pass.is_step(
 }
 
 // Whether there are any unread words up to a sentence that this batch confirms within reach.
-pub spec fn Pass.reaches_words(
+pub spec fn Pass.has_words_to_read(
   self,
   batch: [Confirmation],
   sentences: Map<Text, Sentence>,

@@ -84,7 +84,7 @@ fn Replay.of(
     prove is_justified(replay.timeline.spans, jobs, lines, said, max_pause)
     prove are_pauses_work(replay.timeline.spans, lines[..index], said, max_pause)
     begun = batch.begun_by(lines, index)
-    proof batch_fits_line(replay, jobs, lines, index, begun)
+    proof tallies_agree_on_rework(replay, jobs, lines, index, begun)
     replay.confirm(line, begun)
   }
 

@@ -95,8 +95,8 @@ spec fn is_kept_or_said(before: Replay, at: Moment, activity: Activity) -> Bool 
     or (activity is :gap(some(answer)) and says(before.pending, at, answer))
 }
 
-// This is `fits_line`, in terms of what the replay has seen before the line.
-spec fn Replay.fits_batch(
+// This is `rework_fits_log`, in terms of what the replay has seen before the line.
+spec fn Replay.rework_fits_tallies(
   self,
   is_rework: Bool,
   line: Confirmation,
@@ -111,7 +111,7 @@ spec fn Replay.fits_batch(
   if is_rework { not has_first } else { has_first or could_be_step }
 }
 
-proof fn batch_fits_line(
+proof fn tallies_agree_on_rework(
   replay: Replay,
   jobs: [Job],
   lines: [Confirmation],
@@ -128,8 +128,13 @@ proof fn batch_fits_line(
     batch.has_line(lines, index, other) == (index <= other < index + begun.size)
   }
 
-  claim if replay.fits_batch(true, lines[index], begun) { fits_line(true, jobs, lines, index) }
-  claim if replay.fits_batch(false, lines[index], begun) { fits_line(false, jobs, lines, index) }
+  claim if replay.rework_fits_tallies(true, lines[index], begun) {
+    rework_fits_log(true, jobs, lines, index)
+  }
+
+  claim if replay.rework_fits_tallies(false, lines[index], begun) {
+    rework_fits_log(false, jobs, lines, index)
+  }
 }
 
 // Whether the batch that a line of this job begins has any words to read or to work on.
@@ -138,9 +143,9 @@ spec fn Replay.has_usual_time(self, job: Str, begun: [Confirmation]) -> Bool {
   tally = @tallies.get(job) else return false
   (sentences, left) = (tally.job.sentences, tally.progress.left)
   if tally.pass.is_step(begun, sentences, is_drafted: left.is_empty()) {
-    tally.pass.reaches_words(begun, sentences)
+    tally.pass.has_words_to_read(begun, sentences)
   } else {
-    batch.has_worked_words(begun, sentences, left)
+    batch.has_words_to_work_on(begun, sentences, left)
   }
 }
 
@@ -187,8 +192,8 @@ spec fn only_charged(
     })
     and every at: Moment, activity: Activity {
       is_wait = (was.end() else at) <= at < line.at and line.at - at <= before.max_pause
-      is_work = (activity == :reworking(line.job) and before.fits_batch(true, line, begun))
-        or (activity == :translating(line.job) and before.fits_batch(false, line, begun))
+      is_work = (activity == :reworking(line.job) and before.rework_fits_tallies(true, line, begun))
+        or (activity == :translating(line.job) and before.rework_fits_tallies(false, line, begun))
       if went_to(timeline.spans, at, activity) {
         is_kept_or_said(before, at, activity) or (is_work and is_wait)
       }
