@@ -23,7 +23,7 @@ fn ten_words(kind: Kind) -> Worked { Worked { kind, words: 10 } }
 
 test "an unknown sentence isn't worked, and nor is a later repeat or exact match" {
   sentences = sample_job("a").sentences
-  batch = log_of(["x", "r1", "f1", "y", "f1", "n1"].map(id => (0s, "a", id)))
+  batch = log_of(["x", "e1", "f1", "y", "f1", "n1"].map(id => (0s, "a", id)))
   expect worked_sentences(batch, sentences, sentences) == [ten_words(:fresh), ten_words(:near)]
   expect worked_sentences(batch[1..3], sentences, sentences)
     == [ten_words(:exact), ten_words(:fresh)]
@@ -57,7 +57,7 @@ test "saving every five sentences shows the speed at which they were translated"
 
 test "exact matches that follow a sentence in its batch were filled in" {
   add_job("lease", mixed_list(12, exact: 36))
-  save_every(3m, List.filled_by(12, batch => ids("f", batch + 1, 1) + ids("r", 3 * batch + 1, 3)))
+  save_every(3m, List.filled_by(12, batch => ids("f", batch + 1, 1) + ids("e", 3 * batch + 1, 3)))
   start_meter().expect_shown([
     "Fresh text 0 0m 200 this job",
     "Exact matches 0 0m 1,200 a guess",

@@ -69,7 +69,7 @@ test "time on a job that isn't known doesn't fall to another" {
 test "sentences that are confirmed together all earn, and all take time" {
   account = books_of([(0m, "a", "n1"), (0m, "a", "n2"), (0m, "a", "n3")]).account("a")
   expect account.earned == 1.5 and account.worked == 3m
-  expect books_of([(0m, "a", "r1")]).account("a").per_hour() is none
+  expect books_of([(0m, "a", "e1")]).account("a").per_hour() is none
 }
 
 test "a correction teaches no speed, and nor does a session's first sentence" {
@@ -107,7 +107,7 @@ test "a session's first sentence takes its usual time from its own job's speed, 
 test "a sentence that's confirmed again is rework, which doesn't lengthen the usual day" {
   books = books_of([(0m, "a", "f1"), (10m, "a", "f1"), (11m, "b", "f1")])
   expect books.timeline.spans.map(span => span.activity)
-    == [:translating("a"), :reworking("a"), :translating("b")]
+    == [:advancing("a"), :reworking("a"), :advancing("b")]
   expect Routine.learn(books.timeline.spans, Zone.new_utc(), monday + 1h).left_today == 5h - 3m
 }
 
@@ -115,15 +115,15 @@ test "it's rework even if the job or the sentence isn't known" {
   (job, id) = each(("archived", "f1"), ("a", "x"))
   books = books_of([(0m, job, id), (1m, job, "y"), (10m, job, id)])
   expect books.timeline.spans.map(span => (span.activity, span.length()))
-    == [(:translating(job), 1m), (:reworking(job), 9m)]
+    == [(:advancing(job), 1m), (:reworking(job), 9m)]
 }
 
 test "the wait for a batch isn't rework if any of its lines is a first confirmation" {
-  (job, id) = each(("a", "f2"), ("a", "r1"), ("a", "x"), ("archived", "f2"))
+  (job, id) = each(("a", "f2"), ("a", "e1"), ("a", "x"), ("archived", "f2"))
   books =
     books_of([(0m, job, "f1"), (5m, job, "f1"), (5m, job, id), (7m, job, id), (7m, job, "f1")])
   expect books.timeline.spans.map(span => (span.activity, span.until - monday))
-    == [(:translating(job), 5m), (:reworking(job), 7m)]
+    == [(:advancing(job), 5m), (:reworking(job), 7m)]
 }
 
 test "batches in a log of whole seconds teach no speed" {
@@ -218,7 +218,7 @@ test "an answer from the future waits for its time" {
 }
 
 test "what's left is estimated by kind, and confirming again doesn't shrink it" {
-  account = books_of([(0m, "a", "f1"), (1m, "a", "f1"), (2m, "a", "r1")]).account("a")
+  account = books_of([(0m, "a", "f1"), (1m, "a", "f1"), (2m, "a", "e1")]).account("a")
   expect account.words_left == [290, 300, 290, 0] and account.percent_done() == 2
   expect account.time_left == 29 * 2m + 30 * 1m + 29 * 30s
 }
@@ -240,7 +240,7 @@ test "jobs queue by their deadlines, then by which was touched last, and finishe
 // one for long logs.
 type Tick = Int where 0 <= it < 200
 type Client = a | b
-type Id = f1 | f2 | n1 | r1
+type Id = f1 | f2 | n1 | e1
 type Line { at: Tick, job: Client, id: Id }
 type Said { from: Tick, until: Tick, research_for: Client? }
 type FewLines = List<Line> where it.size < 10
@@ -248,7 +248,7 @@ type FewLines = List<Line> where it.size < 10
 table modeled_sentence(id: Id) -> (Int, Money) {
   :f1 or :f2 => (4, 1)
   :n1        => (2, 0.5)
-  :r1        => (1, 0.2)
+  :e1        => (1, 0.2)
 }
 
 // The ticks that the batch which begins at this line would usually take. `lines` are in order of
@@ -259,7 +259,7 @@ fn modeled_usual(lines: [Line], first: Int) -> Int {
     line = lines[index]
     if line.at != lines[first].at or line.job != lines[first].job { break }
     is_again = lines[..index].any(each => each.job == line.job and each.id == line.id)
-    if index == first or not (is_again or line.id is :r1) {
+    if index == first or not (is_again or line.id is :e1) {
       ticks += if is_again { 1 } else { modeled_sentence(line.id).0 }
     }
   }

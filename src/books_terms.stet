@@ -13,7 +13,7 @@ spec fn is_justified(
   every at: Moment, activity: Activity {
     if went_to(spans, at, activity) {
       match activity {
-        :translating(job) | :reworking(job) => any index, line in lines {
+        :advancing(job) | :reworking(job) => any index, line in lines {
           line.job == job
             and is_wait_for(lines, index, at)
             and line.at - at <= max_pause
@@ -49,7 +49,7 @@ spec fn stands(spans: [Span], said: Assignment, end: Moment) -> Bool {
   every at: Moment {
     if said.from <= at < min(said.until, end) {
       went_to(spans, at, :gap(said.answer)) or any job: Text {
-        went_to(spans, at, :translating(job)) or went_to(spans, at, :reworking(job))
+        went_to(spans, at, :advancing(job)) or went_to(spans, at, :reworking(job))
       }
     }
   }
@@ -92,7 +92,7 @@ spec fn are_pauses_work(
 }
 
 spec fn is_work_on(spans: [Span], at: Moment, job: Text) -> Bool {
-  went_to(spans, at, :translating(job)) or went_to(spans, at, :reworking(job))
+  went_to(spans, at, :advancing(job)) or went_to(spans, at, :reworking(job))
 }
 
 // The microseconds in the pauses that end in one of this job's lines. It leaves out a pause during

@@ -46,7 +46,7 @@ pub fn entries(spans: [Span]) -> List<Entry> {
   var diary = List<Entry>()
   for span in spans {
     match span.activity {
-      :translating(job) | :reworking(job) => add_work(edit diary, span, job)
+      :advancing(job) | :reworking(job) => add_work(edit diary, span, job)
       :gap(answer) => {
         job_before = diary.last()?.latest_job()
         follows_line = diary.last() is some(:session(_))

@@ -137,7 +137,7 @@ fn Replay.record_work(edit self, began: Moment, at: Moment, job: Str, is_rework:
 
   // A line that arrived late can fall inside an answered gap, which keeps the time before it.
   if @pending.first() is some(next) { @record_gap(next, began) }
-  @timeline.record(began, at, if is_rework { :reworking(job) } else { :translating(job) })
+  @timeline.record(began, at, if is_rework { :reworking(job) } else { :advancing(job) })
   @last_confirmed = at
 }
 

@@ -193,7 +193,7 @@ spec fn only_charged(
     and every at: Moment, activity: Activity {
       is_wait = (was.end() else at) <= at < line.at and line.at - at <= before.max_pause
       is_work = (activity == :reworking(line.job) and before.rework_fits_tallies(true, line, begun))
-        or (activity == :translating(line.job) and before.rework_fits_tallies(false, line, begun))
+        or (activity == :advancing(line.job) and before.rework_fits_tallies(false, line, begun))
       if went_to(timeline.spans, at, activity) {
         is_kept_or_said(before, at, activity) or (is_work and is_wait)
       }

@@ -52,7 +52,7 @@ fn median(days: [Duration]) -> Duration {
 fn latest_days(spans: [Span], local: Zone) -> Map<Date, Duration> {
   var worked = Map<Date, Duration>()
   for span in reverse spans {
-    if span.activity is not :translating(_) { continue }
+    if span.activity is not :advancing(_) { continue }
 
     // A span that crosses midnight is shared between its days.
     var until = span.until

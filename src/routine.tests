@@ -13,7 +13,7 @@ const monday_to_friday = [true, true, true, true, true, false, false]
 fn spans_of(days: [(Int, Duration)]) -> List<Span> {
   days.map(((day, worked)) => {
     from = monday + 24h * day
-    Span { from, until: from + worked, activity: :translating("a") }
+    Span { from, until: from + worked, activity: :advancing("a") }
   })
 }
 

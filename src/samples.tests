@@ -19,10 +19,10 @@ pub fn fresh_list(sentences: Size, words_each: Int = 10) -> Text {
 }
 
 // Every sentence has 10 words. Their ids are f1, f2 and so on for fresh text, n1 on for near
-// matches and r1 on for exact ones.
+// matches and e1 on for exact ones.
 pub fn mixed_list(fresh: Size, near: Size = 0, exact: Size = 0) -> Text {
   var list = "sentence,words,match\n"
-  for (letter, count, similarity) in [("f", fresh, 0), ("n", near, 85), ("r", exact, 100)] {
+  for (letter, count, similarity) in [("f", fresh, 0), ("n", near, 85), ("e", exact, 100)] {
     for number in 1..=count { list.add("{letter}{number},10,{similarity}\n") }
   }
 

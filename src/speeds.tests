@@ -56,7 +56,7 @@ test "the fastest speed that can be learned can be shown" {
 test "a job's details say where a speed comes from, and how long is left" {
   add_job("lease", mixed_list(1, exact: 11))
   add_job("menu", "sentence,words,match\n1,900,100\n")
-  for minutes in 0..=10 { confirm(monday - 1m * minutes, "lease", "r{minutes + 1}") }
+  for minutes in 0..=10 { confirm(monday - 1m * minutes, "lease", "e{minutes + 1}") }
   var meter = meter_at(monday)
   meter.expect_shown(["Exact matches 0 0m 600 this job"])
   meter.press(down)
@@ -68,8 +68,8 @@ test "a job's details say where a speed comes from, and how long is left" {
 
 test "reading exact matches through again doesn't spoil their speed" {
   add_job("lease", mixed_list(0, exact: 100))
-  for id in 1..=22 { save_after(20s, ["r{id}"]) }
-  for id in 1..=10 { save_after(3s, ["r{id}"]) }
+  for id in 1..=22 { save_after(20s, ["e{id}"]) }
+  for id in 1..=10 { save_after(3s, ["e{id}"]) }
   start_meter()
     .expect_shown(["Exact matches 780 26m 1,800 this job", "Revision 0 0m 1,500 a guess"])
 }

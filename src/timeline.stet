@@ -3,18 +3,18 @@
 import ./answers { Answer }
 
 pub type Activity =
-  | translating(job: Text)  // towards a first confirmation, or a step of the pass
-  | reworking(job: Text)    // towards nothing but corrections
+  | advancing(job: Text)  // towards a first confirmation, or a step of the pass
+  | reworking(job: Text)  // towards nothing but corrections
   | gap(Answer?)
 
 pub fn Activity.job(self) -> Str? {
   // Work is always its job's, and a gap is nobody's unless it was research.
-  claim if self is :translating(name) | :reworking(name) { result == name }
+  claim if self is :advancing(name) | :reworking(name) { result == name }
   claim if self is :gap(some(:research(name))) { result == name }
   claim if self is :gap(answer) and answer is not some(:research(_)) { result is none }
 
   match self {
-    :translating(job) | :reworking(job) | :gap(some(:research(job))) => job
+    :advancing(job) | :reworking(job) | :gap(some(:research(job))) => job
     :gap(none | some(:other_client | :rest)) => none
   }
 }
