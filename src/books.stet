@@ -24,29 +24,36 @@ pub data Account {
   worked: Duration,
   last_confirmed: Moment?,
   words: Int,
-  sentences_left: Int,  // to confirm
+  sentences_unconfirmed: Int,
+  words_unconfirmed: [Int; 3],  // fresh, near and exact
+  // In a job with a pass, a sentence that's unconfirmed is unread as well.
   sentences_unread: Int,
+  words_unread: Int,
   time_left: Duration,
-  // These have an item for each Kind.
-  words_left: [Int; 4],
-  paces: [Pace; 4],
+  paces: [Pace; 4],  // for each Kind
+}
+
+// The words that still need this kind of work.
+pub fn Account.words_needing(self, kind: Kind) -> Int {
+  if kind is :revision { @words_unread } else { @words_unconfirmed[Int(kind)] }
 }
 
 pub fn Account.is_finished(self) -> Bool {
   // A job is never done while a sentence is unconfirmed or unread.
-  claim if @sentences_left > 0 or @sentences_unread > 0 { not result }
+  claim if @sentences_unconfirmed > 0 or @sentences_unread > 0 { not result }
 
-  @sentences_left == 0 and @sentences_unread == 0
+  @sentences_unconfirmed == 0 and @sentences_unread == 0
 }
 
-pub fn Account.is_being_revised(self) -> Bool { @sentences_left == 0 and @sentences_unread > 0 }
+pub fn Account.is_being_revised(self) -> Bool {
+  @sentences_unconfirmed == 0 and @sentences_unread > 0
+}
 
 // The share of the words that are confirmed, or once the draft has ended, of those that are read.
 // It's 100 only when the job is finished.
 pub fn Account.percent_done(self) -> Int {
   if @is_finished() { return 100 }
-  unread = @words_left[Int(Kind.revision)]
-  left = if @is_being_revised() { unread } else { @words_left.sum() - unread }
+  left = if @is_being_revised() { @words_unread } else { @words_unconfirmed.sum() }
   if @words == 0 { 0 } else { min((@words - left) * 100 / @words, 99) }
 }
 

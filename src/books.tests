@@ -23,7 +23,7 @@ fn Books.account(self, name: Str) -> Account {
 
 test "each job earns the fees of its own sentences, once" {
   books = books_of([(0m, "a", "f1"), (1m, "a", "n1"), (2m, "b", "f1"), (3m, "a", "f1")])
-  expect books.account("a").earned == 1.5 and books.account("a").sentences_left == 88
+  expect books.account("a").earned == 1.5 and books.account("a").sentences_unconfirmed == 88
   expect books.account("b").earned == 1 and books.problems.is_empty()
 }
 
@@ -219,7 +219,8 @@ test "an answer from the future waits for its time" {
 
 test "what's left is estimated by kind, and confirming again doesn't shrink it" {
   account = books_of([(0m, "a", "f1"), (1m, "a", "f1"), (2m, "a", "e1")]).account("a")
-  expect account.words_left == [290, 300, 290, 0] and account.percent_done() == 2
+  expect account.words_unconfirmed == [290, 300, 290] and account.words_unread == 0
+  expect account.percent_done() == 2
   expect account.time_left == 29 * 2m + 30 * 1m + 29 * 30s
 }
 

@@ -126,10 +126,11 @@ spec fn is_account_of(account: Account, job: Job, lines: [Confirmation]) -> Bool
     and account.fee == job.fee
     and 0 <= account.earned <= job.fee
     and account.earned.units == job.fee.units - sum_left(job, lines, each => each.fee.units)
-    and account.sentences_left == sum_left(job, lines, _ => 1)
+    and account.sentences_unconfirmed == sum_left(job, lines, _ => 1)
     and (every kind: Kind {
       kind is :revision
-        or account.words_left[Int(kind)] == sum_left(job, lines, each => words_of(kind, each))
+        or account.words_unconfirmed[Int(kind)]
+          == sum_left(job, lines, each => words_of(kind, each))
     })
     and has_unread_of(account, job)
     // A Duration ends at 36,000 years.
@@ -140,20 +141,20 @@ spec fn is_account_of(account: Account, job: Job, lines: [Confirmation]) -> Bool
 }
 
 // The unread sentences are the last in the job's list: all of them while any is unconfirmed, and
-// none if it has no pass. Revision's words left are theirs.
+// none if it has no pass. The unread words are theirs.
 spec fn has_unread_of(account: Account, job: Job) -> Bool {
   (all, unread) = (job.sentences.values(), account.sentences_unread)
   0 <= unread <= all.size
     and (if job.terms.revise {
-      account.sentences_left == 0 or unread == all.size
+      account.sentences_unconfirmed == 0 or unread == all.size
     } else {
       unread == 0
     })
-    and account.words_left[Int(Kind.revision)] == all[all.size - unread..].sum(each => each.words)
+    and account.words_unread == all[all.size - unread..].sum(each => each.words)
 }
 
 spec fn time_to_read(account: Account) -> Int {
-  account.paces[Int(Kind.revision)].per_word.micros() * account.words_left[Int(Kind.revision)]
+  account.paces[Int(Kind.revision)].per_word.micros() * account.words_unread
 }
 
 spec fn words_of(kind: Kind, sentence: Sentence) -> Int {

@@ -137,7 +137,7 @@ fn details(app: App, account: Account) {
   ui.panel("{account.name}{due}", padding: (1, 0), () => {
     speed_row(["", "Words left", "Time left", "Words an hour", "From"], Style { dim: true })
     for kind in Kind.all {
-      (pace, words) = (account.paces[Int(kind)], account.words_left[Int(kind)])
+      (pace, words) = (account.paces[Int(kind)], account.words_needing(kind))
       time_left = wording.length(pace.time_for(words))
       speed = pace.words_per_hour().with_commas()
       speed_row(

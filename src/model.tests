@@ -454,7 +454,7 @@ fn expect_agreement(world: World) {
         left.filter(row => row.kind() == kind)
       }
 
-      expect account.words_left[Int(kind)] == rows.sum(row => row.words)
+      expect account.words_needing(kind) == rows.sum(row => row.words)
     }
   }
 

@@ -239,8 +239,8 @@ test "revising earns nothing, reads each word once, and never finishes a job ear
     log.push(Confirmation { at, job: "a", sentence: "{id}" })
     account = Books.of([revised], log, [], 15m, at).accounts[0]
     expect account.earned == Books.of([plain], log, [], 15m, at).accounts[0].earned
-    expect account.words_left[Int(Kind.revision)] <= unread
-    unread = account.words_left[Int(Kind.revision)]
+    expect account.words_unread <= unread
+    unread = account.words_unread
 
     if account.is_finished() {
       counts = List.filled_by(sizes.size, each => log.count(line => line.sentence == "{each}"))

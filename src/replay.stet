@@ -1,6 +1,8 @@
 // Goes through the log a line at a time, keeping the timeline and a tally for each job.
 part of books
 
+import arrays
+
 // Returns when work began on a batch that was confirmed `at`. After a long silence nobody can
 // know, so it's taken to have needed its `usual` time.
 fn work_began(last_at_work: Moment?, at: Moment, usual: Duration, max_pause: MaxPause) -> Moment {
@@ -271,14 +273,11 @@ fn Tally.account(self, worked: Duration, all_jobs: Speeds) -> Account {
     worked,
     last_confirmed: @last_confirmed,
     words: @job.words,
-    sentences_left: @progress.left.size,
+    sentences_unconfirmed: @progress.left.size,
+    words_unconfirmed: arrays.map([Kind.fresh, :near, :exact], kind => @progress.words_left(kind)),
     sentences_unread: @pass.sentences_unread(),
+    words_unread: unread,
     time_left: @progress.time_left(paces) + paces[Int(Kind.revision)].time_for(unread),
-    words_left: for_each_kind(kind => if kind is :revision {
-      unread
-    } else {
-      @progress.words_left(kind)
-    }),
     paces,
   }
 }

@@ -224,9 +224,10 @@ spec fn Tally.is_shown_by(self, account: Account) -> Bool {
   account.name == @job.name
     and account.fee == @progress.fee
     and account.earned == @progress.earned
-    and account.sentences_left == left.size
+    and account.sentences_unconfirmed == left.size
     and (every kind: Kind {
-      kind is :revision or account.words_left[Int(kind)] == left.sum(each => words_of(kind, each))
+      kind is :revision
+        or account.words_unconfirmed[Int(kind)] == left.sum(each => words_of(kind, each))
     })
     and (if @has_sound_pass() { has_unread_of(account, @job) })
     and account.time_left.micros()
@@ -279,7 +280,8 @@ proof fn account_is_right(account: Account, tally: Tally, lines: [Confirmation])
   sum_of_left(tally, lines, _ => 1)
   prove every kind: Kind {
     kind is :revision
-      or account.words_left[Int(kind)] == sum_left(tally.job, lines, each => words_of(kind, each))
+      or account.words_unconfirmed[Int(kind)]
+        == sum_left(tally.job, lines, each => words_of(kind, each))
   } by {
     sum_of_left(tally, lines, each => words_of(kind, each))
   }
