@@ -5,6 +5,7 @@ import ./answers { Assignment, Replacement, Reply }
 import ./books { Books, MaxPause }
 import ./desk { Desk }
 import ./diary { Entry, Gap }
+import ./list_cursor { ListCursor }
 import ./routine { Routine }
 import ./wording
 
@@ -22,11 +23,7 @@ pub type App {
   pub page: Page = :jobs,
   // Until the user moves, the job that was last worked on is highlighted.
   selected_job: Text? = none,
-  // The place in time of the highlighted session or gap, so that it stays put as rows come and go.
-  // Until the user moves, the newest is highlighted.
-  selected_place: (Moment, Bool)? = none,
-  // The research that the last key gave, if that was h in the list and it left no break.
-  pub just_researched: Assignment? = none,
+  pub cursor: ListCursor = ListCursor.new(),
   // The answers that have been saved in this run, with the newest last.
   undo_history: List<Replacement> = [],
   pub notice: Text = "",
@@ -78,16 +75,13 @@ pub fn App.entry(self, row: Size) -> Entry {
 }
 
 pub fn App.entry_row(self) -> Size {
-  place = @selected_place else return 0
+  place = @cursor.place else return 0
   var newer = @books.diary.count(entry => entry.place() > place)
   if @open_gap() is some(gap) and Entry.gap(gap).place() > place { newer += 1 }
   min(newer, max(@entry_count() - 1, 0))  // The log may have been cut short since.
 }
 
-pub fn App.select_entry(edit self, row: Size) {
-  @selected_place = @entry(row).place()
-  @just_researched = none
-}
+pub fn App.select_entry(edit self, row: Size) { @cursor.pick(@entry(row).place()) }
 
 // The newest is first.
 pub fn App.gaps_to_ask(self) -> List<Gap> {
@@ -110,20 +104,8 @@ pub fn App.answer(edit self, folder: Path, gap: Gap, reply: Reply) {
 
   @refresh(folder)
   @notice = "Saved: {@describe(replacement.given)}"
-  if @page is :sessions and reply is :half_hour(_) {
-    if replacement.given is [_, rest] {
-      @selected_place = Entry.gap(Gap { from: rest.from, until: rest.until }).place()
-    } else {
-      @just_researched = replacement.given[0]
-    }
-  }
-
+  if @page is :sessions and reply is :half_hour(_) { @cursor.follow_half_hour(replacement.given) }
   @undo_history.push(replacement)
-}
-
-// If so, h pressed once too often would cut the whole row to half an hour.
-pub fn App.is_just_researched(self, gap: Gap) -> Bool {
-  @just_researched is some(research) and research.from < gap.until and gap.from < research.until
 }
 
 pub fn App.can_undo(self) -> Bool { not @undo_history.is_empty() }

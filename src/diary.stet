@@ -32,7 +32,10 @@ pub fn Entry.until(self) -> Moment {
 }
 
 // Puts entries in order. A session that has no length begins when the gap after it does.
-pub fn Entry.place(self) -> (Moment, Bool) { (@from(), self is :gap(_)) }
+pub data Place { from: Moment, is_gap: Bool }
+pub Place is Ordered
+
+pub fn Entry.place(self) -> Place { Place { from: @from(), is_gap: self is :gap(_) } }
 
 pub fn Entry.latest_job(self) -> Text? {
   match self {

@@ -7,11 +7,7 @@ import ./diary { Gap }
 import ./wording
 
 pub fn show(edit app: App, folder: Path) {
-  ui.intercept_keys(event => {
-    if event is not :key(:char('h'), :plain) { app.just_researched = none }
-    false
-  })
-
+  watch_for_other_keys(edit app)
   if app.gap_in_question() is some(gap) { question(edit app, gap, folder) }
 
   if not app.notice.is_empty() {
@@ -22,6 +18,15 @@ pub fn show(edit app: App, folder: Path) {
   }
 
   if app.can_undo() and ui.is_pressed(:char('u'), help: "undo") { app.undo(folder) }
+}
+
+// Any other key unblocks h (see list_cursor.stet), even one that the list takes or that does
+// nothing. Only `intercept_keys` sees all of those, and returning false passes each one on.
+fn watch_for_other_keys(edit app: App) {
+  ui.intercept_keys(event => {
+    if event is not :key(:char('h'), :plain) { app.cursor.follow_other_key() }
+    false
+  })
 }
 
 // A notice about two parts has a line for each, unless there's room for both on one.
@@ -42,7 +47,7 @@ fn choices(app: App, gap: Gap) -> List<(Char, Reply)> {
   }
 
   keys.append([('c', :whole(:other_client)), ('b', :whole(:rest))])
-  if gap.job_before is some(before) and not app.is_just_researched(gap) {
+  if gap.job_before is some(before) and not app.cursor.blocks_half_hour(gap) {
     keys.push(('h', :half_hour(before)))
   }
 
