@@ -1,13 +1,13 @@
 // What the screen works from, and what the keys do to it.
 import time { Date }
 import zone { Zone }
-import ./answers { Assignment, Replacement, Reply }
+import ./answers { Replacement, Reply }
 import ./books { Books, MaxPause }
 import ./desk { Desk }
 import ./diary { Entry, Gap }
 import ./list_cursor { ListCursor }
+import ./notice { Notice }
 import ./routine { Routine }
-import ./wording
 
 pub type Page = jobs | sessions | problems
 
@@ -26,7 +26,7 @@ pub type App {
   pub cursor: ListCursor = ListCursor.new(),
   // The answers that have been saved in this run, with the newest last.
   undo_history: List<Replacement> = [],
-  pub notice: Text = "",
+  pub notice: Notice? = none,
 }
   // The books never run ahead of the clock, even after that has been set back.
   claim @books.timeline.is_over_by(@now)
@@ -98,12 +98,12 @@ pub fn App.gap_in_question(self) -> Gap? {
 
 pub fn App.answer(edit self, folder: Path, gap: Gap, reply: Reply) {
   replacement = @desk.save_answer(folder, gap.from, gap.until, reply, gap.follows_line) catch e {
-    @notice = "Not saved: {e.message}"
+    @notice = :not_saved(e.message)
     return
   }
 
   @refresh(folder)
-  @notice = "Saved: {@describe(replacement.given)}"
+  @notice = :saved(replacement.given)
   if @page is :sessions and reply is :half_hour(_) { @cursor.follow_half_hour(replacement.given) }
   @undo_history.push(replacement)
 }
@@ -113,21 +113,11 @@ pub fn App.can_undo(self) -> Bool { not @undo_history.is_empty() }
 pub fn App.undo(edit self, folder: Path) {
   replacement = @undo_history.last() else return
   @desk.take_back_answer(folder, replacement) catch e {
-    @notice = "Not saved: {e.message}"
+    @notice = :not_saved(e.message)
     return
   }
 
   @refresh(folder)
-  @notice = "Taken back: {@describe(replacement.given)}"
+  @notice = :taken_back(replacement.given)
   _ = @undo_history.pop()
-}
-
-fn App.describe(self, parts: [Assignment]) -> Text {
-  start = parts[0].from
-  if parts is [whole] {
-    return "{wording.period(@zone, start, whole.until)}, {wording.answer(whole.answer)}"
-  }
-
-  told = parts.map(part => "{wording.length(part.until - part.from)} {wording.answer(part.answer)}")
-  "{told.join("\nand ")}, from {wording.moment(@zone, start)}"
 }

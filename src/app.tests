@@ -54,7 +54,7 @@ test "whatever happens, at any size, no fee is paid twice and no key goes unsave
     app = meter.app
     expect app.books.accounts.all(account => account.earned <= 1)
     expect app.books.diary.all(entry => entry.until() <= Clock.now())
-    expect not app.notice.starts_with("Not saved")
+    expect app.notice is not some(:not_saved(_))
 
     // What's on the screen is what a meter that started now would show.
     restarted = start_meter().app

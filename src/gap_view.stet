@@ -10,11 +10,11 @@ pub fn show(edit app: App, folder: Path) {
   watch_for_other_keys(edit app)
   if app.gap_in_question() is some(gap) { question(edit app, gap, folder) }
 
-  if not app.notice.is_empty() {
-    show_notice(app.notice)
+  if app.notice?.phrases(app.zone) is some(phrases) {
+    show_notice(phrases)
 
     // The timer is named after the notice, so a new notice gets its full time.
-    if ui.after(app.notice, 8s) { app.notice.clear() }
+    if ui.after(phrases.join(" "), 8s) { app.notice = none }
   }
 
   if app.can_undo() and ui.is_pressed(:char('u'), help: "undo") { app.undo(folder) }
@@ -29,11 +29,11 @@ fn watch_for_other_keys(edit app: App) {
   })
 }
 
-// A notice about two parts has a line for each, unless there's room for both on one.
-fn show_notice(notice: Str) {
+// Each phrase has a line, unless there's room for them all on one.
+fn show_notice(phrases: [Text]) {
   ui.with_size(height: :fit, (width, _) => {
-    whole = notice.replace("\n", " ")
-    lines = if tui.display_width(whole) <= width { whole.lines() } else { notice.lines() }
+    whole = phrases.join(" ")
+    lines: List<Text> = if tui.display_width(whole) <= width { [whole] } else { copy phrases }
     for line in lines { ui.label(line, style: Style { bold: true }) }
   })
 }

@@ -22,7 +22,7 @@ test "undo goes back an answer at a time, and only past what was saved" {
   Fs.denied = ["desk/gaps.json"]
   app.answer("desk", ended, :whole(:research("lease")))
   app.undo("desk")
-  expect app.notice.starts_with("Not saved") and app.answers_listed() == [:rest, :other_client]
+  expect app.notice is some(:not_saved(_)) and app.answers_listed() == [:rest, :other_client]
 
   Fs.denied = []
   app.undo("desk")
