@@ -9,15 +9,30 @@ pub data Assignment is Json {
   from: Moment,
   until: Moment,
   answer: Answer,
-  // Whether it was given from a line that wasn't inside any answered gap. If so, it doesn't carry
-  // on an answer that ends there, and the line takes no time out of that.
-  opens_gap: Bool = false,
+  opens_gap: Bool = false,  // See `is_inside_gap`. Older files don't have it.
 } where from < until
 
 // Returns the part from this time on.
 fn Assignment.since(self, time: Moment) -> Assignment {
   if time <= @from { self } else { Assignment { ..self, from: time, opens_gap: false } }
 }
+
+// Whether a line that's dated at this time is inside an answered gap. Such a line arrived late, and
+// takes its own time out of the answer. A line that ends a gap takes nothing out of it.
+//
+// Where two answers meet at a line, their times don't say which it is:
+// - The line ended one gap, and the next gap was answered too.
+// - The line arrived late inside one answer, and the part after it was answered again.
+//
+// So `Answers.give` asks this before it changes anything. If the new answer starts at a line that
+// isn't inside, it's saved with `opens_gap`, which keeps that line outside.
+pub fn is_inside_gap(gaps: [Assignment], at: Moment) -> Bool {
+  gaps.any(gap => gap.from < at <= gap.until)
+    and gaps.any(gap => gap.from <= at < gap.until and not (gap.from == at and gap.opens_gap))
+}
+
+// A gap starts at a line of the log, or else it's a later part of a silence.
+pub type GapStart = at_line | mid_silence
 
 pub type Answers { pub readonly gaps: List<Assignment> = [] }
 pub Answers is Json { is_saved = true }
@@ -52,42 +67,54 @@ pub fn Answers.overlap(self) -> Moment? {
   none
 }
 
-// Replaces whatever was said about this time. With none, it's left unanswered.
-pub fn Answers.set(
-  edit self,
-  from: Moment,
-  until: Moment,
-  answer: Answer?,
-  opens_gap: Bool = false,
-) {
-  require from < until
-
+// Replaces whatever was said about this answer's time.
+fn Answers.set(edit self, given: Assignment) {
   // This time has just the new answer, and every other moment keeps the one that it had.
   claim every at: Moment, said: Answer {
     says(@gaps, at, said)
-      == if from <= at < until { answer == said } else { says(old @gaps, at, said) }
+      == if given.from <= at < given.until {
+        given.answer == said
+      } else {
+        says(old @gaps, at, said)
+      }
   }
 
   claim if are_apart(old @gaps) { are_apart(@gaps) }
   claim every at: Moment {
-    if at < from {
-      @surround(at) == (old self).surround(at)
-    } else if at < until and answer is not none {
-      @surround(at)
-        == (at > from or (not opens_gap and any gap in old @gaps { gap.from < at <= gap.until }))
+    if at < given.from {
+      is_inside_gap(@gaps, at) == is_inside_gap(old @gaps, at)
+    } else if at < given.until {
+      is_inside_gap(@gaps, at)
+        == (at > given.from
+          or (not given.opens_gap and any gap in old @gaps { gap.from < at <= gap.until }))
     }
   }
 
-  earlier = @gaps
-    .filter(gap => gap.from < from)
-    .map(gap => Assignment { ..gap, until: min(gap.until, from) })
-  later = @gaps.filter(gap => gap.until > until).map(gap => gap.since(until))
-  @gaps = earlier
-  if answer is some(given) {
-    @gaps.push(Assignment { from, until, answer: given, opens_gap })
+  @gaps = @before(given.from) + [given] + @after(given.until)
+}
+
+fn Answers.clear(edit self, from: Moment, until: Moment) {
+  require from < until
+
+  // This time has no answer, and every other moment keeps the one that it had.
+  claim every at: Moment, said: Answer {
+    says(@gaps, at, said) == (not from <= at < until and says(old @gaps, at, said))
   }
 
-  @gaps.append(later)
+  claim if are_apart(old @gaps) { are_apart(@gaps) }
+  claim every at: Moment {
+    if at < from { is_inside_gap(@gaps, at) == is_inside_gap(old @gaps, at) }
+  }
+
+  @gaps = @before(from) + @after(until)
+}
+
+fn Answers.before(self, time: Moment) -> List<Assignment> {
+  @gaps.filter(gap => gap.from < time).map(gap => Assignment { ..gap, until: min(gap.until, time) })
+}
+
+fn Answers.after(self, time: Moment) -> List<Assignment> {
+  @gaps.filter(gap => gap.until > time).map(gap => gap.since(time))
 }
 
 // Returns the parts of these answers that fall in this time.
@@ -127,20 +154,7 @@ spec fn Reply.gives(self, into: Duration, said: Answer) -> Bool {
   }
 }
 
-// Whether a line that's dated at this time is inside an answered gap.
-fn Answers.surround(self, at: Moment) -> Bool {
-  @gaps.any(gap => gap.from < at <= gap.until)
-    and @gaps.any(gap => gap.from <= at < gap.until and not (gap.from == at and gap.opens_gap))
-}
-
-// `follows_line` says whether the gap begins at a line of the log.
-pub fn Answers.give(
-  edit self,
-  from: Moment,
-  until: Moment,
-  reply: Reply,
-  follows_line: Bool = false,
-) {
+pub fn Answers.give(edit self, from: Moment, until: Moment, start: GapStart, reply: Reply) {
   require from < until
 
   // This time has just the reply, and every other moment keeps the answer that it had. A file whose
@@ -154,13 +168,13 @@ pub fn Answers.give(
 
   // No line up to the gap's start comes to be inside an answered gap, or stops being inside one.
   claim every at: Moment {
-    if are_apart(old @gaps) and (at < from or (at == from and follows_line)) {
-      @surround(at) == (old self).surround(at)
+    if are_apart(old @gaps) and (at < from or (at == from and start is :at_line)) {
+      is_inside_gap(@gaps, at) == is_inside_gap(old @gaps, at)
     }
   }
 
   var parts = reply.parts(from, until)
-  parts[0].opens_gap = follows_line and not @surround(from)
+  parts[0].opens_gap = start is :at_line and not is_inside_gap(@gaps, from)
 
   // One more half hour lengthens the research that it follows, so that the list has one row for it.
   if reply is :half_hour(job)
@@ -170,7 +184,7 @@ pub fn Answers.give(
     parts[0] = Assignment { ..earlier, until: parts[0].until }
   }
 
-  for part in parts { @set(part.from, part.until, part.answer, part.opens_gap) }
+  for part in parts { @set(part) }
 }
 
 // The parts of a reply, and what had been said about their time until it was given.
@@ -181,10 +195,8 @@ pub fn Answers.take_back(edit self, replacement: Replacement) {
   claim if are_apart(old @gaps) { are_apart(@gaps) }
 
   for (from, until) in @still_standing(replacement.given) {
-    @set(from, until, none)
-    for earlier in during(replacement.replaced, from, until) {
-      @set(earlier.from, earlier.until, earlier.answer, earlier.opens_gap)
-    }
+    @clear(from, until)
+    for earlier in during(replacement.replaced, from, until) { @set(earlier) }
   }
 }
 

@@ -97,7 +97,7 @@ pub fn App.gap_in_question(self) -> Gap? {
 }
 
 pub fn App.answer(edit self, folder: Path, gap: Gap, reply: Reply) {
-  replacement = @desk.save_answer(folder, gap.from, gap.until, reply, gap.follows_line) catch e {
+  replacement = @desk.save_answer(folder, gap.from, gap.until, gap.start, reply) catch e {
     @notice = :not_saved(e.message)
     return
   }

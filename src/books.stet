@@ -2,7 +2,7 @@
 // so a corrected rate or a late line gives the same figures as if it had always been there.
 part books_terms, replay, replay_proofs
 
-import ./answers { Assignment, are_apart, says }
+import ./answers { Assignment, are_apart, is_inside_gap, says }
 import ./batch { Worked }
 import ./diary { Entry }
 import ./job { Job, Kind, Money, Sentence, Terms, for_each_kind }

@@ -3,7 +3,7 @@ import file_details
 import io
 import json
 import system { Stat }
-import ./answers { Answers, Replacement, Reply, are_apart, during }
+import ./answers { Answers, GapStart, Replacement, Reply, are_apart, during }
 import ./job { Invalid, Job }
 import ./work_log { WorkLog }
 
@@ -164,12 +164,12 @@ pub fn Desk.save_answer(
   folder: Path,
   from: Moment,
   until: Moment,
+  start: GapStart,
   reply: Reply,
-  follows_line: Bool = false,
 ) -> Replacement {
   claim never uses files except [answers_path, io.update]
 
-  before = @update_answers(folder, (edit answers) => answers.give(from, until, reply, follows_line))
+  before = @update_answers(folder, (edit answers) => answers.give(from, until, start, reply))
   Replacement { given: reply.parts(from, until), replaced: during(before.gaps, from, until) }
 }
 

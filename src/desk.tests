@@ -19,10 +19,19 @@ fn saved_answers() -> List<Answer> { saved_gaps().map(gap => gap.answer) }
 
 test "no crash, failing disk or power cut loses an answer that was saved" {
   var first = Desk.new()
-  _ = first.save_answer("desk", monday, monday + 1h, :whole(:rest))
+  _ = first.save_answer("desk", monday, monday + 1h, :mid_silence, :whole(:rest))
   simulate(() => sim.with_crashes(() => {
     var desk = Desk.new()
-    _ = desk.save_answer("desk", monday + 2h, monday + 3h, :whole(:other_client)) catch _ { return }
+    _ = desk.save_answer(
+      "desk",
+      monday + 2h,
+      monday + 3h,
+      :mid_silence,
+      :whole(:other_client),
+    ) catch _ {
+      return
+    }
+
     Log.line("saved")
   }))
 
@@ -33,14 +42,22 @@ test "no crash, failing disk or power cut loses an answer that was saved" {
 
 test "through any crash, research and its break are saved together, and taken back together" {
   var first = Desk.new()
-  earlier = first.save_answer("desk", monday, monday + 1h, :half_hour("a"))
+  earlier = first.save_answer("desk", monday, monday + 1h, :mid_silence, :half_hour("a"))
   is_undo = each(false, true)
   simulate(() => sim.with_crashes(() => {
     var desk = Desk.new()
     if is_undo {
       desk.take_back_answer("desk", earlier) catch _ { return }
     } else {
-      _ = desk.save_answer("desk", monday + 2h, monday + 3h, :half_hour("b")) catch _ { return }
+      _ = desk.save_answer(
+        "desk",
+        monday + 2h,
+        monday + 3h,
+        :mid_silence,
+        :half_hour("b"),
+      ) catch _ {
+        return
+      }
     }
 
     Log.line("saved")
@@ -91,7 +108,7 @@ test "a job that still can't be read doesn't have everything worked out again" {
 
 test "answers stay in use while gaps.json can't be read, and go when it's removed" {
   var desk = Desk.new()
-  _ = desk.save_answer("desk", monday, monday + 1h, :whole(:rest))
+  _ = desk.save_answer("desk", monday, monday + 1h, :mid_silence, :whole(:rest))
   _ = desk.refresh("desk")
 
   Fs.denied = ["desk/gaps.json"]
@@ -107,7 +124,7 @@ test "whichever call of a refresh fails, the next one catches up" {
   io.save("desk/jobs/lease.json", `{"rate": 0.1}`)
   io.save("desk/jobs/lease.csv", "sentence,words,match\n1,10,0\n")
   var desk = Desk.new()
-  _ = desk.save_answer("desk", monday, monday + 1h, :whole(:rest))
+  _ = desk.save_answer("desk", monday, monday + 1h, :mid_silence, :whole(:rest))
 
   Fs.failing_calls = [each(0..40)]
   _ = desk.refresh("desk")
@@ -136,7 +153,10 @@ test "a named pipe in place of any file is reported, and isn't waited for" {
 test "nor is an answer saved to a named pipe" {
   file_details.make_pipe("desk/gaps.json", 0x180)
   var desk = Desk.new()
-  expect desk.save_answer("desk", monday, monday + 1h, :whole(:rest)) fails Unusable { .. }
+  expect desk.save_answer("desk", monday, monday + 1h, :mid_silence, :whole(:rest)) fails Unusable {
+    ..,
+  }
+
   expect io.stat("desk/gaps.json")?.kind == :pipe
 }
 
@@ -159,7 +179,7 @@ fn File.contents(self, version: u8) -> Text {
     :log => "{monday} lease {number}\n"
     :answers => {
       var answers = Answers.new()
-      answers.set(monday, monday + 1m * number, :rest)
+      answers.give(monday, monday + 1m * number, :mid_silence, :whole(:rest))
       json.encode(answers)
     }
     :terms => "\{\"rate\": {number}}"
@@ -223,13 +243,13 @@ test "however the files change, a desk that was open has what a new one reads" (
 
 test "a saved answer is read back, even if gaps.json looks just as it did" {
   var desk = Desk.new()
-  _ = desk.save_answer("desk", monday, monday + 1h, :whole(:research("a")))
+  _ = desk.save_answer("desk", monday, monday + 1h, :mid_silence, :whole(:research("a")))
   _ = desk.refresh("desk")
   before = io.stat("desk/gaps.json") else panic("it was saved")
 
   // The new contents get the old inode and time, as they can after two quick saves.
   file_details.make_hard_link("desk/gaps.json", "desk/old")
-  _ = desk.save_answer("desk", monday, monday + 1h, :whole(:research("b")))
+  _ = desk.save_answer("desk", monday, monday + 1h, :mid_silence, :whole(:research("b")))
   io.open_to_write("desk/old").write_at(0, io.read("desk/gaps.json"))
   file_details.set_times("desk/old", before.modified, before.modified)
   io.rename("desk/old", "desk/gaps.json")

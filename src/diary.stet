@@ -1,5 +1,5 @@
 // The timeline as a person would tell it: working sessions, and the gaps between them.
-import ./answers { Answer }
+import ./answers { Answer, GapStart }
 import ./timeline { Span }
 
 // `jobs` has the time for each job, in the order that they were begun.
@@ -9,10 +9,10 @@ pub data Session { from: Moment, until: Moment, jobs: Map<Text, Duration>, last_
 pub data Gap {
   from: Moment,
   until: Moment,
+  start: GapStart,
   answer: Answer? = none,
   job_before: Text? = none,
   job_after: Text? = none,
-  follows_line: Bool = false,  // or else it's a later part of a silence
 }
 
 pub type Entry = session(Session) | gap(Gap)
@@ -52,14 +52,19 @@ pub fn entries(spans: [Span]) -> List<Entry> {
       :advancing(job) | :reworking(job) => add_work(edit diary, span, job)
       :gap(answer) => {
         job_before = diary.last()?.latest_job()
-        follows_line = diary.last() is some(:session(_))
-        gap = Gap { from: span.from, until: span.until, answer, job_before, follows_line }
+        start = start_after(diary)
+        gap = Gap { from: span.from, until: span.until, start, answer, job_before }
         diary.push(:gap(gap))
       }
     }
   }
 
   diary
+}
+
+// How a gap that comes after these entries starts. A session always ends in a line.
+fn start_after(diary: [Entry]) -> GapStart {
+  if diary.last() is some(:session(_)) { :at_line } else { :mid_silence }
 }
 
 fn add_work(edit diary: List<Entry>, span: Span, job: Str) {
@@ -81,7 +86,7 @@ pub fn open_gap(diary: [Entry], max_pause: Duration, now: Moment) -> Gap? {
   last = try diary.last()
   from = last.until()
   if now - from > max_pause {
-    Gap { from, until: now, job_before: last.latest_job(), follows_line: last is :session(_) }
+    Gap { from, until: now, start: start_after(diary), job_before: last.latest_job() }
   } else {
     none
   }

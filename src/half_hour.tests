@@ -173,7 +173,7 @@ test "a short break doesn't go to another job's line that has no time of its own
 // The night is research for the lease until this time, and the rest of it is picked in the list.
 fn picked_after_research(until: Moment) -> Meter {
   var meter = after_the_morning(), desk = Desk.new()
-  _ = desk.save_answer("desk", evening, until, :whole(:research("lease")))
+  _ = desk.save_answer("desk", evening, until, :mid_silence, :whole(:research("lease")))
   meter.refresh()
   meter.press("s{down}")
   meter

@@ -99,14 +99,20 @@ test "by whatever links, answers are read and saved just if gaps.json is in the 
   _ = desk.refresh(folder)
   if target.is_inside {
     expect desk.problems().is_empty() and desk.answers.gaps.is_empty() != exists
-    given = desk.save_answer(folder, monday - 1h, monday, :whole(:other_client))
+    given = desk.save_answer(folder, monday - 1h, monday, :mid_silence, :whole(:other_client))
     expect saved_gaps().any(gap => gap.answer is :other_client)
     desk.take_back_answer(folder, given)
     expect not saved_gaps().any(gap => gap.answer is :other_client)
   } else {
     expect desk.problems() == ["gaps.json: it leads out of the folder"]
     expect desk.answers.gaps.is_empty()
-    expect desk.save_answer(folder, monday, monday + 1h, :half_hour("a")) fails Unusable { .. }
+    expect desk.save_answer(
+      folder,
+      monday,
+      monday + 1h,
+      :mid_silence,
+      :half_hour("a"),
+    ) fails Unusable { .. }
     given = Reply.whole(:rest).parts(monday, monday + 1h)
     expect desk.take_back_answer(folder, Replacement { given, replaced: [] }) fails Unusable { .. }
   }

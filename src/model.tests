@@ -6,7 +6,7 @@ import random { Rng }
 import system { FakeDisk }
 import time { Date }
 import zone
-import ./answers { Answer, Assignment }
+import ./answers { Answer, Assignment, GapStart }
 import ./app { App }
 import ./desk { Desk }
 import ./driver { set_clock, start_meter }
@@ -145,7 +145,8 @@ fn World.write_files(self) {
   io.save("desk/confirmed.log", @log.map(line => "{line.at} {line.job} {line.sentence}\n").join(""))
   var desk = Desk.new()
   for each in @said {
-    _ = desk.save_answer("desk", each.from, each.until, :whole(each.answer), each.opens_gap)
+    start: GapStart = if each.opens_gap { :at_line } else { :mid_silence }
+    _ = desk.save_answer("desk", each.from, each.until, start, :whole(each.answer))
   }
 }
 

@@ -101,9 +101,9 @@ fn Replay.apply_answers(edit self, time: Moment) {
     if (old self).keeps(said) { @keeps(said) }
   }
 
-  claim if @pending.first() is some(next) { time < next.until or @runs_on_past(time) }
+  claim if @pending.first() is some(next) { time <= next.until and not @is_next_answer_over(time) }
 
-  while @pending.first() is some(next) and next.until <= time and not @runs_on_past(time) {
+  while @pending.first() is some(next) and @is_next_answer_over(time) {
     invariant only_answered(old self, self, time) and keeps_work(old @timeline, @timeline)
     invariant every said: List<Assignment> {
       if (old self).keeps(said) { @keeps(said) }
@@ -114,13 +114,15 @@ fn Replay.apply_answers(edit self, time: Moment) {
   }
 }
 
-// Whether the next answer ends at this very time, and another carries on its gap. That's what a new
-// answer leaves of an old one that had a late line in it, and the line is still inside the gap.
-fn Replay.runs_on_past(self, time: Moment) -> Bool {
-  @pending.first()?.until == time
-    and @pending.first_where(each => each.until > time) is some(next)
-    and next.from == time
-    and not next.opens_gap
+// Whether the next answer is over, for a line at this time. One that ends at this very time isn't,
+// if the line is still inside its gap.
+fn Replay.is_next_answer_over(self, time: Moment) -> Bool {
+  next = @pending.first() else return false
+  if next.until != time { return next.until < time }
+
+  // Years of answers may be pending, and none matters after the first that ends later.
+  later = @pending.find_where(each => each.until > time) else return true
+  not is_inside_gap(@pending[..later + 1], time)
 }
 
 // Records what's left of an answered gap before `until`, if anything is.
