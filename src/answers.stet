@@ -118,7 +118,7 @@ fn Answers.after(self, time: Moment) -> List<Assignment> {
 }
 
 // Returns the parts of these answers that fall in this time.
-pub fn during(gaps: [Assignment], from: Moment, until: Moment) -> List<Assignment> {
+fn during(gaps: [Assignment], from: Moment, until: Moment) -> List<Assignment> {
   require from < until
 
   gaps
@@ -132,7 +132,7 @@ pub const research_time = 30m
 pub type Reply = whole(Answer) | half_hour(job: Text)
 
 // The answers that this reply gives to a gap, in order.
-pub fn Reply.parts(self, from: Moment, until: Moment) -> List<Assignment> {
+fn Reply.parts(self, from: Moment, until: Moment) -> List<Assignment> {
   require from < until
 
   match self {
@@ -154,7 +154,17 @@ spec fn Reply.gives(self, into: Duration, said: Answer) -> Bool {
   }
 }
 
-pub fn Answers.give(edit self, from: Moment, until: Moment, start: GapStart, reply: Reply) {
+// What's said about a gap since a reply, and what was said before it. Both are cut to the gap, even
+// if h lengthened earlier research, so that the notice and undo cover just that press.
+pub data Replacement { given: List<Assignment>, replaced: List<Assignment> }
+
+pub fn Answers.give(
+  edit self,
+  from: Moment,
+  until: Moment,
+  start: GapStart,
+  reply: Reply,
+) -> Replacement {
   require from < until
 
   // This time has just the reply, and every other moment keeps the answer that it had. A file whose
@@ -173,6 +183,7 @@ pub fn Answers.give(edit self, from: Moment, until: Moment, start: GapStart, rep
     }
   }
 
+  replaced = during(@gaps, from, until)
   var parts = reply.parts(from, until)
   parts[0].opens_gap = start is :at_line and not is_inside_gap(@gaps, from)
 
@@ -185,10 +196,8 @@ pub fn Answers.give(edit self, from: Moment, until: Moment, start: GapStart, rep
   }
 
   for part in parts { @set(part) }
+  Replacement { given: during(@gaps, from, until), replaced }
 }
-
-// The parts of a reply, and what had been said about their time until it was given.
-pub data Replacement { given: List<Assignment>, replaced: List<Assignment> }
 
 // Any time that has been given another answer since, as in a second meter, keeps that one.
 pub fn Answers.take_back(edit self, replacement: Replacement) {

@@ -33,9 +33,9 @@ test "a gap that ends before it begins is refused" {
 test "half an hour of research leaves the rest of its gap as a break, and never outlasts it" {
   research = Answer.research("a")
   var answers = Answers.new()
-  answers.give(monday, monday + 31m, :mid_silence, :half_hour("a"))
-  answers.give(monday + 1h, monday + 90m, :mid_silence, :half_hour("a"))
-  answers.give(monday + 2h, monday + 140m, :mid_silence, :half_hour("a"))
+  _ = answers.give(monday, monday + 31m, :mid_silence, :half_hour("a"))
+  _ = answers.give(monday + 1h, monday + 90m, :mid_silence, :half_hour("a"))
+  _ = answers.give(monday + 2h, monday + 140m, :mid_silence, :half_hour("a"))
   expect answers.in_minutes()
     == [(0, 30, research), (30, 31, :rest), (60, 90, research), (120, 140, research)]
 }
@@ -44,16 +44,14 @@ test "half an hour is joined only to its own job's research, and only if that en
   (said, minutes) = each((Answer.research("b"), 60), (Answer.rest, 60), (Answer.research("a"), 59))
   var answers = Answers.new()
   answers.set(answer_to(0m, 1m * minutes, said))
-  answers.give(monday + 1h, monday + 90m, :mid_silence, :half_hour("a"))
+  _ = answers.give(monday + 1h, monday + 90m, :mid_silence, :half_hour("a"))
   expect answers.in_minutes() == [(0, minutes, said), (60, 90, :research("a"))]
 }
 
 test "an answer that was replaced by two parts comes back whole" {
   var answers = Answers.new()
   answers.set(answer_to(0m, 60m, :other_client))
-  given = Reply.half_hour("a").parts(monday, monday + 60m)
-  replacement = Replacement { given, replaced: answers.gaps }
-  answers.give(monday, monday + 60m, :mid_silence, :half_hour("a"))
+  replacement = answers.give(monday, monday + 60m, :mid_silence, :half_hour("a"))
 
   // Another meter may have answered some of it since.
   var changed = copy answers
@@ -64,4 +62,15 @@ test "an answer that was replaced by two parts comes back whole" {
 
   answers.take_back(replacement)
   expect answers.in_minutes() == [(0, 60, :other_client)]
+}
+
+test "a reply returns what it saved, cut to its own gap" {
+  var answers = Answers.new()
+  first = answers.give(monday, monday + 2h, :at_line, :half_hour("a"))
+  expect first.given == answers.gaps and first.given[0].opens_gap and first.replaced.is_empty()
+
+  second = answers.give(monday + 30m, monday + 2h, :mid_silence, :half_hour("a"))
+  expect answers.in_minutes() == [(0, 60, :research("a")), (60, 120, :rest)]
+  expect second.given == [answer_to(30m, 1h, :research("a")), answer_to(1h, 2h, :rest)]
+  expect second.replaced == [answer_to(30m, 2h, :rest)]
 }

@@ -293,7 +293,12 @@ test "the books agree with a model" (unsorted: FewLines, attempts: List<Said>) {
     if each.from >= each.until or overlaps { continue }
     said.push(each)
     answer: Answer = if each.research_for is some(job) { :research(job.name) } else { :rest }
-    saved.give(monday + 30s * each.from, monday + 30s * each.until, :mid_silence, :whole(answer))
+    _ = saved.give(
+      monday + 30s * each.from,
+      monday + 30s * each.until,
+      :mid_silence,
+      :whole(answer),
+    )
   }
 
   lines = unsorted.sorted_by(line => line.at)

@@ -3,7 +3,7 @@ import file_details
 import io
 import json
 import system { Stat }
-import ./answers { Answers, GapStart, Replacement, Reply, are_apart, during }
+import ./answers { Answers, GapStart, Replacement, Reply, are_apart }
 import ./job { Invalid, Job }
 import ./work_log { WorkLog }
 
@@ -169,24 +169,26 @@ pub fn Desk.save_answer(
 ) -> Replacement {
   claim never uses files except [answers_path, io.update]
 
-  before = @update_answers(folder, (edit answers) => answers.give(from, until, start, reply))
-  Replacement { given: reply.parts(from, until), replaced: during(before.gaps, from, until) }
+  @update_answers(folder, (edit answers) => answers.give(from, until, start, reply))
 }
 
 pub fn Desk.take_back_answer(edit self, folder: Path, replacement: Replacement) {
   claim never uses files except [answers_path, io.update]
 
-  _ = @update_answers(folder, (edit answers) => answers.take_back(replacement))
+  @update_answers(folder, (edit answers) => answers.take_back(replacement))
 }
 
-// Changes what the file holds now, since another meter may be using it too, and returns what it
-// held. A file that can't be read is left as it is. The next refresh picks up the change.
-fn Desk.update_answers(edit self, folder: Path, change: readonly fn(edit Answers)) -> Answers {
-  var before = Answers.new()
+// Changes what the file holds now, since another meter may be using it too, and returns the result
+// of `change`. A file that can't be read is left as it is. The next refresh picks up the change.
+fn Desk.update_answers<T: Owned>(
+  edit self,
+  folder: Path,
+  change: readonly fn(edit Answers) -> T,
+) -> T {
+  var outcome: T? = none
   io.update(answers_path(folder), wait: 2s, saved => {
-    before = if saved is some(contents) { parse_answers(contents) } else { Answers.new() }
-    var answers = copy before
-    change(edit answers)
+    var answers = if saved is some(contents) { parse_answers(contents) } else { Answers.new() }
+    outcome = some(change(edit answers))
     json.encode(answers).into_bytes()
   }) catch io.Error(error) {
     fail Unusable { message: "{error.unquoted()}" }
@@ -194,5 +196,5 @@ fn Desk.update_answers(edit self, folder: Path, change: readonly fn(edit Answers
 
   // Two quick saves can leave files with the same size, time and inode.
   @answers_seen = none
-  before
+  outcome else panic("an update that succeeds has made its change")
 }

@@ -179,7 +179,7 @@ fn File.contents(self, version: u8) -> Text {
     :log => "{monday} lease {number}\n"
     :answers => {
       var answers = Answers.new()
-      answers.give(monday, monday + 1m * number, :mid_silence, :whole(:rest))
+      _ = answers.give(monday, monday + 1m * number, :mid_silence, :whole(:rest))
       json.encode(answers)
     }
     :terms => "\{\"rate\": {number}}"

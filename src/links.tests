@@ -3,7 +3,7 @@ import clock { FakeClock }
 import file_details
 import io
 import system { FakeDisk }
-import ./answers { Replacement, Reply }
+import ./answers { Assignment, Replacement }
 import ./desk { Desk, Unusable }
 import ./driver { after_the_morning, meter_at, saved_gaps, whole_night }
 import ./samples { monday }
@@ -113,7 +113,7 @@ test "by whatever links, answers are read and saved just if gaps.json is in the 
       :mid_silence,
       :half_hour("a"),
     ) fails Unusable { .. }
-    given = Reply.whole(:rest).parts(monday, monday + 1h)
+    given: List<Assignment> = [Assignment { from: monday, until: monday + 1h, answer: :rest }]
     expect desk.take_back_answer(folder, Replacement { given, replaced: [] }) fails Unusable { .. }
   }
 
