@@ -32,7 +32,18 @@ pub fn Progress.confirm(edit self, id: Str) -> Bool {
   true
 }
 
-pub fn Progress.words_left(self, kind: Kind) -> Int {
+// Returns the unconfirmed words of fresh text, near matches and exact ones.
+pub fn Progress.words_unconfirmed(self) -> [Int; 3] {
+  claim every kind: Kind {
+    kind is :revision
+      or result[Int(kind)]
+        == @left.values().sum(each => if each.kind == kind { each.words } else { 0 })
+  }
+
+  [@words_left(:fresh), @words_left(:near), @words_left(:exact)]
+}
+
+fn Progress.words_left(self, kind: Kind) -> Int {
   @left.values().sum(sentence => if sentence.kind == kind { sentence.words } else { 0 })
 }
 

@@ -1,8 +1,6 @@
 // Goes through the log a line at a time, keeping the timeline and a tally for each job.
 part of books
 
-import arrays
-
 // Returns when work began on a batch that was confirmed `at`. After a long silence nobody can
 // know, so it's taken to have needed its `usual` time.
 fn work_began(last_at_work: Moment?, at: Moment, usual: Duration, max_pause: MaxPause) -> Moment {
@@ -276,7 +274,7 @@ fn Tally.account(self, worked: Duration, all_jobs: Speeds) -> Account {
     last_confirmed: @last_confirmed,
     words: @job.words,
     sentences_unconfirmed: @progress.left.size,
-    words_unconfirmed: arrays.map([Kind.fresh, :near, :exact], kind => @progress.words_left(kind)),
+    words_unconfirmed: @progress.words_unconfirmed(),
     sentences_unread: @pass.sentences_unread(),
     words_unread: unread,
     time_left: @progress.time_left(paces) + paces[Int(Kind.revision)].time_for(unread),
