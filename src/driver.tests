@@ -46,9 +46,11 @@ pub fn save_after<Id: Shown>(wait: Duration, ids: [Id], job: Str = "lease") {
   for id in ids { confirm(at, job, id) }
 }
 
-// The clock then stands still while files are read or written.
+// The clock then stands still. Otherwise it gains a millisecond now and then, which can split a
+// batch.
 pub fn set_clock(now: Moment) {
   sim.set_max_delay(0ms)
+  Clock.frozen = true
   Clock.jump_after(0s, now - Clock.now())
 }
 
